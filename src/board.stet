@@ -1,0 +1,176 @@
+// Which builds are current. This module knows the order of events, but not the time.
+//
+// Each builder writes to its own pipe, so the order in which two messages are read may not be the
+// order in which they were written. The pipes are read in sweeps, each of which empties them all,
+// and the board's clock ticks at the end of each sweep. A message that's read while the clock says
+// t was written after tick t - 1, or the sweep before would have found it, and before tick t + 1.
+// A start is dated by the first of those and a finish by the second, so that a build only counts
+// as having begun after another finished if it certainly did.
+
+// A builder's position in dependency order.
+pub type BuilderId = Size
+
+pub type Message = start | success | error
+
+// A builder is unlaunched until its process is started, which begins its first build.
+pub type Phase = unlaunched | building | succeeded | failed | dead
+
+pub data Builder {
+  inputs: List<BuilderId>,
+  phase: Phase = :unlaunched,
+  began_after: Int = 0,  // Its latest build began after this tick.
+  finished_by: Int = 0,  // Its latest successful build had finished by this tick.
+}
+
+pub type Standing =
+  | current
+  | building
+  | waiting  // One of its inputs isn't current.
+  | ready    // Its inputs are current, so it can be launched.
+  | behind   // Its inputs are current, but it hasn't begun a build since they finished.
+  | failed   // It failed although its inputs were current.
+  | dead
+
+pub type Board {
+  pub readonly builders: List<Builder>,
+  pub readonly tick: Int = 0,
+  // No two settled states have the same count, so this also identifies them.
+  pub readonly builds_begun: Int = 0,
+}
+  claim every id, builder in @builders {
+    every input in builder.inputs { input < id }
+  }
+  claim every builder in @builders { builder.began_after <= @tick }
+
+// `inputs` lists, for each builder, the builders whose output it consumes.
+pub fn Board.new(inputs: [List<BuilderId>]) -> Board {
+  require every id, list in inputs {
+    every input in list { input < id }
+  }
+
+  claim result.builders.size == inputs.size
+  claim every id, builder in result.builders {
+    builder.inputs == inputs[id] and builder.phase == :unlaunched
+  }
+
+  Board { builders: inputs.map(list => Builder { inputs: list }) }
+}
+
+// Every latest build succeeded, and began after the latest builds of its inputs had finished.
+pub spec fn Board.is_consistent(self) -> Bool {
+  every builder in @builders {
+    builder.phase == :succeeded
+      and every input in builder.inputs { @builders[input].finished_by <= builder.began_after }
+  }
+}
+
+pub fn Board.is_settled(self) -> Bool {
+  claim result == @is_consistent()
+
+  @builders.all(builder => builder.phase == :succeeded and not @is_outdated(builder))
+}
+
+fn Board.is_outdated(self, builder: Builder) -> Bool {
+  builder.inputs.any(input => @builders[input].finished_by > builder.began_after)
+}
+
+spec fn Board.counts_as_current(self, builder: Builder, standings: [Standing]) -> Bool {
+  builder.phase == :succeeded and every input in builder.inputs {
+    standings[input] == :current and @builders[input].finished_by <= builder.began_after
+  }
+}
+
+pub fn Board.standings(self) -> List<Standing> {
+  claim result.size == @builders.size
+  claim every id, standing in result {
+    (standing == :current) == @counts_as_current(@builders[id], result)
+  }
+
+  var standings = List<Standing>()
+  for builder in @builders {
+    standing: Standing = match builder.phase {
+      :dead => :dead
+      :building => :building
+      _ if builder.inputs.any(input => standings[input] != :current) => :waiting
+      :unlaunched => :ready
+      _ if @is_outdated(builder) => :behind
+      :failed => :failed
+      :succeeded => :current
+    }
+
+    standings.push(standing)
+  }
+
+  standings
+}
+
+pub fn Board.end_sweep(edit self) {
+  claim @builders == old @builders and @builds_begun == old @builds_begun
+
+  @tick += 1
+}
+
+// Call this between sweeps, just before the builder's process is started.
+pub fn Board.launch(edit self, id: BuilderId) {
+  claim not @is_consistent()
+
+  @builders[id].phase = :building
+  @builders[id].began_after = @tick
+  @builds_begun += 1
+}
+
+pub fn Board.mark_dead(edit self, id: BuilderId) {
+  claim @builders[id].phase == :dead and not @is_consistent()
+
+  @builders[id].phase = :dead
+}
+
+// Many builders print "done" after their errors, so only a new start clears a failure.
+table is_news(phase: Phase, message: Message) -> Bool {
+  :building or :succeeded | _      => true
+  :failed                 | :start => true
+  _                       | _      => false
+}
+
+// Records a message that was read in the sweep that's under way. Returns false if it's ignored.
+pub fn Board.hear(edit self, id: BuilderId, message: Message) -> Bool {
+  require id < @builders.size
+  claim result or identical(self, old self)
+
+  // A start or an error never leaves the site settled.
+  claim if message != :success { not @is_consistent() }
+
+  // Nor does a success, if another builder consumes the output.
+  claim every builder in @builders {
+    if builder.inputs.has(id) { not @is_consistent() }
+  }
+
+  // Nothing that a dead builder wrote revives it, and a success doesn't hide an error.
+  claim if old @builders[id].phase == :dead { @builders[id].phase == :dead }
+  claim if old @builders[id].phase == :failed and message != :start {
+    @builders[id].phase == :failed
+  }
+
+  // A site that stays settled stays in the same state.
+  claim if @is_consistent() { @builds_begun == old @builds_begun }
+
+  if not is_news(@builders[id].phase, message) { return false }
+
+  edit builder = @builders[id]
+  match message {
+    :start => {
+      builder.phase = :building
+
+      // A build can't have begun before its process was launched.
+      builder.began_after = max(builder.began_after, @tick - 1)
+      @builds_begun += 1
+    }
+    :success => {
+      builder.phase = :succeeded
+      builder.finished_by = @tick + 1
+    }
+    :error => builder.phase = :failed
+  }
+
+  true
+}
