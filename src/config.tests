@@ -1,0 +1,39 @@
+import ./fixtures { builder, config_text }
+
+fn problem(source: Str) -> Text {
+  _ = parse(source) catch e { return e.message }
+  "no problem"
+}
+
+test "builders are put after their inputs" {
+  parsed = parse(config_text([builder("pages", ["styles", "styles"]), builder("styles")]))
+  expect parsed.builders.map(each => each.name) == ["styles", "pages"]
+  expect parsed.builders[1].inputs == [0]
+  expect parsed.quiet == 500ms and parsed.patience == 5s
+}
+
+test "builders that could never settle are refused" {
+  expect problem(config_text([builder("a", ["b"]), builder("b", ["a"])]))
+    == "a consumes b consumes a, so the site could never settle"
+  expect problem(config_text([builder("a", ["a"])]))
+    == "a consumes a, so the site could never settle"
+  expect problem(config_text([builder("a", ["b"])])) == `a has the input "b", which isn't a builder`
+}
+
+test "mistakes are named" {
+  one = config_text([builder("a")])
+  expect problem(config_text([])) == "there are no builders"
+  expect problem(one.replace(`"built"`, `" "`)).ends_with("can't be blank")
+  expect problem(one.replace(`"built"`, "")).ends_with("needs at least one message")
+  expect problem(one.replace("inputs", "imputs")).contains("imputs")
+  expect problem(config_text([builder(`a\n`)])) == `the name "a\n" is blank or can't be printed`
+  expect parse(config_text([builder("a"), builder("a")])) fails Invalid { .. }
+}
+
+test "times are checked" {
+  quiet = each("0s", "-1s", "soon")
+  expect problem(config_text([builder("a")], "\"quiet\": \"{quiet}\","))
+    == "quiet has to be a positive length of time, such as 500ms or 5s"
+  expect problem(config_text([builder("a")], `"quiet": "5s",`))
+    == "patience (5s) has to be longer than quiet (5s)"
+}
