@@ -71,7 +71,12 @@ pub fn Board.is_settled(self) -> Bool {
 }
 
 fn Board.is_outdated(self, builder: Builder) -> Bool {
-  builder.inputs.any(input => @builders[input].finished_by > builder.began_after)
+  builder.inputs.any(input => @has_missed(builder, input))
+}
+
+// Whether the builder's latest build may have begun before that of its input finished.
+pub fn Board.has_missed(self, builder: Builder, input: BuilderId) -> Bool {
+  @builders[input].finished_by > builder.began_after
 }
 
 spec fn Board.counts_as_current(self, builder: Builder, standings: [Standing]) -> Bool {

@@ -1,0 +1,51 @@
+// Explains the state of the site in words.
+import ./board { BuilderId, Standing }
+import ./site { Site }
+
+// An error may quote a whole minified file. The watcher's own output has all of it.
+const max_detail_bytes = 300
+
+// Returns a line for each builder.
+pub fn status(state: Site) -> List<Text> { lines(state, _ => true) }
+
+// Returns a line for each thing that's keeping the site from settling.
+pub fn obstacles(state: Site) -> List<Text> { lines(state, standing => standing != :current) }
+
+fn lines(state: Site, is_wanted: fn(Standing) -> Bool) -> List<Text> {
+  standings = state.board.standings()
+  var found = List<Text>()
+  for id, standing in standings {
+    if is_wanted(standing) {
+      found.push("{state.name(id)} {describe(state, id, standings)}")
+    }
+  }
+
+  found
+}
+
+fn describe(state: Site, id: BuilderId, standings: [Standing]) -> Text {
+  builder = state.board.builders[id]
+  detail = shorten(state.activities[id].detail.trim())
+  failure = if builder.phase == :failed { ", and its last build failed: {detail}" } else { "" }
+  match standings[id] {
+    :current => "is current"
+    :building => "is building"
+    :ready => "is starting"
+    :failed => "failed: {detail}"
+    :dead => "is dead: it {detail}"
+    :waiting => {
+      awaited = builder.inputs.filter(input => standings[input] != :current)
+      "is waiting for {names(state, awaited)}{failure}"
+    }
+    :behind => {
+      newer = builder.inputs.filter(input => state.board.has_missed(builder, input))
+      "is behind: it hasn't begun a build since {names(state, newer)} finished{failure}"
+    }
+  }
+}
+
+fn names(state: Site, ids: [BuilderId]) -> Text { ids.map(id => state.name(id)).join(" and ") }
+
+fn shorten(detail: Str) -> Text {
+  if detail.size > max_detail_bytes { "{detail.first_bytes(max_detail_bytes)}..." } else { detail }
+}

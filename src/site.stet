@@ -1,0 +1,98 @@
+// Adds time to the board, and decides what to tell a waiting command.
+import ./board { Board, BuilderId, Message, Standing }
+import ./config { Config }
+
+pub data Activity {
+  changed_at: MonotonicTime,
+  detail: Text = "",  // The line that last changed the builder's phase, or how it died.
+}
+
+pub type Site {
+  pub readonly config: Config,
+  pub readonly board: Board,
+  pub readonly activities: List<Activity>,
+}
+
+pub type Verdict = settled | pending | stuck
+
+pub fn Site.new(take setup: Config, now: MonotonicTime) -> Site {
+  Site {
+    board: Board.new(setup.builders.map(builder => builder.inputs)),
+    activities: List.filled(setup.builders.size, Activity { changed_at: now }),
+    config: setup,
+  }
+}
+
+pub fn Site.name(self, id: BuilderId) -> Str { @config.builders[id].name }
+
+pub fn Site.end_sweep(edit self) { @board.end_sweep() }
+
+pub fn Site.launch(edit self, id: BuilderId, now: MonotonicTime) {
+  @board.launch(id)
+  @note_change(id, "", now)
+}
+
+pub fn Site.hear(edit self, id: BuilderId, message: Message, line: Str, now: MonotonicTime) {
+  if @board.hear(id, message) { @note_change(id, line, now) }
+}
+
+pub fn Site.mark_dead(edit self, id: BuilderId, reason: Str, now: MonotonicTime) {
+  @board.mark_dead(id)
+  @note_change(id, reason, now)
+}
+
+fn Site.note_change(edit self, id: BuilderId, detail: Str, now: MonotonicTime) {
+  @activities[id].changed_at = now
+  @activities[id].detail = detail
+}
+
+// Whether every build is current, and any builder that was going to react has had time to.
+pub fn Site.is_settled(self, now: MonotonicTime) -> Bool {
+  @board.is_settled() and @has_been_still_for(@config.quiet, now)
+}
+
+pub fn Site.has_been_still_for(self, duration: Duration, now: MonotonicTime) -> Bool {
+  @activities.all(activity => now - activity.changed_at >= duration)
+}
+
+// A command is often started just after a file is saved, and before any builder has noticed. So it
+// gets no answer, good or bad, until a quiet period has passed since it asked.
+pub fn Site.verdict(self, asked_at: MonotonicTime, now: MonotonicTime) -> Verdict {
+  claim (result == :settled)
+    == (@board.is_consistent()
+      and now - asked_at >= @config.quiet
+      and every activity in @activities { now - activity.changed_at >= @config.quiet })
+
+  // Nobody is released while a builder is unlaunched, building, failed or dead.
+  claim every builder in @board.builders {
+    if builder.phase != :succeeded { result != :settled }
+  }
+
+  if now - asked_at < @config.quiet { return :pending }
+  if @is_settled(now) { return :settled }
+  for id, standing in @board.standings() {
+    if @is_stuck(id, standing, now) { return :stuck }
+  }
+
+  :pending
+}
+
+// Whether the builder is unlikely to become current without the user's help.
+fn Site.is_stuck(self, id: BuilderId, standing: Standing, now: MonotonicTime) -> Bool {
+  match standing {
+    :dead => true
+    :failed => now - @activities[id].changed_at >= @config.quiet
+    :behind => now - @behind_since(id) >= @config.patience
+    :current | :building | :waiting | :ready => false
+  }
+}
+
+// When the builder could first have begun to catch up.
+fn Site.behind_since(self, id: BuilderId) -> MonotonicTime {
+  max(@activities[id].changed_at, @inputs_changed_at(id))
+}
+
+fn Site.inputs_changed_at(self, id: BuilderId) -> MonotonicTime {
+  times = @config.builders[id].inputs.map(input => @activities[input].changed_at)
+  times.max() else MonotonicTime.distant_past()
+}

@@ -1,0 +1,80 @@
+import ./fixtures { builder, config_text }
+import ./report
+
+const styles = 0
+const pages = 1
+
+fn at(elapsed: Duration) -> MonotonicTime { Clock.monotonic() + elapsed }
+
+fn Site.say(edit self, elapsed: Duration, id: BuilderId, messages: [Message]) {
+  for message in messages {
+    @hear(id, message, "line of {message.name}", at(elapsed))
+    @end_sweep()
+    @end_sweep()
+  }
+}
+
+// Pages consumes styles, and both were built at 0s.
+fn built_site() -> Site {
+  source = config_text([builder("styles"), builder("pages", ["styles"])])
+  var site = Site(config.parse(source), at(0s))
+  for id in 0..2 {
+    site.launch(id, at(0s))
+    site.say(0s, id, [:success])
+  }
+
+  site
+}
+
+test "a release needs a quiet period after both the question and the last build" {
+  var site = built_site()
+  expect site.verdict(at(10s), at(10499ms)) == :pending
+  expect site.verdict(at(10s), at(10500ms)) == :settled
+  site.say(11s, pages, [:start, :success])
+  expect site.verdict(at(10s), at(11499ms)) == :pending
+  expect site.verdict(at(10s), at(11500ms)) == :settled
+  expect report.status(site) == ["styles is current", "pages is current"]
+}
+
+test "a long build isn't stuck" {
+  var site = built_site()
+  site.say(1s, styles, [:start])
+  expect site.verdict(at(0s), at(9h)) == :pending
+  expect report.obstacles(site) == ["styles is building", "pages is waiting for styles"]
+}
+
+test "a builder that stays behind is stuck once patience runs out" {
+  var site = built_site()
+  site.say(1s, styles, [:start, :success])
+  expect site.verdict(at(0s), at(5999ms)) == :pending
+  expect site.verdict(at(0s), at(6s)) == :stuck
+  expect report.obstacles(site)
+    == ["pages is behind: it hasn't begun a build since styles finished"]
+}
+
+test "a failure is reported by its first error, unless a fix may just have been saved" {
+  var site = built_site()
+  site.say(1s, pages, [:start, :error])
+  site.hear(pages, :error, "another error", at(1400ms))
+  expect site.verdict(at(0s), at(1499ms)) == :pending
+  expect site.verdict(at(0s), at(1500ms)) == :stuck
+  expect site.verdict(at(9s), at(9499ms)) == :pending
+  expect report.obstacles(site) == ["pages failed: line of error"]
+}
+
+test "a build that failed on half-written input gets time to try again" {
+  var site = built_site()
+  site.say(1s, styles, [:start])
+  site.say(2s, pages, [:start, :error])
+  expect site.verdict(at(0s), at(20s)) == :pending
+  site.say(20s, styles, [:success])
+  expect site.verdict(at(0s), at(24s)) == :pending
+  expect report.obstacles(site)[0].ends_with("finished, and its last build failed: line of error")
+}
+
+test "a dead builder is stuck even though its last build succeeded" {
+  var site = built_site()
+  site.mark_dead(pages, "exited with code 0", at(1s))
+  expect site.verdict(at(0s), at(1s)) == :stuck
+  expect report.obstacles(site) == ["pages is dead: it exited with code 0"]
+}
