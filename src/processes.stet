@@ -1,0 +1,155 @@
+// Owns the child processes, and reads their output in sweeps.
+//
+// This doesn't use std/children, which reads as it waits and only from pipes that it believes are
+// ready. The board's dates are only right if each sweep empties every pipe.
+import exec
+import net
+import tasks
+import ./board { BuilderId, Message }
+import ./chatter
+
+// How long a child has to clean up, between SIGTERM and SIGKILL.
+pub const grace = 3s
+
+// Linux's largest pipe. Reading this much gets all that was there, even if the writer never pauses.
+const max_pipe_bytes = 1 << 20
+
+pub type Job = builder(BuilderId)
+
+pub type Event = said(Message, line: Text) | ended(Ending)
+
+pub type Ending = exited(Int) | killed(Int) | not_started(reason: Text)
+
+pub fn Ending.describe(self) -> Text {
+  match self {
+    :exited(code) => "exited with code {code}"
+    :killed(signal) => "was killed by signal {signal}"
+    :not_started(reason) => "couldn't be started: {reason}"
+  }
+}
+
+type Process {
+  job: Job,
+  label: Text,
+  child: exec.Child,
+  output: net.ConnId?,  // This is none once the child has closed it.
+  reader: chatter.Reader,
+  has_ended: Bool = false,
+}
+
+// `transcript` has each line of output, after the label of the child that wrote it.
+pub data Sweep { events: List<(Job, Event)> = [], transcript: Text = "" }
+
+pub type Processes { running: List<Process> = [], failed_starts: List<(Job, Event)> = [] }
+
+pub fn Processes.new() -> Processes { Processes {} }
+
+// If the command can't be started, the next sweep reports that as its ending.
+pub fn Processes.start(
+  edit self,
+  job: Job,
+  label: Str,
+  command: Str,
+  patterns: chatter.Patterns = chatter.Patterns {},
+) {
+  options = exec.Start {
+    // Some builders, such as esbuild and Tailwind, exit when their input ends.
+    input: :pipe,
+    // One pipe keeps a child's messages in order, whichever stream it writes them to.
+    output: :pipe,
+    error: :same_as_output,
+    // Whatever the command starts is killed with it, even if the watcher gets SIGKILL.
+    group: :tree(0s),
+  }
+
+  match exec.start(exec.any_program("sh", ["-c", "--", command]), options) {
+    :started(child) => {
+      output = Exec.stream(child, :output) else panic("the output is a pipe")
+      @running.push(Process { job, label, child, output, reader: chatter.Reader(patterns) })
+    }
+    :not_runnable => @failed_starts.push((job, :ended(:not_started("sh can't run it"))))
+    :failed(cause) => @failed_starts.push((job, :ended(:not_started("{cause}"))))
+  }
+}
+
+// Waits until a sweep may find something. It reads nothing, so it's safe to cancel.
+pub fn Processes.wait(self) {
+  if not @failed_starts.is_empty() { return }
+
+  var targets = List<exec.Awaited>()
+  for process in @running {
+    targets.push(:child(process.child.id()))
+    if process.output is some(output) { targets.push(:readable(output)) }
+  }
+
+  if targets.is_empty() {
+    _ = tasks.sleep(forever)
+  } else if Exec.wait_for_any(targets) is :unknown {
+    _ = tasks.sleep(1ms)
+  }
+}
+
+// Collects all that the children wrote before this call, and the endings of those that have ended.
+pub fn Processes.sweep(edit self) -> Sweep {
+  var found = Sweep { events: replace(edit @failed_starts, []) }
+  for edit process in @running {
+    // This is asked first, so that the read gets the child's last words.
+    process.has_ended = Exec.has_ended(process.child)
+    items = process.reader.read(process.drain())
+    found.add(process, items)
+    if process.has_ended {
+      last_items = process.reader.end_line()
+      found.add(process, last_items)
+      found.events.push((process.job, :ended(process.reap())))
+    }
+  }
+
+  @running.retain(process => not process.has_ended)
+  found
+}
+
+fn Process.drain(edit self) -> List<u8> {
+  var bytes = List<u8>()
+  output = @output else return bytes
+  while bytes.size < max_pipe_bytes {
+    match Net.read_some(output, edit bytes, max_pipe_bytes) {
+      :ok(0) => break
+      :ok(_) => {}
+      :closed | :broken => {
+        @close_output()
+        break
+      }
+    }
+  }
+
+  bytes
+}
+
+fn Process.close_output(edit self) {
+  if @output.take() is some(output) { Net.close(output) }
+}
+
+fn Process.reap(edit self) -> Ending {
+  @close_output()
+  match tasks.uncanceled(forever, () => exec.wait_for_end(@child)) {
+    :exited(code) => :exited(code)
+    :killed(signal) => :killed(signal)
+    :gone | :timed_out => panic("the child has ended, and is only waited for once")
+  }
+}
+
+fn Sweep.add(edit self, process: Process, items: [chatter.Item]) {
+  for item in items {
+    match item {
+      :line(line) => @transcript.add("[{process.label}] {line}\n")
+      :message(message, line) => @events.push((process.job, :said(message, line)))
+    }
+  }
+}
+
+// This works in a canceled task too.
+pub fn Processes.stop_all(edit self) {
+  children = @running.map(process => process.child.id())
+  _ = tasks.uncanceled(forever, () => tasks.map(children, child => exec.stop(child, :term, grace)))
+  @running.clear()
+}

@@ -1,0 +1,87 @@
+// The event loop of `settle watch`.
+import io
+import tasks
+import ./config { Config }
+import ./processes { Event, Job, Processes }
+import ./site { Site }
+
+// How often to look again while some period of time is running out.
+const tick = 20ms
+
+type Watcher {
+  site: Site,
+  processes: Processes,
+  unprinted: Text = "",
+  is_sweep_owed: Bool = true,
+  announced_state: Int? = none,
+}
+
+// Runs the builders until the task is canceled.
+pub fn run(take setup: Config) {
+  var watcher = Watcher { site: Site(setup, Clock.monotonic()), processes: Processes() }
+  watcher.watch() catch e {
+    watcher.processes.stop_all()
+    if not tasks.is_canceled() { fail e }
+  }
+
+  watcher.processes.stop_all()
+}
+
+fn Watcher.watch(edit self) {
+  while not tasks.is_canceled() {
+    // Printing may block for a long time, so it mustn't come between a sweep and what's decided.
+    if not @unprinted.is_empty() { io.write_stdout(replace(edit @unprinted, "")) }
+
+    // Decisions are dated before the sweep, since that has all that was written up to then.
+    now = Clock.monotonic()
+    @sweep()
+    @announce(now)
+    @launch_builders()
+    tasks.limit_waits(@time_to_wait(now), () => @processes.wait())
+  }
+}
+
+fn Watcher.time_to_wait(self, now: MonotonicTime) -> Duration {
+  if @is_sweep_owed or not @unprinted.is_empty() { return 0s }
+  if @site.has_been_still_for(@site.config.quiet, now) { forever } else { tick }
+}
+
+fn Watcher.sweep(edit self) {
+  found = @processes.sweep()
+  heard_at = Clock.monotonic()
+  @unprinted.add(found.transcript)
+  for (job, event) in found.events { @handle(job, event, heard_at) }
+  @site.end_sweep()
+
+  // A start only counts as later than a finish if a whole sweep came between them.
+  @is_sweep_owed = not found.events.is_empty()
+}
+
+fn Watcher.handle(edit self, job: Job, event: Event, now: MonotonicTime) {
+  match (job, event) {
+    (:builder(id), :said(message, line)) => @site.hear(id, message, line, now)
+    (:builder(id), :ended(ending)) => {
+      @site.mark_dead(id, ending.describe(), now)
+      @say("{@site.name(id)} {ending.describe()}")
+    }
+  }
+}
+
+// A builder that was launched before its inputs were current would be stale from the outset.
+fn Watcher.launch_builders(edit self) {
+  for id, standing in @site.board.standings() {
+    if standing != :ready { continue }
+    @site.launch(id, Clock.monotonic())
+    builder = @site.config.builders[id]
+    @processes.start(:builder(id), builder.name, builder.command, builder.patterns)
+  }
+}
+
+fn Watcher.announce(edit self, now: MonotonicTime) {
+  if @site.is_settled(now) and @announced_state != @site.board.builds_begun {
+    @announced_state = @site.board.builds_begun
+    @say("everything has settled")
+  }
+}
+
+fn Watcher.say(edit self, line: Str) { @unprinted.add("settle: {line}\n") }

@@ -1,0 +1,52 @@
+"""Runs the built program with real builders, which print whatever a test tells them to."""
+import json
+import os
+import subprocess
+import tempfile
+import time
+
+PROGRAM = os.environ["PROGRAM"]
+
+
+def until(condition):
+    deadline = time.monotonic() + 30
+    while not condition():
+        assert time.monotonic() < deadline, "the condition never became true"
+        time.sleep(0.01)
+
+
+class Project:
+    """A folder with a running watcher. A builder with no `run` copies a named pipe."""
+
+    def __init__(self, builders, **settings):
+        self.folder = tempfile.mkdtemp(dir=".")
+        self.pipes = {}
+        for name, builder in builders.items():
+            builder.update(start=["building"], success=["built"], error=["error"])
+            if "run" not in builder:
+                os.mkfifo(self.path(name))
+                self.pipes[name] = os.open(self.path(name), os.O_RDWR)
+                builder["run"] = f"echo built; cat {name}"
+        with open(self.path("settle.json"), "w") as config:
+            json.dump({"builders": builders, "quiet": "100ms", **settings}, config)
+
+    def __enter__(self):
+        with open(self.path("log"), "w") as log:
+            self.watcher = subprocess.Popen([PROGRAM, "watch"], cwd=self.folder, stdout=log)
+        return self
+
+    def __exit__(self, *_):
+        self.watcher.kill()
+        self.watcher.wait()
+
+    def path(self, name):
+        return os.path.join(self.folder, name)
+
+    def read(self, name):
+        if not os.path.exists(self.path(name)):
+            return ""
+        with open(self.path(name)) as file:
+            return file.read()
+
+    def say(self, name, *lines):
+        os.write(self.pipes[name], "".join(line + "\n" for line in lines).encode())
