@@ -1,16 +1,29 @@
 // settle: runs a site's builders, and tells waiting commands when they have all finished.
 import cli
+import exec
 import io
 import sockets
+import ./client
 import ./config
 import ./processes
+import ./protocol { Reply }
 import ./watcher
 
 // Runs the builders in ./settle.json, and tells waiting commands when they have all finished.
 type Action =
-  | watch  // run the builders until interrupted
+  | watch       // run the builders until interrupted
+  | wait(Wait)  // wait until everything has settled, and then run a command if one is given
+  | status      // say how each builder is doing
+
+data Wait {
+  timeout: Timeout?,    // give up after this long, such as 90s
+  command: List<Text>,  // the command to run, after --
+}
+
+type Timeout = Duration where it > 0s, "has to be more than 0s"
 
 Action is cli.Cli
+Wait is cli.Cli { timeout as "--timeout DURATION", command as "WORD" }
 
 fn complain(exit_code: u8, message: Str) -> u8 {
   io.print_error("settle: {message}")
@@ -22,6 +35,11 @@ fn watch() -> u8 {
     return complain(2, "settle.json: {e.message}")
   }
 
+  // The system releases the lock however this process ends, so it's never left stale.
+  _lock = io.lock(".settle.lock", 0s) catch io.Error { reason: :busy, .. } {
+    return complain(2, "another watcher is running in this folder")
+  }
+
   (_, received) =
     sockets.until_signal([:int, :term, :hup], processes.grace * 2, () => { watcher.run(setup) })
 
@@ -29,9 +47,44 @@ fn watch() -> u8 {
   0
 }
 
+fn wait(options: Wait) -> u8 {
+  claim before exec.replace(_, _) { client.wait returned Reply { outcome: :settled, .. } }
+
+  reply = client.wait(options.timeout)
+  match reply.outcome {
+    :settled => become(options.command)
+    :timed_out => {
+      client.explain("timed out before the site had settled and been quiet", reply)
+      124
+    }
+    else => {
+      client.explain("the site isn't settling", reply)
+      1
+    }
+  }
+}
+
+// The command takes this process's place, and so its terminal, its signals and its exit code.
+fn become(words: [Text]) -> u8 {
+  program = words.first() else return 0
+  cause =
+    exec.replace(exec.any_program(program, words[1..]), exec.Start { passes_inherited_fds: true })
+  complain(if cause is :missing { 127 } else { 126 }, "can't run {program}: {cause}")
+}
+
+fn status() -> u8 {
+  reply = client.status()
+  is_settled = reply.outcome == :settled
+  Console.print(if is_settled { "settled" } else { "not settled" })
+  for line in reply.lines { Console.print("  {line}") }
+  if is_settled { 0 } else { 1 }
+}
+
 fn run(action: Action) -> u8 {
   match action {
     :watch => watch()
+    :wait(options) => wait(options)
+    :status => status()
   }
 }
 

@@ -63,3 +63,70 @@ test "a bad or missing config is refused" {
       == CommandResult { exit_code: 2, stderr: "settle: \"settle.json\": no such file or folder\n" }
   })
 }
+
+test "commands that wait together are released once the last consumer has caught up" {
+  with_config(two_builders(), () => {
+    keeps_running("styles", build() + build(9s))
+    keeps_running("pages", build() + build(12s))
+    _ = start_command("watch")
+
+    // The site is settled when they ask, but styles is about to start.
+    scenarios.wait(9800ms)
+    waiting = [start_command("wait"), start_command("wait"), start_command("wait")]
+    scenarios.wait(3s)
+    waiting[2].signal(:kill)
+    expect run_command("status") == CommandResult {
+      exit_code: 1,
+      stdout: "not settled\n  styles is current\n"
+        + "  pages is behind: it hasn't begun a build since styles finished\n",
+    }
+
+    scenarios.wait(2500ms)
+    expect waiting[0].exit_code() is none and waiting[1].exit_code() is none
+    expect waiting[0].wait_for_exit(1s) == 0 and waiting[1].wait_for_exit(1s) == 0
+    expect run_command("status").exit_code == 0
+  })
+}
+
+test "a waiting command is told which builder failed, and isn't run" {
+  with_config(two_builders(), () => {
+    keeps_running("styles", build(last_line: "error: no such color"))
+    waiting = start_command("wait -- tests")
+    _ = start_command("watch")
+    expect waiting.wait_for_exit(2s) == 1 and start_count("tests") == 0
+    expect waiting.stderr().lines() == [
+      "settle: waiting",
+      "  styles is building",
+      "  pages is waiting for styles",
+      "settle: the site isn't settling",
+      "  styles failed: error: no such color",
+      "  pages is waiting for styles",
+    ]
+  })
+}
+
+test "a wait ends without a release at its timeout, or if the watcher goes away" {
+  with_config(two_builders(), () => {
+    keeps_running("styles", [])
+    watching = start_command("watch")
+    waiting = start_command("wait")
+    timed_out = run_command("wait --timeout 1s")
+    expect timed_out.exit_code == 124 and timed_out.stderr.contains("quiet\n  styles is building")
+    watching.signal(each(:kill, :term))
+    expect waiting.wait_for_exit(1s) == 2
+    expect waiting.stderr().ends_with("settle: the watcher stopped without answering\n")
+    expect run_command("wait").stderr.contains("is `settle watch` running in this folder?")
+  })
+}
+
+test "a folder has one watcher at a time" {
+  with_config(config_text([builder("styles")]), () => {
+    keeps_running("styles", build())
+    first = start_command("watch")
+    expect run_command("wait").exit_code == 0
+    expect run_command("watch").stderr == "settle: another watcher is running in this folder\n"
+    first.signal(:kill)
+    _ = start_command("watch")
+    expect run_command("wait").exit_code == 0 and start_count("styles") == 2
+  })
+}

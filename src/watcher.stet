@@ -1,16 +1,23 @@
 // The event loop of `settle watch`.
 import io
 import tasks
+import ./callers { CallerId, Callers }
 import ./config { Config }
 import ./processes { Event, Job, Processes }
+import ./protocol { Outcome, Reply, Request }
+import ./report
 import ./site { Site }
 
 // How often to look again while some period of time is running out.
 const tick = 20ms
 
+data Waiter { caller: CallerId, asked_at: MonotonicTime, timeout: Duration }
+
 type Watcher {
   site: Site,
   processes: Processes,
+  callers: Callers,
+  waiters: List<Waiter> = [],
   unprinted: Text = "",
   is_sweep_owed: Bool = true,
   announced_state: Int? = none,
@@ -18,7 +25,12 @@ type Watcher {
 
 // Runs the builders until the task is canceled.
 pub fn run(take setup: Config) {
-  var watcher = Watcher { site: Site(setup, Clock.monotonic()), processes: Processes() }
+  var watcher = Watcher {
+    site: Site(setup, Clock.monotonic()),
+    processes: Processes(),
+    callers: Callers.listen(),
+  }
+
   watcher.watch() catch e {
     watcher.processes.stop_all()
     if not tasks.is_canceled() { fail e }
@@ -35,15 +47,23 @@ fn Watcher.watch(edit self) {
     // Decisions are dated before the sweep, since that has all that was written up to then.
     now = Clock.monotonic()
     @sweep()
+    @take_requests(now)
+    @answer_waiters(now)
     @announce(now)
     @launch_builders()
-    tasks.limit_waits(@time_to_wait(now), () => @processes.wait())
+    tasks.limit_waits(@time_to_wait(now), () => {
+      tasks.cancel_when(() => @callers.wait(), () => @processes.wait())
+    })
   }
 }
 
 fn Watcher.time_to_wait(self, now: MonotonicTime) -> Duration {
   if @is_sweep_owed or not @unprinted.is_empty() { return 0s }
-  if @site.has_been_still_for(@site.config.quiet, now) { forever } else { tick }
+  if @waiters.is_empty() and @site.has_been_still_for(@site.config.quiet, now) {
+    forever
+  } else {
+    tick
+  }
 }
 
 fn Watcher.sweep(edit self) {
@@ -65,6 +85,53 @@ fn Watcher.handle(edit self, job: Job, event: Event, now: MonotonicTime) {
       @say("{@site.name(id)} {ending.describe()}")
     }
   }
+}
+
+fn Watcher.take_requests(edit self, now: MonotonicTime) {
+  while @callers.next() is some(event) {
+    match event {
+      :asked(caller, request) => @take_request(caller, request, now)
+      :left(caller) => @waiters.retain(waiter => waiter.caller != caller)
+    }
+  }
+}
+
+fn Watcher.take_request(edit self, caller: CallerId, request: Request, now: MonotonicTime) {
+  match request {
+    :status => {
+      outcome: Outcome = if @site.is_settled(now) { :settled } else { :unsettled }
+      @callers.reply(caller, Reply { outcome, lines: report.status(@site) })
+    }
+    :wait(timeout_ms) => {
+      timeout = timeout_ms.map(ms => Duration.from_ms(ms)) else forever
+      @waiters.push(Waiter { caller, asked_at: now, timeout })
+      lines = report.obstacles(@site)
+      if not lines.is_empty() { @callers.reply(caller, Reply { outcome: :waiting, lines }) }
+    }
+  }
+}
+
+fn Watcher.answer_waiters(edit self, now: MonotonicTime) {
+  for waiter in replace(edit @waiters, []) {
+    match waiter.answer(@site, now) {
+      some(reply) => @callers.reply(waiter.caller, reply)
+      none => @waiters.push(waiter)
+    }
+  }
+}
+
+// Returns none if the command has to go on waiting.
+fn Waiter.answer(self, state: Site, now: MonotonicTime) -> Reply? {
+  claim (result?.outcome == :settled) == (state.verdict(@asked_at, now) == :settled)
+
+  outcome: Outcome = match state.verdict(@asked_at, now) {
+    :settled => :settled
+    :stuck => :unsettled
+    :pending if now - @asked_at >= @timeout => :timed_out
+    :pending => return none
+  }
+
+  Reply { outcome, lines: report.obstacles(state) }
 }
 
 // A builder that was launched before its inputs were current would be stale from the outset.
