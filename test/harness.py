@@ -50,3 +50,15 @@ class Project:
 
     def say(self, name, *lines):
         os.write(self.pipes[name], "".join(line + "\n" for line in lines).encode())
+
+    def start(self, *arguments):
+        return subprocess.Popen([PROGRAM, *arguments], cwd=self.folder, text=True,
+                                stdout=subprocess.PIPE, stderr=subprocess.STDOUT)
+
+    def expect(self, arguments, code, text=""):
+        expect_end(self.start(*arguments), code, text)
+
+
+def expect_end(process, code, text=""):
+    output, _ = process.communicate(timeout=50)
+    assert process.returncode == code and text in output, (process.args, process.returncode, output)

@@ -1,0 +1,46 @@
+#!/usr/bin/env python3
+"""Waiting commands, with real pipes, sockets and signals."""
+import os
+import signal
+import socket
+import time
+from harness import Project, expect_end, until
+
+with Project({"styles": {}, "pages": {"inputs": ["styles"]}}, patience="1s") as project:
+    project.expect(["wait", "--", "sh", "-c", 'echo "[$1]"; exit 7', "-", "a  b"], 7, "[a  b]")
+    project.expect(["wait", "--", "no-such-program"], 127, "can't run no-such-program")
+
+    # Callers that talk nonsense, or never finish a request, don't hold up the others.
+    for request in [b"\xff nonsense\n", b'"stat']:
+        with socket.socket(socket.AF_UNIX) as caller:
+            caller.connect(os.path.relpath(project.path(".settle.socket")))
+            caller.sendall(request)
+            project.expect(["status"], 0, "pages is current")
+
+    # Many commands are held back together, and released together.
+    project.say("pages", "building")
+    until(lambda: "[pages] building" in project.read("log"))
+    waiting = [project.start("wait", "--", "sh", "-c", "echo >> ran") for _ in range(30)]
+    time.sleep(0.5)
+    assert project.read("ran") == ""
+    project.say("pages", "built")
+    for process in waiting:
+        expect_end(process, 0)
+    assert project.read("ran") == "\n" * 30
+
+    # A watcher that was suspended reads styles' pipe first, but mustn't trust that order.
+    project.watcher.send_signal(signal.SIGSTOP)
+    os.waitpid(project.watcher.pid, os.WUNTRACED)
+    project.say("pages", "building", "built")
+    project.say("styles", "building", "built")
+    project.expect(["wait", "--timeout", "100ms"], 2, "the watcher isn't answering")
+    project.watcher.send_signal(signal.SIGCONT)
+    project.expect(["wait", "--", "touch", "released"], 1, "pages is behind")
+    assert not os.path.exists(project.path("released"))
+
+# A builder is dead even if something that it started still has its pipe open.
+with Project({"styles": {"run": "sleep 60 & echo $$ > pid; echo built; cat"}}) as project:
+    project.expect(["wait"], 0)
+    os.kill(int(project.read("pid")), signal.SIGKILL)
+    until(lambda: "killed" in project.read("log"))
+    project.expect(["wait"], 1, "styles is dead: it was killed by signal 9")
