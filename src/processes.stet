@@ -16,7 +16,7 @@ const max_pipe_bytes = 1 << 20
 
 pub type Job = builder(BuilderId)
 
-pub type Event = said(Message, line: Text) | ended(Ending)
+pub type Event = said(Message, line: Text) | closed_output | ended(Ending)
 
 pub type Ending = exited(Int) | killed(Int) | not_started(reason: Text)
 
@@ -84,9 +84,23 @@ pub fn Processes.wait(self) {
 
   if targets.is_empty() {
     _ = tasks.sleep(forever)
-  } else if Exec.wait_for_any(targets) is :unknown {
-    _ = tasks.sleep(1ms)
+    return
   }
+
+  match Exec.wait_for_any(targets) {
+    :ready(indexes) => for index in indexes {
+      if targets[index] is :child(child) { dismiss_suspension(child) }
+    }
+    else => _ = tasks.sleep(1ms)
+  }
+}
+
+// A child that was suspended counts as ready until that news is collected, so the loop would spin.
+// If it has ended instead, that's left for the sweep.
+fn dismiss_suspension(child: exec.ChildId) {
+  Exec.defer_reaping(child, true)
+  _ = tasks.limit_waits(1ms, () => Exec.wait(child))
+  Exec.defer_reaping(child, false)
 }
 
 // Collects all that the children wrote before this call, and the endings of those that have ended.
@@ -94,13 +108,20 @@ pub fn Processes.sweep(edit self) -> Sweep {
   var found = Sweep { events: replace(edit @failed_starts, []) }
   for edit process in @running {
     // This is asked first, so that the read gets the child's last words.
-    process.has_ended = Exec.has_ended(process.child)
+    ending = process.reap()
+    was_open = process.output is not none
     items = process.reader.read(process.drain())
     found.add(process, items)
-    if process.has_ended {
+    if ending is not none { process.close_output() }
+    if was_open and process.output is none {
       last_items = process.reader.end_line()
       found.add(process, last_items)
-      found.events.push((process.job, :ended(process.reap())))
+      found.events.push((process.job, :closed_output))
+    }
+
+    if ending is some(how) {
+      process.has_ended = true
+      found.events.push((process.job, :ended(how)))
     }
   }
 
@@ -129,8 +150,9 @@ fn Process.close_output(edit self) {
   if @output.take() is some(output) { Net.close(output) }
 }
 
-fn Process.reap(edit self) -> Ending {
-  @close_output()
+// Returns none if the child hasn't ended.
+fn Process.reap(self) -> Ending? {
+  if not Exec.has_ended(@child) { return none }
   match tasks.uncanceled(forever, () => exec.wait_for_end(@child)) {
     :exited(code) => :exited(code)
     :killed(signal) => :killed(signal)

@@ -80,6 +80,8 @@ fn Watcher.sweep(edit self) {
 fn Watcher.handle(edit self, job: Job, event: Event, now: MonotonicTime) {
   match (job, event) {
     (:builder(id), :said(message, line)) => @site.hear(id, message, line, now)
+    // Even if it's still running, its next build would go unheard.
+    (:builder(id), :closed_output) => @site.mark_dead(id, "closed its output", now)
     (:builder(id), :ended(ending)) => {
       @site.mark_dead(id, ending.describe(), now)
       @say("{@site.name(id)} {ending.describe()}")

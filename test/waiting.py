@@ -44,3 +44,14 @@ with Project({"styles": {"run": "sleep 60 & echo $$ > pid; echo built; cat"}}) a
     os.kill(int(project.read("pid")), signal.SIGKILL)
     until(lambda: "killed" in project.read("log"))
     project.expect(["wait"], 1, "styles is dead: it was killed by signal 9")
+
+with Project({"styles": {"run": "echo built; exec sleep 60 > /dev/null 2>&1"}}) as project:
+    project.expect(["wait"], 1, "styles is dead: it closed its output")
+
+# A suspended builder doesn't make the watcher spin.
+with Project({"styles": {"run": "echo built; kill -STOP $$"}}) as project:
+    project.expect(["wait"], 0)
+    time.sleep(1)
+    with open(f"/proc/{project.watcher.pid}/stat") as stat:
+        cpu_seconds = sum(map(int, stat.read().split()[13:15])) / os.sysconf("SC_CLK_TCK")
+    assert cpu_seconds < 0.3, cpu_seconds
