@@ -7,10 +7,13 @@ import ./chatter { Patterns }
 
 pub data Builder { name: Text, command: Text, patterns: Patterns, inputs: List<BuilderId> }
 
+pub data FollowUp { name: Text, command: Text }
+
 pub data Config {
   builders: List<Builder>,  // Each comes after its inputs.
-  quiet: Duration,          // How long a builder may take to react to a change.
-  patience: Duration,       // How long one may stay behind before waiting commands are told.
+  follow_ups: List<FollowUp>,
+  quiet: Duration,     // How long a builder may take to react to a change.
+  patience: Duration,  // How long one may stay behind before waiting commands are told.
 }
 
 pub data Invalid { message: Text }
@@ -28,6 +31,7 @@ data BuilderEntry is Json {
 
 data File is Json {
   builders: Map<Text, BuilderEntry>,
+  follow_ups: Map<Text, Nonblank> = Map(),
   quiet: Text = "500ms",
   patience: Text = "5s",
 }
@@ -54,7 +58,9 @@ pub fn parse(source: [u8]) -> Config {
     })
   }
 
-  Config { builders, quiet, patience }
+  for name, _ in file.follow_ups { check_name(name) }
+  follow_ups = file.follow_ups.map((name, command) => FollowUp { name, command })
+  Config { builders, follow_ups, quiet, patience }
 }
 
 fn parse_duration(setting: Str, text: Str) -> Duration {

@@ -130,3 +130,35 @@ test "a folder has one watcher at a time" {
     expect run_command("wait").exit_code == 0 and start_count("styles") == 2
   })
 }
+
+const follow_ups = `"follow_ups": {"reload": "reload", "slow": "slow"},`
+
+test "each settled state runs a follow-up once, even if it fails or the success is repeated" {
+  with_config(config_text([builder("styles")], follow_ups), () => {
+    repeated: List<ScriptStep> = [:sleep(3s), :stdout("built\n")]
+    keeps_running("styles", build() + repeated + build(3s, "error") + build(3s))
+    Exec.register("sh", Script { code: 1 })
+    watching = start_command("watch")
+    expect run_command("wait").exit_code == 0 and run_command("wait").exit_code == 0
+    expect start_count("reload") == 1
+    scenarios.wait(9s)
+    expect start_count("reload") == 1
+    scenarios.wait(9s)
+    expect start_count("reload") == 2
+    expect watching.stdout().contains("settle: the follow-up reload exited with code 1\n")
+  })
+}
+
+test "a slow follow-up catches up with just the latest state, and holds up nothing else" {
+  with_config(config_text([builder("styles")], follow_ups), () => {
+    keeps_running("styles", build() + build(1s) + build(1s))
+    Exec.register("sh", Script {}, ["reload"])
+    Exec.register("sh", Script { steps: [:sleep(8s)] }, ["slow"])
+    _ = start_command("watch")
+    scenarios.wait(7s)
+    expect run_command("wait").exit_code == 0
+    expect start_count("reload") == 3 and start_count("slow") == 1
+    scenarios.wait(20s)
+    expect start_count("reload") == 3 and start_count("slow") == 2
+  })
+}

@@ -14,7 +14,7 @@ pub const grace = 3s
 // Linux's largest pipe. Reading this much gets all that was there, even if the writer never pauses.
 const max_pipe_bytes = 1 << 20
 
-pub type Job = builder(BuilderId)
+pub type Job = builder(BuilderId) | follow_up(index: Size)
 
 pub type Event = said(Message, line: Text) | closed_output | ended(Ending)
 
@@ -54,7 +54,7 @@ pub fn Processes.start(
 ) {
   options = exec.Start {
     // Some builders, such as esbuild and Tailwind, exit when their input ends.
-    input: :pipe,
+    input: if job is :builder(_) { :pipe } else { :discard },
     // One pipe keeps a child's messages in order, whichever stream it writes them to.
     output: :pipe,
     error: :same_as_output,

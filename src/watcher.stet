@@ -3,6 +3,7 @@ import io
 import tasks
 import ./callers { CallerId, Callers }
 import ./config { Config }
+import ./follow_up { FollowUp }
 import ./processes { Event, Job, Processes }
 import ./protocol { Outcome, Reply, Request }
 import ./report
@@ -17,6 +18,7 @@ type Watcher {
   site: Site,
   processes: Processes,
   callers: Callers,
+  follow_ups: List<FollowUp>,
   waiters: List<Waiter> = [],
   unprinted: Text = "",
   is_sweep_owed: Bool = true,
@@ -26,6 +28,7 @@ type Watcher {
 // Runs the builders until the task is canceled.
 pub fn run(take setup: Config) {
   var watcher = Watcher {
+    follow_ups: setup.follow_ups.map(_ => FollowUp()),
     site: Site(setup, Clock.monotonic()),
     processes: Processes(),
     callers: Callers.listen(),
@@ -50,6 +53,7 @@ fn Watcher.watch(edit self) {
     @take_requests(now)
     @answer_waiters(now)
     @announce(now)
+    @start_follow_ups(now)
     @launch_builders()
     tasks.limit_waits(@time_to_wait(now), () => {
       tasks.cancel_when(() => @callers.wait(), () => @processes.wait())
@@ -86,6 +90,11 @@ fn Watcher.handle(edit self, job: Job, event: Event, now: MonotonicTime) {
       @site.mark_dead(id, ending.describe(), now)
       @say("{@site.name(id)} {ending.describe()}")
     }
+    (:follow_up(index), :ended(ending)) => {
+      @follow_ups[index].end()
+      @say("the follow-up {@site.config.follow_ups[index].name} {ending.describe()}")
+    }
+    (:follow_up(_), :said(_, _) | :closed_output) => {}
   }
 }
 
@@ -143,6 +152,14 @@ fn Watcher.launch_builders(edit self) {
     @site.launch(id, Clock.monotonic())
     builder = @site.config.builders[id]
     @processes.start(:builder(id), builder.name, builder.command, builder.patterns)
+  }
+}
+
+fn Watcher.start_follow_ups(edit self, now: MonotonicTime) {
+  for index, declared in @site.config.follow_ups {
+    if @follow_ups[index].try_begin(@site, now) {
+      @processes.start(:follow_up(index), declared.name, declared.command)
+    }
   }
 }
 
