@@ -162,3 +162,18 @@ test "a slow follow-up catches up with just the latest state, and holds up nothi
     expect start_count("reload") == 3 and start_count("slow") == 2
   })
 }
+
+test "a waiting command is told who is retriggering whom, until they stop" {
+  with_config(two_builders(), () => {
+    keeps_running("styles", build() + List.filled(14, build(1200ms)).flat_map(steps => steps))
+    keeps_running("pages", build(100ms) + List.filled(14, build(1200ms)).flat_map(steps => steps))
+    _ = start_command("watch")
+    result = run_command("wait")
+    expect result.exit_code == 1
+    expect result.stderr.contains(
+      "styles seems to be endlessly retriggering pages: styles -> pages -> styles"
+    )
+    scenarios.wait(20s)
+    expect run_command("wait") == CommandResult {}
+  })
+}

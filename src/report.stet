@@ -1,19 +1,23 @@
 // Explains the state of the site in words.
 import ./board { BuilderId, Standing }
+import ./retriggers
 import ./site { Site }
 
 // An error may quote a whole minified file. The watcher's own output has all of it.
 const max_detail_bytes = 300
 
 // Returns a line for each builder.
-pub fn status(state: Site) -> List<Text> { lines(state, _ => true) }
+pub fn status(state: Site, now: MonotonicTime) -> List<Text> { lines(state, now, _ => true) }
 
 // Returns a line for each thing that's keeping the site from settling.
-pub fn obstacles(state: Site) -> List<Text> { lines(state, standing => standing != :current) }
+pub fn obstacles(state: Site, now: MonotonicTime) -> List<Text> {
+  lines(state, now, standing => standing != :current)
+}
 
-fn lines(state: Site, is_wanted: fn(Standing) -> Bool) -> List<Text> {
+fn lines(state: Site, now: MonotonicTime, is_wanted: fn(Standing) -> Bool) -> List<Text> {
   standings = state.board.standings()
   var found = List<Text>()
+  if state.retriggers.find_loop(now) is some(ids) { found.push(describe_loop(state, ids)) }
   for id, standing in standings {
     if is_wanted(standing) {
       found.push("{state.name(id)} {describe(state, id, standings)}")
@@ -42,6 +46,14 @@ fn describe(state: Site, id: BuilderId, standings: [Standing]) -> Text {
       "is behind: it hasn't begun a build since {names(state, newer)} finished{failure}"
     }
   }
+}
+
+fn describe_loop(state: Site, ids: [BuilderId]) -> Text {
+  first = state.name(ids[0])
+  second = if ids.get(1) is some(id) { state.name(id) } else { "itself" }
+  path = ids.map(id => state.name(id)).join(" -> ")
+  "{first} seems to be endlessly retriggering {second}: "
+    + "{path} -> {first}, for {retriggers.loop_builds} builds in a row"
 }
 
 fn names(state: Site, ids: [BuilderId]) -> Text { ids.map(id => state.name(id)).join(" and ") }

@@ -1,6 +1,7 @@
 // Adds time to the board, and decides what to tell a waiting command.
 import ./board { Board, BuilderId, Message, Standing }
 import ./config { Config }
+import ./retriggers { Retriggers }
 
 pub data Activity {
   changed_at: MonotonicTime,
@@ -11,13 +12,16 @@ pub type Site {
   pub readonly config: Config,
   pub readonly board: Board,
   pub readonly activities: List<Activity>,
+  pub readonly retriggers: Retriggers,
 }
 
 pub type Verdict = settled | pending | stuck
 
 pub fn Site.new(take setup: Config, now: MonotonicTime) -> Site {
+  inputs = setup.builders.map(builder => builder.inputs)
   Site {
-    board: Board.new(setup.builders.map(builder => builder.inputs)),
+    board: Board(inputs),
+    retriggers: Retriggers(inputs, setup.quiet),
     activities: List.filled(setup.builders.size, Activity { changed_at: now }),
     config: setup,
   }
@@ -33,12 +37,15 @@ pub fn Site.launch(edit self, id: BuilderId, now: MonotonicTime) {
 }
 
 pub fn Site.hear(edit self, id: BuilderId, message: Message, line: Str, now: MonotonicTime) {
-  if @board.hear(id, message) { @note_change(id, line, now) }
+  if not @board.hear(id, message) { return }
+  @note_change(id, line, now)
+  if message == :start { @retriggers.start(id, now) } else { @retriggers.finish(id, now) }
 }
 
 pub fn Site.mark_dead(edit self, id: BuilderId, reason: Str, now: MonotonicTime) {
   @board.mark_dead(id)
   @note_change(id, reason, now)
+  @retriggers.finish(id, now)
 }
 
 fn Site.note_change(edit self, id: BuilderId, detail: Str, now: MonotonicTime) {
@@ -70,6 +77,7 @@ pub fn Site.verdict(self, asked_at: MonotonicTime, now: MonotonicTime) -> Verdic
 
   if now - asked_at < @config.quiet { return :pending }
   if @is_settled(now) { return :settled }
+  if @retriggers.find_loop(now) is not none { return :stuck }
   for id, standing in @board.standings() {
     if @is_stuck(id, standing, now) { return :stuck }
   }

@@ -33,14 +33,14 @@ test "a release needs a quiet period after both the question and the last build"
   site.say(11s, pages, [:start, :success])
   expect site.verdict(at(10s), at(11499ms)) == :pending
   expect site.verdict(at(10s), at(11500ms)) == :settled
-  expect report.status(site) == ["styles is current", "pages is current"]
+  expect report.status(site, at(1m)) == ["styles is current", "pages is current"]
 }
 
 test "a long build isn't stuck" {
   var site = built_site()
   site.say(1s, styles, [:start])
   expect site.verdict(at(0s), at(9h)) == :pending
-  expect report.obstacles(site) == ["styles is building", "pages is waiting for styles"]
+  expect report.obstacles(site, at(1m)) == ["styles is building", "pages is waiting for styles"]
 }
 
 test "a builder that stays behind is stuck once patience runs out" {
@@ -48,7 +48,7 @@ test "a builder that stays behind is stuck once patience runs out" {
   site.say(1s, styles, [:start, :success])
   expect site.verdict(at(0s), at(5999ms)) == :pending
   expect site.verdict(at(0s), at(6s)) == :stuck
-  expect report.obstacles(site)
+  expect report.obstacles(site, at(1m))
     == ["pages is behind: it hasn't begun a build since styles finished"]
 }
 
@@ -59,7 +59,7 @@ test "a failure is reported by its first error, unless a fix may just have been 
   expect site.verdict(at(0s), at(1499ms)) == :pending
   expect site.verdict(at(0s), at(1500ms)) == :stuck
   expect site.verdict(at(9s), at(9499ms)) == :pending
-  expect report.obstacles(site) == ["pages failed: line of error"]
+  expect report.obstacles(site, at(1m)) == ["pages failed: line of error"]
 }
 
 test "a build that failed on half-written input gets time to try again" {
@@ -69,12 +69,13 @@ test "a build that failed on half-written input gets time to try again" {
   expect site.verdict(at(0s), at(20s)) == :pending
   site.say(20s, styles, [:success])
   expect site.verdict(at(0s), at(24s)) == :pending
-  expect report.obstacles(site)[0].ends_with("finished, and its last build failed: line of error")
+  expect report.obstacles(site, at(1m))[0]
+    .ends_with("finished, and its last build failed: line of error")
 }
 
 test "a dead builder is stuck even though its last build succeeded" {
   var site = built_site()
   site.mark_dead(pages, "exited with code 0", at(1s))
   expect site.verdict(at(0s), at(1s)) == :stuck
-  expect report.obstacles(site) == ["pages is dead: it exited with code 0"]
+  expect report.obstacles(site, at(1m)) == ["pages is dead: it exited with code 0"]
 }

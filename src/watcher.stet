@@ -111,12 +111,12 @@ fn Watcher.take_request(edit self, caller: CallerId, request: Request, now: Mono
   match request {
     :status => {
       outcome: Outcome = if @site.is_settled(now) { :settled } else { :unsettled }
-      @callers.reply(caller, Reply { outcome, lines: report.status(@site) })
+      @callers.reply(caller, Reply { outcome, lines: report.status(@site, now) })
     }
     :wait(timeout_ms) => {
       timeout = timeout_ms.map(ms => Duration.from_ms(ms)) else forever
       @waiters.push(Waiter { caller, asked_at: now, timeout })
-      lines = report.obstacles(@site)
+      lines = report.obstacles(@site, now)
       if not lines.is_empty() { @callers.reply(caller, Reply { outcome: :waiting, lines }) }
     }
   }
@@ -142,7 +142,7 @@ fn Waiter.answer(self, state: Site, now: MonotonicTime) -> Reply? {
     :pending => return none
   }
 
-  Reply { outcome, lines: report.obstacles(state) }
+  Reply { outcome, lines: report.obstacles(state, now) }
 }
 
 // A builder that was launched before its inputs were current would be stale from the outset.
