@@ -5,7 +5,13 @@ import time
 import ./board { BuilderId }
 import ./chatter { Patterns }
 
-pub data Builder { name: Text, command: Text, patterns: Patterns, inputs: List<BuilderId> }
+pub data Builder {
+  name: Text,
+  command: Text,
+  patterns: Patterns,
+  inputs: List<BuilderId>,
+  nudge: Text?,  // A command that makes it rebuild.
+}
 
 pub data FollowUp { name: Text, command: Text }
 
@@ -27,6 +33,7 @@ data BuilderEntry is Json {
   success: Messages,
   error: Messages,
   inputs: List<Text> = [],
+  nudge: Nonblank?,
 }
 
 data File is Json {
@@ -55,6 +62,7 @@ pub fn parse(source: [u8]) -> Config {
       command: entry.run,
       patterns: Patterns { start: entry.start, success: entry.success, error: entry.error },
       inputs: Set.of(entry.inputs).map(input => ids[input]),
+      nudge: entry.nudge,
     })
   }
 

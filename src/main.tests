@@ -177,3 +177,36 @@ test "a waiting command is told who is retriggering whom, until they stop" {
     expect run_command("wait") == CommandResult {}
   })
 }
+
+fn with_nudge() -> Text {
+  config_text([builder("pages", ["styles"], `"nudge": "touch",`), builder("styles")])
+}
+
+test "a builder that began too early is nudged, and its next build counts" {
+  with_config(with_nudge(), () => {
+    keeps_running("styles", build() + build(4s))
+    keeps_running("pages", build() + build(3500ms) + build(600ms))
+    Exec.register("sh", Script {}, ["touch"])
+    _ = start_command("watch")
+    scenarios.wait(6900ms)
+    waiting = start_command("wait")
+    expect start_count("touch") == 0
+    expect waiting.wait_for_exit(1600ms) is none and start_count("touch") == 1
+    expect waiting.wait_for_exit(200ms) == 0
+  })
+}
+
+test "a nudge that does nothing is tried once for each change, and freshens nothing" {
+  with_config(with_nudge(), () => {
+    keeps_running("styles", build() + build(4s) + build(20s))
+    keeps_running("pages", build())
+    Exec.register("sh", Script {}, ["touch"])
+    _ = start_command("watch")
+    scenarios.wait(6s)
+    result = run_command("wait")
+    expect result.exit_code == 1 and result.stderr.contains("settling\n  pages is behind")
+    expect start_count("touch") == 1
+    scenarios.wait(20s)
+    expect start_count("touch") == 2
+  })
+}

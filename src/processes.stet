@@ -14,7 +14,7 @@ pub const grace = 3s
 // Linux's largest pipe. Reading this much gets all that was there, even if the writer never pauses.
 const max_pipe_bytes = 1 << 20
 
-pub type Job = builder(BuilderId) | follow_up(index: Size)
+pub type Job = builder(BuilderId) | nudge(BuilderId) | follow_up(index: Size)
 
 pub type Event = said(Message, line: Text) | closed_output | ended(Ending)
 
@@ -43,6 +43,8 @@ pub data Sweep { events: List<(Job, Event)> = [], transcript: Text = "" }
 pub type Processes { running: List<Process> = [], failed_starts: List<(Job, Event)> = [] }
 
 pub fn Processes.new() -> Processes { Processes {} }
+
+pub fn Processes.has(self, job: Job) -> Bool { @running.any(process => process.job == job) }
 
 // If the command can't be started, the next sweep reports that as its ending.
 pub fn Processes.start(

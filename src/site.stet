@@ -6,6 +6,7 @@ import ./retriggers { Retriggers }
 pub data Activity {
   changed_at: MonotonicTime,
   detail: Text = "",  // The line that last changed the builder's phase, or how it died.
+  nudged_at: MonotonicTime = MonotonicTime.distant_past(),
 }
 
 pub type Site {
@@ -53,6 +54,16 @@ fn Site.note_change(edit self, id: BuilderId, detail: Str, now: MonotonicTime) {
   @activities[id].detail = detail
 }
 
+// Returns whether to run the builder's nudge now. It gets one for each change to its inputs, once
+// it has had time to react by itself.
+pub fn Site.try_nudge(edit self, id: BuilderId, standing: Standing, now: MonotonicTime) -> Bool {
+  is_due = standing == :behind
+    and @activities[id].nudged_at <= @inputs_changed_at(id)
+    and now - @behind_since(id) >= @config.quiet
+  if is_due { @activities[id].nudged_at = now }
+  is_due
+}
+
 // Whether every build is current, and any builder that was going to react has had time to.
 pub fn Site.is_settled(self, now: MonotonicTime) -> Bool {
   @board.is_settled() and @has_been_still_for(@config.quiet, now)
@@ -95,9 +106,10 @@ fn Site.is_stuck(self, id: BuilderId, standing: Standing, now: MonotonicTime) ->
   }
 }
 
-// When the builder could first have begun to catch up.
+// When the builder last had a reason or a chance to catch up.
 fn Site.behind_since(self, id: BuilderId) -> MonotonicTime {
-  max(@activities[id].changed_at, @inputs_changed_at(id))
+  activity = @activities[id]
+  max(max(activity.changed_at, activity.nudged_at), @inputs_changed_at(id))
 }
 
 fn Site.inputs_changed_at(self, id: BuilderId) -> MonotonicTime {

@@ -55,6 +55,7 @@ fn Watcher.watch(edit self) {
     @announce(now)
     @start_follow_ups(now)
     @launch_builders()
+    @nudge_builders(now)
     tasks.limit_waits(@time_to_wait(now), () => {
       tasks.cancel_when(() => @callers.wait(), () => @processes.wait())
     })
@@ -94,7 +95,8 @@ fn Watcher.handle(edit self, job: Job, event: Event, now: MonotonicTime) {
       @follow_ups[index].end()
       @say("the follow-up {@site.config.follow_ups[index].name} {ending.describe()}")
     }
-    (:follow_up(_), :said(_, _) | :closed_output) => {}
+    (:nudge(id), :ended(ending)) => @say("the nudge for {@site.name(id)} {ending.describe()}")
+    (:nudge(_) | :follow_up(_), :said(_, _) | :closed_output) => {}
   }
 }
 
@@ -152,6 +154,16 @@ fn Watcher.launch_builders(edit self) {
     @site.launch(id, Clock.monotonic())
     builder = @site.config.builders[id]
     @processes.start(:builder(id), builder.name, builder.command, builder.patterns)
+  }
+}
+
+fn Watcher.nudge_builders(edit self, now: MonotonicTime) {
+  for id, standing in @site.board.standings() {
+    command = @site.config.builders[id].nudge else continue
+    if not @processes.has(:nudge(id)) and @site.try_nudge(id, standing, now) {
+      @say("nudging {@site.name(id)}, which is behind")
+      @processes.start(:nudge(id), "nudge {@site.name(id)}", command)
+    }
   }
 }
 
