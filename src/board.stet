@@ -130,6 +130,13 @@ pub fn Board.mark_dead(edit self, id: BuilderId) {
   @builders[id].phase = :dead
 }
 
+// Call this when the builder is to be stopped and launched again.
+pub fn Board.reset(edit self, id: BuilderId) {
+  claim not @is_consistent()
+
+  @builders[id].phase = :unlaunched
+}
+
 // Many builders print "done" after their errors, so only a new start clears a failure.
 table is_news(phase: Phase, message: Message) -> Bool {
   :building or :succeeded | _      => true

@@ -18,6 +18,8 @@ pub fn status() -> Reply { ask(:status, 0s) }
 
 pub fn wait(timeout: Duration?) -> Reply { ask(:wait(timeout?.ms()), timeout else forever) }
 
+pub fn restart(name: Str) -> Reply { ask(:restart(name), 0s) }
+
 // Returns the final reply, which is due within `due`.
 fn ask(request: Request, due: Duration) -> Reply {
   connection = connect()

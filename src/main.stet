@@ -11,9 +11,10 @@ import ./watcher
 
 // Runs the builders in ./settle.json, and tells waiting commands when they have all finished.
 type Action =
-  | watch       // run the builders until interrupted
-  | wait(Wait)  // wait until everything has settled, and then run a command if one is given
-  | status      // say how each builder is doing
+  | watch                   // run the builders until interrupted
+  | wait(Wait)              // wait until everything has settled, and then run any command
+  | status                  // say how each builder is doing
+  | restart(builder: Text)  // start a builder again, stopping it first if it's running
 
 data Wait {
   timeout: Timeout?,    // give up after this long, such as 90s
@@ -80,11 +81,17 @@ fn status() -> u8 {
   if is_settled { 0 } else { 1 }
 }
 
+fn restart(name: Str) -> u8 {
+  if client.restart(name).outcome == :restarting { return 0 }
+  complain(2, "no builder is named {name}")
+}
+
 fn run(action: Action) -> u8 {
   match action {
     :watch => watch()
     :wait(options) => wait(options)
     :status => status()
+    :restart(name) => restart(name)
   }
 }
 

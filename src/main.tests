@@ -210,3 +210,29 @@ test "a nudge that does nothing is tried once for each change, and freshens noth
     expect start_count("touch") == 2
   })
 }
+
+test "a dead builder stays dead until it's restarted" {
+  with_config(config_text([builder("styles")]), () => {
+    Exec.register("sh", Script { steps: build() }, ["styles"])
+    _ = start_command("watch")
+    result = run_command("wait")
+    expect result.exit_code == 1 and result.stderr.contains("styles is dead: it exited with code 0")
+    keeps_running("styles", build())
+    expect run_command("restart styles") == CommandResult {}
+    expect run_command("wait").exit_code == 0 and start_count("styles") == 2
+    expect run_command("restart x")
+      == CommandResult { exit_code: 2, stderr: "settle: no builder is named x\n" }
+  })
+}
+
+test "what a builder says while it's being stopped doesn't count for its replacement" {
+  with_config(config_text([builder("styles")]), () => {
+    stubborn = Script { steps: build() + build(2s) + [:read_to_end], ignores_signals: true }
+    Exec.register("sh", stubborn, ["styles"])
+    _ = start_command("watch")
+    expect run_command("wait").exit_code == 0
+    keeps_running("styles", [])
+    expect run_command("restart styles").exit_code == 0
+    expect run_command("wait --timeout 10s").exit_code == 124 and start_count("styles") == 2
+  })
+}

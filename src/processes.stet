@@ -171,6 +171,14 @@ fn Sweep.add(edit self, process: Process, items: [chatter.Item]) {
   }
 }
 
+// Waits until the job's process is gone, if it has one. No sweep reports anything more from it.
+pub fn Processes.stop(edit self, job: Job) {
+  index = @running.find_where(each => each.job == job) else return
+  var process = @running.remove(index)
+  _ = exec.stop(process.child, :term, grace)
+  process.close_output()
+}
+
 // This works in a canceled task too.
 pub fn Processes.stop_all(edit self) {
   children = @running.map(process => process.child.id())

@@ -49,6 +49,12 @@ pub fn Site.mark_dead(edit self, id: BuilderId, reason: Str, now: MonotonicTime)
   @retriggers.finish(id, now)
 }
 
+pub fn Site.reset(edit self, id: BuilderId, now: MonotonicTime) {
+  @board.reset(id)
+  @note_change(id, "", now)
+  @retriggers.finish(id, now)
+}
+
 fn Site.note_change(edit self, id: BuilderId, detail: Str, now: MonotonicTime) {
   @activities[id].changed_at = now
   @activities[id].detail = detail

@@ -44,7 +44,8 @@ pub fn run(take setup: Config) {
 
 fn Watcher.watch(edit self) {
   while not tasks.is_canceled() {
-    // Printing may block for a long time, so it mustn't come between a sweep and what's decided.
+    // These may take a long time, so they mustn't come between a sweep and what's decided.
+    @stop_builders_to_restart()
     if not @unprinted.is_empty() { io.write_stdout(replace(edit @unprinted, "")) }
 
     // Decisions are dated before the sweep, since that has all that was written up to then.
@@ -121,6 +122,14 @@ fn Watcher.take_request(edit self, caller: CallerId, request: Request, now: Mono
       lines = report.obstacles(@site, now)
       if not lines.is_empty() { @callers.reply(caller, Reply { outcome: :waiting, lines }) }
     }
+    :restart(name) => {
+      id = @site.config.builders.find_where(builder => builder.name == name)
+        else return @callers.reply(caller, Reply { outcome: :no_such_builder })
+
+      @site.reset(id, now)
+      @say("restarting {name}")
+      @callers.reply(caller, Reply { outcome: :restarting })
+    }
   }
 }
 
@@ -147,10 +156,16 @@ fn Waiter.answer(self, state: Site, now: MonotonicTime) -> Reply? {
   Reply { outcome, lines: report.obstacles(state, now) }
 }
 
+fn Watcher.stop_builders_to_restart(edit self) {
+  for id, builder in @site.board.builders {
+    if builder.phase == :unlaunched { @processes.stop(:builder(id)) }
+  }
+}
+
 // A builder that was launched before its inputs were current would be stale from the outset.
 fn Watcher.launch_builders(edit self) {
   for id, standing in @site.board.standings() {
-    if standing != :ready { continue }
+    if standing != :ready or @processes.has(:builder(id)) { continue }
     @site.launch(id, Clock.monotonic())
     builder = @site.config.builders[id]
     @processes.start(:builder(id), builder.name, builder.command, builder.patterns)
