@@ -33,6 +33,7 @@ class Project:
     def __enter__(self):
         with open(self.path("log"), "w") as log:
             self.watcher = subprocess.Popen([PROGRAM, "watch"], cwd=self.folder, stdout=log)
+        until(lambda: os.path.exists(self.path(".settle.socket")))
         return self
 
     def __exit__(self, *_):
