@@ -163,6 +163,13 @@ pub fn Board.hear(edit self, id: BuilderId, message: Message) -> Bool {
     @builders[id].phase == :failed
   }
 
+  // Only a builder's own start can freshen it, and a success after a start is never ignored.
+  claim every other, builder in @builders { other == id or builder == old @builders[other] }
+  claim if message != :start { @builders[id].began_after == old @builders[id].began_after }
+  claim if old @builders[id].phase == :building and message == :success {
+    @builders[id].phase == :succeeded
+  }
+
   // A site that stays settled stays in the same state.
   claim if @is_consistent() { @builds_begun == old @builds_begun }
 
