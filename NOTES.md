@@ -3,10 +3,13 @@
 ## Open questions about the spec
 - **What if a builder never rebuilds after its input does?** That happens when the input's output
   didn't change, or when the builder noticed the new files before the input announced its success.
-  By the spec's rule it's stale, so it stays stale, and waiting commands are told so.
+  By the spec's rule it's stale, so it stays stale, and waiting commands are told so. The config may
+  give it a `nudge` to make it rebuild.
 - **May two builders consume each other's output?** Each would have to begin after the other had
   finished, so the site could never settle. Such a config is refused.
 - **Should a dead builder be started again?** The spec doesn't say. It isn't, unless the user asks.
+- **What about a builder that has no start message?** Nobody could tell that it's building, so the
+  config has to declare all three kinds.
 
 ## Rules that must always hold
 1. My command is never released while a builder is known to be building, stale, failed or dead.
@@ -16,3 +19,28 @@
 4. Once everything has settled, my command is released.
 5. If a builder is behind, broken or endlessly retriggering another, I'm told which one.
 6. No builder, and nothing that it started, outlives the watcher.
+
+## Other rules
+- A builder is launched once its inputs are current, and the launch counts as its first start. If it
+  doesn't build at launch, declare its "watching" line as a success.
+- A builder is dead once it exits, even with 0, or closes its output.
+- A line that matches several kinds is an error if it can be, or else a success. A start or an error
+  counts before its line has ended. A carriage return ends a line.
+- An error stands until the next start, and the first error line is the one that's reported.
+- A success belongs to the latest start, so a builder mustn't run two builds at once.
+- A second success with no start before it makes consumers stale, but isn't a new settled state.
+- `wait` takes at least `quiet`, so a shorter timeout always runs out. Without a timeout it waits for
+  as long as a build takes. A failure on inputs that have since changed counts as being behind.
+- A nudge runs once for each change to the inputs, after the builder has been behind for `quiet`.
+  `patience` then starts over.
+- A loop is reported once an unbroken chain of builds has come to the same builder 10 times. Who
+  set off whom is inferred from timing. A loop that lets the site settle each time around, as one
+  through a follow-up does, looks like a user's edits and isn't reported.
+- A follow-up never overlaps itself, isn't interrupted by a new build and isn't retried if it fails.
+  States that pass while it runs are skipped, apart from the latest.
+- Stopping a command sends SIGTERM, and SIGKILL 3 seconds later. Whatever a builder, a nudge or a
+  follow-up leaves running is killed when it ends.
+- The watcher prints output without colors or blank lines, and stops if its output is closed. It
+  reads the config once.
+- A command tries to reach the watcher for 2 seconds, and gives up on a reply that's 5 seconds late.
+  The two have to belong to the same user.

@@ -6,5 +6,6 @@ limits src/main.stet
   may edit .settle.lock
   may listen on ./.settle.socket
   may connect to ./.settle.socket
+  // The config and the command line choose what runs.
   may run anything
   only src/main, src/processes may use exec.any_program
