@@ -55,8 +55,8 @@ success, or see no change to rebuild for, and then it's behind until it builds a
 - Recording a start, an error, a death, a restart, or the success of a builder that another consumes
   never leaves the site settled. A success doesn't clear an error or freshen a stale build, and no
   message revives a dead builder.
-- The decision to run a follow-up is only made for a settled site, and never twice without a build
-  having begun in between.
+- The decision to run a follow-up is only made for a settled site, and never twice for the same
+  state, which is identified by the recorded number of builds.
 
 ## What's only tested
 Everything that feeds that record or acts on those decisions: reading the config, finding messages
