@@ -41,6 +41,10 @@ pub type Board {
     every input in builder.inputs { input < id }
   }
   claim every builder in @builders { builder.began_after <= @tick }
+  claim every builder in @builders { builder.finished_by <= @tick + 1 }
+
+  // The dates are only right if nothing but the end of a sweep moves the clock.
+  claim every method except [end_sweep] { @tick == old @tick }
 
 // `inputs` lists, for each builder, the builders whose output it consumes.
 pub fn Board.new(inputs: [List<BuilderId>]) -> Board {
@@ -111,6 +115,7 @@ pub fn Board.standings(self) -> List<Standing> {
 
 pub fn Board.end_sweep(edit self) {
   claim @builders == old @builders and @builds_begun == old @builds_begun
+  claim @tick == old @tick + 1
 
   @tick += 1
 }
@@ -170,6 +175,15 @@ pub fn Board.hear(edit self, id: BuilderId, message: Message) -> Bool {
     @builders[id].phase == :succeeded
   }
 
+  // A start is dated before the previous sweep, unless the builder was launched since then.
+  claim if result and message == :start {
+    @builders[id].began_after == max(old @builders[id].began_after, @tick - 1)
+  }
+
+  // A success is dated after this sweep, and nothing else changes that date.
+  claim @builders[id].finished_by
+    == if result and message == :success { @tick + 1 } else { old @builders[id].finished_by }
+
   // A site that stays settled stays in the same state.
   claim if @is_consistent() { @builds_begun == old @builds_begun }
 
@@ -192,4 +206,22 @@ pub fn Board.hear(edit self, id: BuilderId, message: Message) -> Bool {
   }
 
   true
+}
+
+// Nothing calls this. It's the proof, for any board, that a start which is read in the same sweep
+// as an input's success, or in the next, doesn't count as later. It may have been written first.
+pub fn close_start_stays_stale(
+  edit board: Board,
+  input: BuilderId,
+  consumer: BuilderId,
+  is_next_sweep: Bool,
+) -> Bool {
+  require consumer < board.builders.size and board.builders[consumer].inputs.has(input)
+  claim result
+
+  _ = board.hear(input, :success)
+  if is_next_sweep { board.end_sweep() }
+  _ = board.hear(consumer, :start)
+  _ = board.hear(consumer, :success)
+  not board.is_settled()
 }
