@@ -68,6 +68,14 @@ pub spec fn Board.is_consistent(self) -> Bool {
   }
 }
 
+// Whether the builders are as they were `earlier`, apart from this one's phase and dates.
+pub spec fn Board.has_changed_only(self, earlier: Board, id: BuilderId) -> Bool {
+  @builders.size == earlier.builders.size and every other, builder in @builders {
+    builder.inputs == earlier.builders[other].inputs
+      and (other == id or builder == earlier.builders[other])
+  }
+}
+
 pub fn Board.is_settled(self) -> Bool {
   claim result == @is_consistent()
 
@@ -123,6 +131,8 @@ pub fn Board.end_sweep(edit self) {
 // Call this between sweeps, just before the builder's process is started.
 pub fn Board.launch(edit self, id: BuilderId) {
   claim not @is_consistent()
+  claim @builders[id] == Builder { ..old @builders[id], phase: :building, began_after: @tick }
+  claim @has_changed_only(old self, id)
 
   @builders[id].phase = :building
   @builders[id].began_after = @tick
@@ -131,6 +141,8 @@ pub fn Board.launch(edit self, id: BuilderId) {
 
 pub fn Board.mark_dead(edit self, id: BuilderId) {
   claim @builders[id].phase == :dead and not @is_consistent()
+  claim @builders[id] == Builder { ..old @builders[id], phase: :dead }
+  claim @has_changed_only(old self, id)
 
   @builders[id].phase = :dead
 }
@@ -138,6 +150,8 @@ pub fn Board.mark_dead(edit self, id: BuilderId) {
 // Call this when the builder is to be stopped and launched again.
 pub fn Board.reset(edit self, id: BuilderId) {
   claim not @is_consistent()
+  claim @builders[id] == Builder { ..old @builders[id], phase: :unlaunched }
+  claim @has_changed_only(old self, id)
 
   @builders[id].phase = :unlaunched
 }
@@ -149,10 +163,24 @@ table is_news(phase: Phase, message: Message) -> Bool {
   _                       | _      => false
 }
 
+// A running builder is only ignored between an error and its next start.
+pub spec fn Builder.heeds(self, message: Message) -> Bool {
+  @phase != :unlaunched and @phase != :dead and (@phase != :failed or message == :start)
+}
+
+pub spec fn phase_after(message: Message) -> Phase {
+  match message {
+    :start => :building
+    :success => :succeeded
+    :error => :failed
+  }
+}
+
 // Records a message that was read in the sweep that's under way. Returns false if it's ignored.
 pub fn Board.hear(edit self, id: BuilderId, message: Message) -> Bool {
   require id < @builders.size
-  claim result or identical(self, old self)
+  claim result == (old @builders[id]).heeds(message)
+  claim if result { @builders[id].phase == phase_after(message) } else { identical(self, old self) }
 
   // A start or an error never leaves the site settled.
   claim if message != :success { not @is_consistent() }
@@ -169,7 +197,7 @@ pub fn Board.hear(edit self, id: BuilderId, message: Message) -> Bool {
   }
 
   // Only a builder's own start can freshen it, and a success after a start is never ignored.
-  claim every other, builder in @builders { other == id or builder == old @builders[other] }
+  claim @has_changed_only(old self, id)
   claim if message != :start { @builders[id].began_after == old @builders[id].began_after }
   claim if old @builders[id].phase == :building and message == :success {
     @builders[id].phase == :succeeded
