@@ -43,8 +43,25 @@ pub type Board {
   claim every builder in @builders { builder.began_after <= @tick }
   claim every builder in @builders { builder.finished_by <= @tick + 1 }
 
+  // No settled state has the count 0, which follow-ups take to mean that they haven't run yet.
+  claim @builds_begun >= 0
+  claim every builder in @builders {
+    if builder.phase is :building | :succeeded { @builds_begun > 0 }
+  }
+
   // The dates are only right if nothing but the end of a sweep moves the clock.
   claim every method except [end_sweep] { @tick == old @tick }
+
+  claim every method except [launch, hear] { @builds_begun == old @builds_begun }
+
+  // The count never falls. Until it rises, an idle board stays idle, and can't become settled. A
+  // settled board is idle, so once its state has ended, the next one has a higher count.
+  claim every method { @builds_begun >= old @builds_begun }
+  claim every method {
+    if @builds_begun == old @builds_begun and (old self).is_idle() {
+      @is_idle() and if @is_consistent() { (old self).is_consistent() }
+    }
+  }
 
 // `inputs` lists, for each builder, the builders whose output it consumes.
 pub fn Board.new(inputs: [List<BuilderId>]) -> Board {
@@ -66,6 +83,10 @@ pub spec fn Board.is_consistent(self) -> Bool {
     builder.phase == :succeeded
       and every input in builder.inputs { @builders[input].finished_by <= builder.began_after }
   }
+}
+
+spec fn Board.is_idle(self) -> Bool {
+  every builder in @builders { builder.phase != :building }
 }
 
 // Whether the builders are as they were `earlier`, apart from this one's phase and dates.
@@ -133,6 +154,7 @@ pub fn Board.launch(edit self, id: BuilderId) {
   claim not @is_consistent()
   claim @builders[id] == Builder { ..old @builders[id], phase: :building, began_after: @tick }
   claim @has_changed_only(old self, id)
+  claim @builds_begun == old @builds_begun + 1
 
   @builders[id].phase = :building
   @builders[id].began_after = @tick
@@ -212,7 +234,8 @@ pub fn Board.hear(edit self, id: BuilderId, message: Message) -> Bool {
   claim @builders[id].finished_by
     == if result and message == :success { @tick + 1 } else { old @builders[id].finished_by }
 
-  // A site that stays settled stays in the same state.
+  // Each start leads to a new state, and a site that stays settled stays in the same one.
+  claim @builds_begun == old @builds_begun + if result and message == :start { 1 } else { 0 }
   claim if @is_consistent() { @builds_begun == old @builds_begun }
 
   if not is_news(@builders[id].phase, message) { return false }

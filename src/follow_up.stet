@@ -10,8 +10,15 @@ pub type FollowUp {
   // No state is followed up twice.
   claim every state in @states_run { @states_run.count(each => each == state) == 1 }
   claim every state in @states_run { state <= @last_state }
+  claim every method except [try_begin] {
+    @last_state == old @last_state and @states_run == old @states_run
+  }
 
-pub fn FollowUp.new() -> FollowUp { FollowUp {} }
+pub fn FollowUp.new() -> FollowUp {
+  claim result.last_state == 0 and not result.is_running
+
+  FollowUp {}
+}
 
 // Returns whether to run the command now. Runs never overlap, so a state that comes and goes
 // during one gets no run of its own.
@@ -24,6 +31,10 @@ pub fn FollowUp.try_begin(edit self, state: Site, now: MonotonicTime) -> Bool {
   claim @states_run
     == if result { old @states_run + [state.board.builds_begun] } else { old @states_run }
 
+  // A run uses up just its own state, and a refusal uses up none.
+  claim @last_state == if result { state.board.builds_begun } else { old @last_state }
+  claim @is_running == (result or old @is_running)
+
   if @is_running or state.board.builds_begun <= @last_state or not state.is_settled(now) {
     return false
   }
@@ -34,4 +45,8 @@ pub fn FollowUp.try_begin(edit self, state: Site, now: MonotonicTime) -> Bool {
   true
 }
 
-pub fn FollowUp.end(edit self) { @is_running = false }
+pub fn FollowUp.end(edit self) {
+  claim not @is_running
+
+  @is_running = false
+}
