@@ -15,10 +15,18 @@ pub type Site {
   pub readonly activities: List<Activity>,
   pub readonly retriggers: Retriggers,
 }
+  // The board has every builder that the config declares, with the same inputs.
+  claim @board.builders.size == @config.builders.size
+    and @activities.size == @config.builders.size
+    and every id, builder in @board.builders { builder.inputs == @config.builders[id].inputs }
+  claim every method { identical(@config, old @config) }
 
 pub type Verdict = settled | pending | stuck
 
 pub fn Site.new(take setup: Config, now: MonotonicTime) -> Site {
+  claim identical(result.config, setup)
+  claim every builder in result.board.builders { builder.phase == :unlaunched }
+
   inputs = setup.builders.map(builder => builder.inputs)
   Site {
     board: Board(inputs),
@@ -30,26 +38,69 @@ pub fn Site.new(take setup: Config, now: MonotonicTime) -> Site {
 
 pub fn Site.name(self, id: BuilderId) -> Str { @config.builders[id].name }
 
-pub fn Site.end_sweep(edit self) { @board.end_sweep() }
+pub fn Site.end_sweep(edit self) {
+  claim @board.tick == old @board.tick + 1 and @board.builds_begun == old @board.builds_begun
+  claim @board.builders == old @board.builders and @activities == old @activities
+
+  @board.end_sweep()
+}
+
+// Whether the builder's quiet period began at `now`, and the others' are as they were `earlier`.
+spec fn Site.has_noted(
+  self,
+  earlier: Site,
+  id: BuilderId,
+  detail: Str,
+  now: MonotonicTime,
+) -> Bool {
+  @activities.size == earlier.activities.size and every other, activity in @activities {
+    if other == id {
+      activity.changed_at == now and activity.detail == detail
+    } else {
+      activity == earlier.activities[other]
+    }
+  }
+}
 
 pub fn Site.launch(edit self, id: BuilderId, now: MonotonicTime) {
+  claim @board == after_launch(old @board, id) and not @board.is_consistent()
+  claim @has_noted(old self, id, "", now)
+
   @board.launch(id)
   @note_change(id, "", now)
 }
 
 pub fn Site.hear(edit self, id: BuilderId, message: Message, line: Str, now: MonotonicTime) {
+  claim @board == after_message(old @board, id, message)
+  claim if (old @board.builders[id]).heeds(message) {
+    @has_noted(old self, id, line, now)
+  } else {
+    identical(self, old self)
+  }
+
+  // Whatever a builder says, nobody is released until the others have had time to react.
+  claim every asked_at: MonotonicTime, later: MonotonicTime {
+    if later - now < @config.quiet { @verdict(asked_at, later) != :settled }
+  }
+
   if not @board.hear(id, message) { return }
   @note_change(id, line, now)
   if message == :start { @retriggers.start(id, now) } else { @retriggers.finish(id, now) }
 }
 
 pub fn Site.mark_dead(edit self, id: BuilderId, reason: Str, now: MonotonicTime) {
+  claim @board == after_death(old @board, id) and not @board.is_consistent()
+  claim @has_noted(old self, id, reason, now)
+
   @board.mark_dead(id)
   @note_change(id, reason, now)
   @retriggers.finish(id, now)
 }
 
 pub fn Site.reset(edit self, id: BuilderId, now: MonotonicTime) {
+  claim @board == after_reset(old @board, id) and not @board.is_consistent()
+  claim @has_noted(old self, id, "", now)
+
   @board.reset(id)
   @note_change(id, "", now)
   @retriggers.finish(id, now)
@@ -63,6 +114,12 @@ fn Site.note_change(edit self, id: BuilderId, detail: Str, now: MonotonicTime) {
 // Returns whether to run the builder's nudge now. It gets one for each change to its inputs, once
 // it has had time to react by itself.
 pub fn Site.try_nudge(edit self, id: BuilderId, standing: Standing, now: MonotonicTime) -> Bool {
+  // A nudge freshens nothing, and cuts no quiet period short.
+  claim @board == old @board
+  claim every other, activity in @activities {
+    activity.changed_at == old @activities[other].changed_at
+  }
+
   is_due = standing == :behind
     and @activities[id].nudged_at <= @inputs_changed_at(id)
     and now - @behind_since(id) >= @config.quiet
@@ -72,6 +129,10 @@ pub fn Site.try_nudge(edit self, id: BuilderId, standing: Standing, now: Monoton
 
 // Whether every build is current, and any builder that was going to react has had time to.
 pub fn Site.is_settled(self, now: MonotonicTime) -> Bool {
+  claim result
+    == (@board.is_consistent()
+      and every activity in @activities { now - activity.changed_at >= @config.quiet })
+
   @board.is_settled() and @has_been_still_for(@config.quiet, now)
 }
 
@@ -121,4 +182,29 @@ fn Site.behind_since(self, id: BuilderId) -> MonotonicTime {
 fn Site.inputs_changed_at(self, id: BuilderId) -> MonotonicTime {
   times = @config.builders[id].inputs.map(input => @activities[input].changed_at)
   times.max() else MonotonicTime.distant_past()
+}
+
+// A claim can't call a method that edits the board, so the claims above use these.
+fn after_launch(before: Board, id: BuilderId) -> Board {
+  var changed = before
+  changed.launch(id)
+  changed
+}
+
+fn after_message(before: Board, id: BuilderId, message: Message) -> Board {
+  var changed = before
+  _ = changed.hear(id, message)
+  changed
+}
+
+fn after_death(before: Board, id: BuilderId) -> Board {
+  var changed = before
+  changed.mark_dead(id)
+  changed
+}
+
+fn after_reset(before: Board, id: BuilderId) -> Board {
+  var changed = before
+  changed.reset(id)
+  changed
 }
