@@ -25,7 +25,8 @@
   doesn't build at launch, declare its "watching" line as a success.
 - A builder is dead once it exits, even with 0, or closes its output.
 - A line that matches several kinds is an error if it can be, or else a success. A start or an error
-  counts before its line has ended. A carriage return ends a line.
+  counts before its line has ended, however long the line is, though a message that itself spans
+  more than 4 KB may only be found at the end. A carriage return ends a line.
 - An error stands until the next start, and the first error line is the one that's reported.
 - A success belongs to the latest start, so a builder mustn't run two builds at once.
 - A second success with no start before it makes consumers stale, but isn't a new settled state.

@@ -5,17 +5,19 @@ import ./board { Message }
 const bell: u8 = 7
 const escape: u8 = 27
 
-// An unfinished line is searched again with each chunk, so a longer one waits for its end.
-const max_early_search_bytes = 4096
+// Each search of an unfinished line goes back this far, to find a message that was cut in two.
+// Going back to the line's beginning would take quadratic time.
+const overlap_bytes = 4096
 
 pub data Patterns { start: List<Text> = [], success: List<Text> = [], error: List<Text> = [] }
 
 // If a line matches several kinds, it counts as the one that's least likely to settle the site.
 // A false start is the worst mistake, since it would clear an error or freshen a stale build.
-fn Patterns.classify(self, line: Str) -> Message? {
-  if has_match(@error, line) { return :error }
-  if has_match(@success, line) { return :success }
-  if has_match(@start, line) { return :start }
+// `earlier` is what the line counted as before it had this text.
+fn Patterns.classify(self, text: Str, earlier: Message?) -> Message? {
+  if earlier == :error or has_match(@error, text) { return :error }
+  if earlier == :success or has_match(@success, text) { return :success }
+  if earlier == :start or has_match(@start, text) { return :start }
   none
 }
 
@@ -25,10 +27,13 @@ fn has_match(patterns: [Text], line: Str) -> Bool {
 
 pub type Item = line(Text) | message(Message, line: Text)
 
-pub type Reader {
-  patterns: Patterns,
-  unfinished: List<u8> = [],
-  reported: Message? = none,  // What the unfinished line has already been reported as.
+pub type Reader { patterns: Patterns, unfinished: Line = Line {} }
+
+type Line {
+  visible: List<u8> = [],
+  escape_state: EscapeState = :plain,
+  searched_bytes: Size = 0,
+  kind: Message? = none,  // What it counts as so far. That's been reported, unless it's a success.
 }
 
 pub fn Reader.new(take patterns: Patterns) -> Reader { Reader { patterns } }
@@ -37,28 +42,38 @@ pub fn Reader.new(take patterns: Patterns) -> Reader { Reader { patterns } }
 pub fn Reader.read(edit self, chunk: [u8]) -> List<Item> {
   var items = List<Item>()
   for byte in chunk {
-    if byte is '\n' | '\r' { items.append(@end_line()) } else { @unfinished.push(byte) }
+    if byte is '\n' | '\r' { items.append(@end_line()) } else { @unfinished.add(byte) }
   }
 
-  // "Building..." may not get its newline until the build ends, so it counts at once. A success
-  // has to wait, since its line may go on to say "with errors".
-  if @unfinished.size <= max_early_search_bytes {
-    line = visible_text(@unfinished)
-    if @patterns.classify(line) is some(message) and message != :success and message != @reported {
-      items.push(:message(message, line))
-      @reported = message
-    }
+  if @search_unfinished() is some(message) {
+    items.push(:message(message, @unfinished.visible.utf8_lossy()))
   }
 
   items
 }
 
+// "Building..." may not get its newline until the build ends, so it counts at once. A success has
+// to wait, since its line may go on to say "with errors".
+fn Reader.search_unfinished(edit self) -> Message? {
+  edit line = @unfinished
+  if line.searched_bytes == line.visible.size { return none }
+
+  recent = line.visible[max(line.searched_bytes - overlap_bytes, 0)..].utf8_lossy()
+  line.searched_bytes = line.visible.size
+  earlier = line.kind
+  line.kind = @patterns.classify(recent, earlier)
+  if line.kind == earlier or line.kind == :success { none } else { line.kind }
+}
+
 pub fn Reader.end_line(edit self) -> List<Item> {
-  line = visible_text(replace(edit @unfinished, []))
-  reported = @reported.take()
+  ended = replace(edit @unfinished, Line {})
+  line = ended.visible.utf8_lossy()
   if line.is_blank() { return [] }
-  match @patterns.classify(line) {
-    some(message) if message != reported => [:line(line), :message(message, line)]
+  match @patterns.classify(line, ended.kind) {
+    some(message) if message == :success or message != ended.kind => [
+      :line(line),
+      :message(message, line),
+    ]
     else => [:line(line)]
   }
 }
@@ -66,14 +81,10 @@ pub fn Reader.end_line(edit self) -> List<Item> {
 type EscapeState = plain | after_escape | in_control_sequence | in_system_command
 
 // Leaves out colors, screen clearing, window titles and control characters other than tabs.
-fn visible_text(line: [u8]) -> Text {
-  var visible = List<u8>(), state = EscapeState.plain
-  for byte in line {
-    if state == :plain and (byte == '\t' or (byte >= ' ' and byte != 127)) { visible.push(byte) }
-    state = if byte == escape { :after_escape } else { next_state(state, byte) }
-  }
-
-  visible.utf8_lossy()
+fn Line.add(edit self, byte: u8) {
+  is_printable = byte == '\t' or (byte >= ' ' and byte != 127)
+  if @escape_state == :plain and is_printable { @visible.push(byte) }
+  @escape_state = if byte == escape { :after_escape } else { next_state(@escape_state, byte) }
 }
 
 table next_state(state: EscapeState, byte: u8) -> EscapeState {

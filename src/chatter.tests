@@ -38,10 +38,24 @@ test "a message is found at the end of a very long line" {
   expect messages(["x".repeat(70_000), "ERR", "OR\n"]) == [:error]
 }
 
+test "a start or an error counts before a very long line ends" {
+  filler = each("x", "\u{8}", "\u{1b}[K").repeat(each(4090, 4096, 70_000))
+  expect messages(["Building" + filler]) == [:start]
+  expect messages([filler, "Buil", "ding"]) == [:start]
+  expect messages(["ERROR" + filler]) == [:error]
+  expect messages(["Building", filler, "ERR", "OR", filler, "\n"]) == [:start, :error]
+}
+
+test "a message outranks one that's much later in its line" {
+  filler = "x".repeat(70_000)
+  expect messages(["ERROR", filler, "Building", "\n"]) == [:error]
+  expect messages(["done in 3ms", filler, "Building", "\n"]) == [:success]
+}
+
 test "escape sequences neither hide a message nor pass for one" {
   expect messages(["done \u{1b}[1;32min\u{1b}(B\u{1b}[m 3ms\n"]) == [:success]
   expect messages(["\u{1b}]0;Building\u{7}\n"]) == []
-  expect visible_text("\u{1b}c\u{1b}[2Ja\u{1b}]8;;file:///b\u{1b}\\b\u{8}") == "ab"
+  expect read_all(["\u{1b}c\u{1b}[2Ja\u{1b}]8;;file:///b\u{1b}\\b\u{8}\n"]) == [:line("ab")]
 }
 
 test "any bytes give the same lines, wherever they're split" (before: List<u8>, after: List<u8>) {
