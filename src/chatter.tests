@@ -10,10 +10,12 @@ fn read_all(chunks: [[u8]]) -> List<Item> {
   items
 }
 
+fn messages_in(items: [Item]) -> List<Message> {
+  items.filter_map(item => if item is :message(message, _) { message } else { none })
+}
+
 fn messages(chunks: [Str]) -> List<Message> {
-  read_all(chunks.map(chunk => chunk.bytes)).filter_map(item => {
-    if item is :message(message, _) { message } else { none }
-  })
+  messages_in(read_all(chunks.map(chunk => chunk.bytes)))
 }
 
 test "messages are found anywhere in a line" {
@@ -61,4 +63,91 @@ test "escape sequences neither hide a message nor pass for one" {
 test "any bytes give the same lines, wherever they're split" (before: List<u8>, after: List<u8>) {
   expect read_all([before, after, "\n"]).filter(item => item is :line(_))
     == read_all([before + after, "\n"]).filter(item => item is :line(_))
+}
+
+// Output is made of these, since random bytes hardly ever spell a message. A piece's message is
+// complete at its last byte.
+table Piece       | output: Str              | kind: Message? {
+  start           | "Building"               | :start
+  colored_start   | "Bui\u{1b}[1mlding"      | :start
+  success         | "done in 3½ms"           | :success
+  error           | "ERROR"                  | :error
+  noise           | "… "                     | none
+  title           | "\u{1b}]0;Building\u{7}" | none
+  newline         | "\n"                     | none
+  carriage_return | "\r"                     | none
+}
+
+fn output_of(pieces: [Piece]) -> Text { pieces.map(piece => piece.output).join("") }
+
+fn cut_at(bytes: [u8], cuts: [Int]) -> List<[u8]> {
+  var chunks = List<[u8]>(), from = 0
+  for cut in cuts.sorted() + [bytes.size] {
+    chunks.push(bytes[from..cut])
+    from = cut
+  }
+
+  chunks
+}
+
+fn messages_when_cut(pieces: [Piece], cuts: [Int]) -> List<Message> {
+  messages_in(read_all(cut_at(output_of(pieces), cuts)))
+}
+
+// What NOTES.md says should be heard. This never looks at the text.
+fn model_messages(pieces: [Piece], cuts: [Int]) -> List<Message> {
+  var heard = List<Message>(), in_line = List<Message>(), reported: Message? = none, at = 0
+  for piece in pieces {
+    kind = [Message.error, :success, :start].first_where(each => in_line.has(each))
+    ends_line = piece is :newline | :carriage_return
+    is_cut = cuts.any(cut => at <= cut < at + piece.output.size)
+    if kind is some(message)
+        and message != reported
+        and (ends_line or (is_cut and message != :success)) {
+      heard.push(message)
+      reported = message
+    }
+
+    if piece.kind is some(message) { in_line.push(message) }
+    if ends_line {
+      in_line.clear()
+      reported = none
+    }
+
+    at += piece.output.size
+  }
+
+  heard
+}
+
+test "lines with one message each give those messages, wherever they're split" (
+  lines: List<Piece>,
+  cuts: List<u16>,
+) {
+  pieces = lines.flat_map(piece => [Piece.noise, piece, :noise, :newline])
+  size = output_of(pieces).size
+  expected = lines.filter_map(piece => piece.kind)
+  expect messages_when_cut(pieces, cuts.map(cut => Int(cut) % (size + 1))) == expected
+  expect messages_when_cut(pieces, List.filled_by(size, at => at)) == expected
+}
+
+test "any four pieces give the model's messages, wherever they're split" {
+  pieces = [each(Piece.all), each(Piece.all), each(Piece.all), each(Piece.all), :newline]
+  for cut in 0..output_of(pieces).size {
+    expect messages_when_cut(pieces, [cut]) == model_messages(pieces, [cut])
+  }
+}
+
+test "output that's split many times gives the model's messages" (
+  first_pieces: List<Piece>,
+  places: List<u16>,
+) {
+  pieces = first_pieces + [:newline]
+  cuts = places.map(place => Int(place) % output_of(pieces).size)
+  split = messages_when_cut(pieces, cuts)
+  expect split == model_messages(pieces, cuts)
+
+  // Whatever the model says, a split never adds, loses or reorders a success or an error.
+  expect split.filter(message => message != :start)
+    == messages_when_cut(pieces, []).filter(message => message != :start)
 }
