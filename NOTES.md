@@ -1,6 +1,14 @@
 # Notes
 
 ## Open questions about the spec
+- **Is a line with a start message and then a success message one whole build, or just its end?**
+  "Building... done" may be either. It counts as a start too if it's read before its success
+  arrives, or builders that print each build on one line could never catch up. That start can't
+  freshen a build that was under way. But it does clear an error, and it does count as a new build
+  of an idle builder, so a success line that's merely written in pieces can cause a wrong release.
+- **Is a second start during a build a new build, or a progress display?** It's taken for a new
+  build, since many builders abandon one when a file changes. So a progress line that's declared as
+  a start can freshen a stale build.
 - **What if a builder never rebuilds after its input does?** That happens when the input's output
   didn't change, or when the builder noticed the new files before the input announced its success.
   By the spec's rule it's stale, so it stays stale, and waiting commands are told so. The config may
@@ -28,7 +36,8 @@
   counts before its line has ended, however long the line is, though a message that itself spans
   more than 4 KB may only be found at the end. A carriage return ends a line.
 - An error stands until the next start, and the first error line is the one that's reported.
-- A success belongs to the latest start, so a builder mustn't run two builds at once.
+- A success belongs to the latest start, so a builder mustn't run two builds at once. But if that
+  start is in the success's own line and a build was already under way, it belongs to that build.
 - A second success with no start before it makes consumers stale, but isn't a new settled state.
 - `wait` takes at least `quiet`, so a shorter timeout always runs out. Without a timeout it waits for
   as long as a build takes. A failure on inputs that have since changed counts as being behind.

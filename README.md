@@ -45,6 +45,9 @@ rights, so trust it as you would a Makefile.
 Give a `nudge` to a builder that has inputs. It may start a moment before its input announces a
 success, or see no change to rebuild for, and then it's behind until it builds again.
 
+Choose a `start` message that's printed once for each build, and isn't in a progress line or a
+success line. Otherwise a stale or failed build may pass for a new one (see NOTES.md).
+
 `settle` only knows what the builders say. Their output is a pipe, so one that buffers it needs
 `stdbuf -oL`, `PYTHONUNBUFFERED=1` or the like.
 

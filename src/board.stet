@@ -18,8 +18,9 @@ pub type Phase = unlaunched | building | succeeded | failed | dead
 pub data Builder {
   inputs: List<BuilderId>,
   phase: Phase = :unlaunched,
-  began_after: Int = 0,  // Its latest build began after this tick.
-  finished_by: Int = 0,  // Its latest successful build had finished by this tick.
+  began_after: Int = 0,         // Its latest build began after this tick.
+  surely_began_after: Int = 0,  // The same, even if its latest start message was a false one.
+  finished_by: Int = 0,         // Its latest successful build had finished by this tick.
 }
 
 pub type Standing =
@@ -40,7 +41,7 @@ pub type Board {
   claim every id, builder in @builders {
     every input in builder.inputs { input < id }
   }
-  claim every builder in @builders { builder.began_after <= @tick }
+  claim every builder in @builders { builder.surely_began_after <= builder.began_after <= @tick }
   claim every builder in @builders { builder.finished_by <= @tick + 1 }
 
   // No settled state has the count 0, which follow-ups take to mean that they haven't run yet.
@@ -152,12 +153,19 @@ pub fn Board.end_sweep(edit self) {
 // Call this between sweeps, just before the builder's process is started.
 pub fn Board.launch(edit self, id: BuilderId) {
   claim not @is_consistent()
-  claim @builders[id] == Builder { ..old @builders[id], phase: :building, began_after: @tick }
+  claim @builders[id] == Builder {
+    ..old @builders[id],
+    phase: :building,
+    began_after: @tick,
+    surely_began_after: @tick,
+  }
+
   claim @has_changed_only(old self, id)
   claim @builds_begun == old @builds_begun + 1
 
   @builders[id].phase = :building
   @builders[id].began_after = @tick
+  @builders[id].surely_began_after = @tick
   @builds_begun += 1
 }
 
@@ -230,6 +238,13 @@ pub fn Board.hear(edit self, id: BuilderId, message: Message) -> Bool {
     @builders[id].began_after == max(old @builders[id].began_after, @tick - 1)
   }
 
+  // The date of a build that was under way is kept, in case this start is a false one.
+  claim if result and message == :start {
+    was_building = old @builders[id].phase == :building
+    @builders[id].surely_began_after
+      == if was_building { old @builders[id].began_after } else { @builders[id].began_after }
+  }
+
   // A success is dated after this sweep, and nothing else changes that date.
   claim @builders[id].finished_by
     == if result and message == :success { @tick + 1 } else { old @builders[id].finished_by }
@@ -243,10 +258,16 @@ pub fn Board.hear(edit self, id: BuilderId, message: Message) -> Bool {
   edit builder = @builders[id]
   match message {
     :start => {
-      builder.phase = :building
-
       // A build can't have begun before its process was launched.
-      builder.began_after = max(builder.began_after, @tick - 1)
+      date = max(builder.began_after, @tick - 1)
+      builder.surely_began_after = if builder.phase == :building {
+        builder.began_after
+      } else {
+        date
+      }
+
+      builder.began_after = date
+      builder.phase = :building
       @builds_begun += 1
     }
     :success => {
@@ -257,6 +278,19 @@ pub fn Board.hear(edit self, id: BuilderId, message: Message) -> Bool {
   }
 
   true
+}
+
+// Call this if the builder's latest start may have been a false one. If a build was already under
+// way, the next success may be that build's, so it gets that build's date.
+pub fn Board.doubt_start(edit self, id: BuilderId) {
+  claim @builders[id]
+    == Builder { ..old @builders[id], began_after: old @builders[id].surely_began_after }
+  claim @has_changed_only(old self, id)
+
+  // Doubt never freshens a build.
+  claim @builders[id].began_after <= old @builders[id].began_after
+
+  @builders[id].began_after = @builders[id].surely_began_after
 }
 
 // Nothing calls this. It's the proof, for any board, that a start which is read in the same sweep

@@ -25,7 +25,10 @@ fn has_match(patterns: [Text], line: Str) -> Bool {
   patterns.any(pattern => glob.find_wildcard(pattern, line) is not none)
 }
 
-pub type Item = line(Text) | message(Message, line: Text)
+pub type Item =
+  | line(Text)
+  | message(Message, line: Text)
+  | start_in_doubt  // The latest start may only have been the beginning of a success's line.
 
 pub type Reader { patterns: Patterns, unfinished: Line = Line {} }
 
@@ -34,6 +37,7 @@ type Line {
   escape_state: EscapeState = :plain,
   searched_bytes: Size = 0,
   kind: Message? = none,  // What it counts as so far. That's been reported, unless it's a success.
+  was_start: Bool = false,
 }
 
 pub fn Reader.new(take patterns: Patterns) -> Reader { Reader { patterns } }
@@ -62,6 +66,7 @@ fn Reader.search_unfinished(edit self) -> Message? {
   line.searched_bytes = line.visible.size
   earlier = line.kind
   line.kind = @patterns.classify(recent, earlier)
+  if line.kind == :start { line.was_start = true }
   if line.kind == earlier or line.kind == :success { none } else { line.kind }
 }
 
@@ -70,6 +75,7 @@ pub fn Reader.end_line(edit self) -> List<Item> {
   line = ended.visible.utf8_lossy()
   if line.is_blank() { return [] }
   match @patterns.classify(line, ended.kind) {
+    some(:success) if ended.was_start => [:line(line), :start_in_doubt, :message(:success, line)]
     some(message) if message == :success or message != ended.kind => [
       :line(line),
       :message(message, line),

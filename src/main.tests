@@ -236,3 +236,34 @@ test "what a builder says while it's being stopped doesn't count for its replace
     expect run_command("wait --timeout 10s").exit_code == 124 and start_count("styles") == 2
   })
 }
+
+test "a success line that's split after a start message doesn't freshen a stale build" {
+  with_config(two_builders(), () => {
+    line = "building is built\n"
+    cut = each(0..line.size)
+    slow_build: List<ScriptStep> = [:sleep(1s), :stdout("building\n"), :sleep(3s)]
+    ending: List<ScriptStep> = [:stdout(line[..cut]), :sleep(100ms), :stdout(line[cut..])]
+    keeps_running("styles", build() + build(3s))
+    keeps_running("pages", build() + slow_build + ending)
+    _ = start_command("watch")
+    scenarios.wait(4s)
+    result = run_command("wait")
+    expect result.exit_code == 1 and result.stderr.contains("settling\n  pages is behind")
+  })
+}
+
+test "a builder that prints each build on one line can catch up, and recover from an error" {
+  with_config(two_builders(), () => {
+    one_line: List<ScriptStep> = [
+      :sleep(3s),
+      :stdout("building..."),
+      :sleep(1s),
+      :stdout(" built\n"),
+    ]
+    keeps_running("styles", build() + build(2s))
+    keeps_running("pages", build(0s, each("built", "error")) + one_line)
+    _ = start_command("watch")
+    scenarios.wait(3500ms)
+    expect run_command("wait").exit_code == 0
+  })
+}

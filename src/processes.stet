@@ -16,7 +16,7 @@ const max_pipe_bytes = 1 << 20
 
 pub type Job = builder(BuilderId) | nudge(BuilderId) | follow_up(index: Size)
 
-pub type Event = said(Message, line: Text) | closed_output | ended(Ending)
+pub type Event = said(Message, line: Text) | start_in_doubt | closed_output | ended(Ending)
 
 pub type Ending = exited(Int) | killed(Int) | not_started(reason: Text)
 
@@ -167,6 +167,7 @@ fn Sweep.add(edit self, process: Process, items: [chatter.Item]) {
     match item {
       :line(line) => @transcript.add("[{process.label}] {line}\n")
       :message(message, line) => @events.push((process.job, :said(message, line)))
+      :start_in_doubt => @events.push((process.job, :start_in_doubt))
     }
   }
 }

@@ -88,6 +88,12 @@ pub fn Site.hear(edit self, id: BuilderId, message: Message, line: Str, now: Mon
   if message == :start { @retriggers.start(id, now) } else { @retriggers.finish(id, now) }
 }
 
+pub fn Site.doubt_start(edit self, id: BuilderId) {
+  claim @board == after_doubt(old @board, id) and @activities == old @activities
+
+  @board.doubt_start(id)
+}
+
 pub fn Site.mark_dead(edit self, id: BuilderId, reason: Str, now: MonotonicTime) {
   claim @board == after_death(old @board, id) and not @board.is_consistent()
   claim @has_noted(old self, id, reason, now)
@@ -194,6 +200,12 @@ fn after_launch(before: Board, id: BuilderId) -> Board {
 fn after_message(before: Board, id: BuilderId, message: Message) -> Board {
   var changed = before
   _ = changed.hear(id, message)
+  changed
+}
+
+fn after_doubt(before: Board, id: BuilderId) -> Board {
+  var changed = before
+  changed.doubt_start(id)
   changed
 }
 

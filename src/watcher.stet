@@ -86,6 +86,7 @@ fn Watcher.sweep(edit self) {
 fn Watcher.handle(edit self, job: Job, event: Event, now: MonotonicTime) {
   match (job, event) {
     (:builder(id), :said(message, line)) => @site.hear(id, message, line, now)
+    (:builder(id), :start_in_doubt) => @site.doubt_start(id)
     // Even if it's still running, its next build would go unheard.
     (:builder(id), :closed_output) => @site.mark_dead(id, "closed its output", now)
     (:builder(id), :ended(ending)) => {
@@ -97,7 +98,7 @@ fn Watcher.handle(edit self, job: Job, event: Event, now: MonotonicTime) {
       @say("the follow-up {@site.config.follow_ups[index].name} {ending.describe()}")
     }
     (:nudge(id), :ended(ending)) => @say("the nudge for {@site.name(id)} {ending.describe()}")
-    (:nudge(_) | :follow_up(_), :said(_, _) | :closed_output) => {}
+    (:nudge(_) | :follow_up(_), :said(_, _) | :start_in_doubt | :closed_output) => {}
   }
 }
 
