@@ -3,11 +3,24 @@ import cli
 import exec
 import io
 import sockets
+import ./callers
 import ./client
 import ./config
 import ./processes
 import ./protocol { Reply }
+import ./site
 import ./watcher
+
+// Later code can't go around the functions whose claims say when these may happen.
+claim never uses exec.replace except [wait]
+
+claim never uses callers.Callers.reply except [
+  watcher.Watcher.take_request,
+  watcher.Watcher.answer_waiters,
+]
+
+claim never uses site.Site.end_sweep except [watcher.Watcher.sweep]
+claim never uses processes.Processes.sweep except [watcher.Watcher.sweep]
 
 // Runs the builders in ./settle.json, and tells waiting commands when they have all finished.
 type Action =

@@ -190,26 +190,26 @@ fn Site.inputs_changed_at(self, id: BuilderId) -> MonotonicTime {
   times.max() else MonotonicTime.distant_past()
 }
 
-// A claim can't call a method that edits the board, so the claims above use these.
+// A claim can't call a method that edits the board, so claims use these.
 fn after_launch(before: Board, id: BuilderId) -> Board {
   var changed = before
   changed.launch(id)
   changed
 }
 
-fn after_message(before: Board, id: BuilderId, message: Message) -> Board {
+pub fn after_message(before: Board, id: BuilderId, message: Message) -> Board {
   var changed = before
   _ = changed.hear(id, message)
   changed
 }
 
-fn after_doubt(before: Board, id: BuilderId) -> Board {
+pub fn after_doubt(before: Board, id: BuilderId) -> Board {
   var changed = before
   changed.doubt_start(id)
   changed
 }
 
-fn after_death(before: Board, id: BuilderId) -> Board {
+pub fn after_death(before: Board, id: BuilderId) -> Board {
   var changed = before
   changed.mark_dead(id)
   changed

@@ -43,6 +43,11 @@ pub fn run(take setup: Config) {
 }
 
 fn Watcher.watch(edit self) {
+  // Nothing is decided on news from before the watcher last stalled.
+  claim before Watcher.take_requests { has_swept_since_stalling() }
+  claim before Watcher.answer_waiters { has_swept_since_stalling() }
+  claim before Watcher.start_follow_ups { has_swept_since_stalling() }
+
   while not tasks.is_canceled() {
     // These may take a long time, so they mustn't come between a sweep and what's decided.
     @stop_builders_to_restart()
@@ -63,6 +68,12 @@ fn Watcher.watch(edit self) {
   }
 }
 
+spec fn has_swept_since_stalling() -> Bool {
+  Watcher.sweep returned _
+    and after Watcher.stop_builders_to_restart returned _ { Watcher.sweep returned _ }
+    and after io.write_stdout returned _ { Watcher.sweep returned _ }
+}
+
 fn Watcher.time_to_wait(self, now: MonotonicTime) -> Duration {
   if @is_sweep_owed or not @unprinted.is_empty() { return 0s }
   if @waiters.is_empty() and @site.has_been_still_for(@site.config.quiet, now) {
@@ -73,6 +84,12 @@ fn Watcher.time_to_wait(self, now: MonotonicTime) -> Duration {
 }
 
 fn Watcher.sweep(edit self) {
+  // The clock ticks once for each reading of the pipes, after all that it found has been recorded.
+  claim Processes.sweep.calls.size == 1 and @site.board.tick == old @site.board.tick + 1
+  claim before Site.end_sweep {
+    last Processes.sweep returned swept and Watcher.handle.calls.size == swept.events.size
+  }
+
   found = @processes.sweep()
   heard_at = Clock.monotonic()
   @unprinted.add(found.transcript)
@@ -84,6 +101,15 @@ fn Watcher.sweep(edit self) {
 }
 
 fn Watcher.handle(edit self, job: Job, event: Event, now: MonotonicTime) {
+  claim match (job, event) {
+    (:builder(id), :said(message, _)) =>
+      @site.board == site.after_message(old @site.board, id, message)
+    (:builder(id), :start_in_doubt) => @site.board == site.after_doubt(old @site.board, id)
+    (:builder(id), :closed_output | :ended(_)) =>
+      @site.board == site.after_death(old @site.board, id)
+    (:nudge(_) | :follow_up(_), _) => identical(@site, old @site)
+  }
+
   match (job, event) {
     (:builder(id), :said(message, line)) => @site.hear(id, message, line, now)
     (:builder(id), :start_in_doubt) => @site.doubt_start(id)
@@ -112,6 +138,16 @@ fn Watcher.take_requests(edit self, now: MonotonicTime) {
 }
 
 fn Watcher.take_request(edit self, caller: CallerId, request: Request, now: MonotonicTime) {
+  // A waiting command is never released here, before its quiet period.
+  claim before Callers.reply(_, to, sent) {
+    to == caller
+      and if sent.outcome == :settled { request == :status and (old @site).is_settled(now) }
+  }
+
+  claim if request is :wait(_) {
+    @waiters.last() is some(added) and added.caller == caller and added.asked_at == now
+  }
+
   match request {
     :status => {
       outcome: Outcome = if @site.is_settled(now) { :settled } else { :unsettled }
@@ -135,6 +171,15 @@ fn Watcher.take_request(edit self, caller: CallerId, request: Request, now: Mono
 }
 
 fn Watcher.answer_waiters(edit self, now: MonotonicTime) {
+  // A command is only sent its own answer, about this site at this time.
+  claim before Callers.reply(_, caller, sent) {
+    last Waiter.answer(asker, state, at) returned some(decided)
+      and asker.caller == caller
+      and decided == sent
+      and identical(state, old @site)
+      and at == now
+  }
+
   for waiter in replace(edit @waiters, []) {
     match waiter.answer(@site, now) {
       some(reply) => @callers.reply(waiter.caller, reply)
@@ -184,6 +229,17 @@ fn Watcher.nudge_builders(edit self, now: MonotonicTime) {
 }
 
 fn Watcher.start_follow_ups(edit self, now: MonotonicTime) {
+  claim before Processes.start {
+    (old @site).is_settled(now) and last FollowUp.try_begin returned true
+  }
+
+  // No decision starts two commands, and a command is started after each decision to run one.
+  claim before Processes.start {
+    after Processes.start returned _ { FollowUp.try_begin returned true }
+  }
+
+  claim after FollowUp.try_begin returned true { Processes.start called }
+
   for index, declared in @site.config.follow_ups {
     if @follow_ups[index].try_begin(@site, now) {
       @processes.start(:follow_up(index), declared.name, declared.command)
