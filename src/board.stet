@@ -119,11 +119,33 @@ spec fn Board.counts_as_current(self, builder: Builder, standings: [Standing]) -
   }
 }
 
+spec fn Board.is_true_of(
+  self,
+  builder: Builder,
+  standing: Standing,
+  standings: [Standing],
+) -> Bool {
+  has_inputs = every input in builder.inputs { standings[input] == :current }
+  is_fresh = every input in builder.inputs { @builders[input].finished_by <= builder.began_after }
+  match standing {
+    :current => builder.phase == :succeeded and has_inputs and is_fresh
+    :building => builder.phase == :building
+    :waiting => builder.phase != :building and builder.phase != :dead and not has_inputs
+    :ready => builder.phase == :unlaunched and has_inputs
+    :behind => (builder.phase is :succeeded | :failed) and has_inputs and not is_fresh
+    :failed => builder.phase == :failed and has_inputs and is_fresh
+    :dead => builder.phase == :dead
+  }
+}
+
 pub fn Board.standings(self) -> List<Standing> {
   claim result.size == @builders.size
   claim every id, standing in result {
     (standing == :current) == @counts_as_current(@builders[id], result)
   }
+
+  // No builder is blamed for what isn't true of it, or for what its inputs are holding up.
+  claim every id, standing in result { @is_true_of(@builders[id], standing, result) }
 
   var standings = List<Standing>()
   for builder in @builders {

@@ -159,6 +159,28 @@ pub fn Site.verdict(self, asked_at: MonotonicTime, now: MonotonicTime) -> Verdic
     if builder.phase != :succeeded { result != :settled }
   }
 
+  // Nobody is left waiting for a builder that's dead, or that has failed and stayed so.
+  claim if now - asked_at >= @config.quiet {
+    every id, standing in @board.standings() {
+      has_stayed = now - @activities[id].changed_at >= @config.quiet
+      if standing == :dead or (standing == :failed and has_stayed) { result == :stuck }
+    }
+  }
+
+  // Nor for one that's behind, once nothing has happened for as long as `patience`.
+  spec is_out_of_patience = every activity in @activities {
+    now - max(activity.changed_at, activity.nudged_at) >= @config.patience
+  }
+
+  claim if now - asked_at >= @config.quiet and is_out_of_patience {
+    if @board.standings().has(:behind) { result == :stuck }
+  }
+
+  // Nobody is turned away unless there's a loop or a builder to blame.
+  claim if result == :stuck and @retriggers.find_loop(now) is none {
+    @board.standings().any(standing => standing is :dead | :failed | :behind)
+  }
+
   if now - asked_at < @config.quiet { return :pending }
   if @is_settled(now) { return :settled }
   if @retriggers.find_loop(now) is not none { return :stuck }

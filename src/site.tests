@@ -79,3 +79,11 @@ test "a dead builder is stuck even though its last build succeeded" {
   expect site.verdict(at(0s), at(1s)) == :stuck
   expect report.obstacles(site, at(1m)) == ["pages is dead: it exited with code 0"]
 }
+
+test "a builder that keeps setting itself off is named" {
+  var site = built_site()
+  for build in 0..10 { site.say(1s + 100ms * build, styles, [:start, :success]) }
+  expect site.verdict(at(0s), at(2s)) == :stuck
+  expect report.obstacles(site, at(2s))[0]
+    == "styles seems to be endlessly retriggering itself: styles -> styles, for 10 builds in a row"
+}
