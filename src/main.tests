@@ -2,6 +2,7 @@
 import exec { Script, ScriptStep }
 import server/scenarios { CommandResult, HostProcess, run_command, start_command }
 import ./fixtures { builder, config_text }
+import ./model { History, Name, Step }
 
 with scenarios
 
@@ -266,4 +267,100 @@ test "a builder that prints each build on one line can catch up, and recover fro
     scenarios.wait(3500ms)
     expect run_command("wait").exit_code == 0
   })
+}
+
+// The builder succeeds at launch, and then plays its part in the steps, which are a second apart.
+fn script_for(name: Name, steps: [Step]) -> Script {
+  var script: List<ScriptStep> = [:stdout("built\n")]
+  for step in steps {
+    script.push(:sleep(1s))
+    if step.builder != name { continue }
+    script.push(match step.act {
+      :start => :stdout("building\n")
+      :success => :stdout("built\n")
+      :error => :stderr("error\n")
+      :whole_build => :stdout("building\nbuilt\n")
+      :exit => return Script { steps: script }
+    })
+  }
+
+  Script { steps: script + [:read_to_end] }
+}
+
+// Consumers are listed first, so that the config has to be put in order.
+fn config_for(history: History) -> Text {
+  builders = Name.all.reversed().map(each => {
+    builder(each.name, history.inputs(each).map(input => "{input.name}"))
+  })
+
+  config_text(builders, `"patience": "1h", "follow_ups": {"reload": "reload"},`)
+}
+
+fn expect_explanation(stderr: Str, history: History) {
+  lines = stderr.lines()
+  heading = lines.find_last_where(line => line.starts_with("settle:")) else panic("it says why")
+  reasons = lines[heading + 1..]
+  expect reasons.size == history.obstacles().size
+  for each in history.obstacles() {
+    expect reasons.any(line => line.starts_with("  {each.name} {history.condition(each)}"))
+  }
+}
+
+// Starts a waiting command just before each step, and compares what happens with the model.
+fn compare_with_model(edges: List<(Name, Name)>, steps: [Step]) {
+  var history = History { edges }
+  with_config(config_for(history), () => {
+    for each in Name.all { Exec.register("sh", script_for(each, steps), [each.name]) }
+    Exec.register("sh", Script {}, ["reload"])
+    _ = start_command("watch")
+    scenarios.wait(900ms)
+
+    var states = 1, has_built = false
+    for step in steps {
+      waiting = start_command("wait --timeout 800ms")
+      scenarios.wait(1s)
+      history.steps.push(step)
+      expect waiting.exit_code() == history.exit_code()
+
+      if step.act is :start | :whole_build { has_built = true }
+      if not history.obstacles().is_empty() {
+        expect_explanation(waiting.stderr(), history)
+      } else if has_built {
+        states += 1
+        has_built = false
+      }
+
+      expect start_count("reload") == states
+    }
+  })
+}
+
+const all_edges: List<(Name, Name)> = [(:styles, :icons), (:pages, :icons), (:pages, :styles)]
+
+// Random steps seldom settle a site, so the tests end with these.
+const rebuild_in_order: List<Step> = Name.all.map(name => Step { builder: name, act: :whole_build })
+
+type Steps = List<Step> where it.size <= 12
+
+test "releases, explanations and follow-ups agree with a plain model" (
+  has_edge: [Bool; 3],
+  steps: Steps,
+) {
+  var edges = List<(Name, Name)>()
+  for at, edge in all_edges {
+    if has_edge[at] { edges.push(edge) }
+  }
+
+  compare_with_model(edges, steps + rebuild_in_order)
+}
+
+test "a builder with two inputs has to begin after both have finished" {
+  (early, late) = each((Name.icons, Name.styles), (Name.styles, Name.icons))
+  steps: List<Step> = [
+    Step { builder: early, act: :whole_build },
+    Step { builder: :pages, act: :start },
+    Step { builder: late, act: :whole_build },
+    Step { builder: :pages, act: :success },
+  ]
+  compare_with_model([(:pages, :icons), (:pages, :styles)], steps + rebuild_in_order)
 }
