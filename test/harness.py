@@ -18,7 +18,8 @@ def until(condition):
 class Project:
     """A folder with a running watcher. A builder with no `run` copies a named pipe."""
 
-    def __init__(self, builders, **settings):
+    def __init__(self, builders, stdout=None, **settings):
+        self.stdout = stdout
         self.folder = tempfile.mkdtemp(dir=".")
         self.pipes = {}
         for name, builder in builders.items():
@@ -32,7 +33,8 @@ class Project:
 
     def __enter__(self):
         with open(self.path("log"), "w") as log:
-            self.watcher = subprocess.Popen([PROGRAM, "watch"], cwd=self.folder, stdout=log)
+            self.watcher = subprocess.Popen([PROGRAM, "watch"], cwd=self.folder,
+                                            stdout=self.stdout or log)
         until(lambda: os.path.exists(self.path(".settle.socket")))
         return self
 

@@ -2,18 +2,53 @@
 """However the watcher ends, no builder outlives it, and nor does anything that one started."""
 import os
 import signal
+import subprocess
 from harness import Project, until
 
-for ending in [signal.SIGTERM, signal.SIGKILL]:
+# The watcher would inherit these if whatever runs this script ignores them.
+signal.signal(signal.SIGINT, signal.SIG_DFL)
+signal.signal(signal.SIGHUP, signal.SIG_DFL)
+
+ESCAPE = "(setsid sleep 60 & echo $! >> pids)"
+
+
+def survivors(project):
+    return [pid for pid in project.read("pids").split() if os.path.exists(f"/proc/{pid}")]
+
+
+for ending in [signal.SIGTERM, signal.SIGINT, signal.SIGHUP, signal.SIGKILL]:
     builders = {
         "polite": {"run": "trap 'echo yes > cleaned; exit' TERM; sleep 60 & echo $! >> pids; wait"},
         "stubborn": {"run": "trap '' TERM; echo $$ >> pids; sleep 60"},
-        "escaping": {"run": "(setsid sleep 60 & echo $! >> pids); sleep 60"},
+        "escaping": {"run": f"{ESCAPE}; sleep 60"},
     }
     with Project(builders) as project:
-        until(lambda: len(project.read("pids").split()) == 3)
+        until(lambda: len(survivors(project)) == 3)
         project.watcher.send_signal(ending)
         assert project.watcher.wait(30) == -ending
-        until(lambda: not any(os.path.exists(f"/proc/{pid}") for pid in project.read("pids").split()))
-        if ending == signal.SIGTERM:
+        until(lambda: not survivors(project))
+        if ending != signal.SIGKILL:
             assert project.read("cleaned") == "yes\n"
+
+# Nor does what a follow-up or a nudge started.
+for ending in [signal.SIGTERM, signal.SIGKILL]:
+    builders = {"styles": {}, "pages": {"inputs": ["styles"], "nudge": f"{ESCAPE}; sleep 60"}}
+    with Project(builders, follow_ups={"serve": f"{ESCAPE}; sleep 60"}) as project:
+        until(lambda: len(survivors(project)) == 1)
+        project.say("styles", "building", "built")
+        until(lambda: len(survivors(project)) == 2)
+        project.watcher.send_signal(ending)
+        assert project.watcher.wait(30) == -ending
+        until(lambda: not survivors(project))
+
+# A restart leaves only the new builder's processes. Then the watcher's output closes, as with
+# `settle watch | head`.
+builders = {"styles": {"run": f"{ESCAPE}; while sleep 0.1; do echo noise; done"}}
+with Project(builders, stdout=subprocess.PIPE) as project:
+    until(lambda: len(survivors(project)) == 1)
+    [first] = survivors(project)
+    project.expect(["restart", "styles"], 0)
+    until(lambda: len(survivors(project)) == 1 and first not in survivors(project))
+    project.watcher.stdout.close()
+    assert project.watcher.wait(30) == 2
+    until(lambda: not survivors(project))
