@@ -238,6 +238,53 @@ test "what a builder says while it's being stopped doesn't count for its replace
   })
 }
 
+test "a builder that can't be started is dead, and a follow-up that can't isn't retried" {
+  with_config(config_text([builder("styles")], follow_ups), () => {
+    Exec.register("sh", Script { runnable: false })
+    _ = start_command("watch")
+    result = run_command("wait")
+    expect result.exit_code == 1
+      and result.stderr.contains("styles is dead: it couldn't be started")
+    keeps_running("styles", build() + build(5s))
+    expect run_command("restart styles").exit_code == 0
+    scenarios.wait(5s)
+    expect start_count("reload") == 1
+    scenarios.wait(5s)
+    expect start_count("reload") == 2
+  })
+}
+
+test "a restart holds up a waiting command, and makes the builder's consumers stale" {
+  with_config(two_builders(), () => {
+    keeps_running("styles", build())
+    keeps_running("pages", build())
+    _ = start_command("watch")
+    scenarios.wait(5s)
+    waiting = start_command("wait")
+    scenarios.wait(400ms)
+    expect run_command("restart styles").exit_code == 0
+    expect waiting.wait_for_exit(10s) == 1 and waiting.stderr().contains("pages is behind")
+  })
+}
+
+test "builds that happen while the watcher is stopping a builder aren't taken to be in order" {
+  builders = [builder("styles"), builder("pages", ["styles"]), builder("icons")]
+  with_config(config_text(builders), () => {
+    Exec.register("sh", Script { steps: build() + [:read_to_end], ignores_signals: true }, [
+      "icons",
+    ])
+
+    // Styles builds from 5s to 6s and pages from 5.5s, but nothing is read from 4s to 7s.
+    keeps_running("styles", build() + build(4s))
+    keeps_running("pages", build() + build(3500ms))
+    _ = start_command("watch")
+    scenarios.wait(4s)
+    expect run_command("restart icons").exit_code == 0
+    result = run_command("wait")
+    expect result.exit_code == 1 and result.stderr.contains("settling\n  pages is behind")
+  })
+}
+
 test "a success line that's split after a start message doesn't freshen a stale build" {
   with_config(two_builders(), () => {
     line = "building is built\n"
