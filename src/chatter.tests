@@ -48,6 +48,12 @@ test "a start or an error counts before a very long line ends" {
   expect messages(["Building", filler, "ERR", "OR", filler, "\n"]) == [:start, :error]
 }
 
+test "a start that spans 4 KB counts before its line ends, though it comes in pieces" {
+  var reader = Reader(Patterns { start: ["Building*files"] })
+  expect reader.read("noise " + "Building".pad_end(4096 - "files".size)) == []
+  expect messages_in(reader.read("files")) == [:start]
+}
+
 test "a message outranks one that's much later in its line" {
   filler = "x".repeat(70_000)
   expect messages(["ERROR", filler, "Building", "\n"]) == [:error]

@@ -1,5 +1,7 @@
 #!/usr/bin/env python3
 """Waiting commands, with real pipes, sockets and signals."""
+import contextlib
+import fcntl
 import os
 import signal
 import socket
@@ -16,6 +18,15 @@ with Project({"styles": {}, "pages": {"inputs": ["styles"]}}, patience="1s") as 
             caller.connect(os.path.relpath(project.path(".settle.socket")))
             caller.sendall(request)
             project.expect(["status"], 0, "pages is current")
+
+    # A request that arrives in pieces is answered.
+    with socket.socket(socket.AF_UNIX) as caller:
+        caller.settimeout(30)
+        caller.connect(os.path.relpath(project.path(".settle.socket")))
+        caller.sendall(b'"stat')
+        project.expect(["status"], 0)
+        caller.sendall(b'us"\n')
+        assert "pages is current" in caller.makefile().readline()
 
     # Many commands are held back together, and released together.
     project.say("pages", "building")
@@ -37,6 +48,22 @@ with Project({"styles": {}, "pages": {"inputs": ["styles"]}}, patience="1s") as 
     project.watcher.send_signal(signal.SIGCONT)
     project.expect(["wait", "--", "touch", "released"], 1, "pages is behind")
     assert not os.path.exists(project.path("released"))
+
+# A start at the back of a full pipe is found by the same sweep, or it would be dated too late.
+builders = {name: {"run": f"echo $$ > {name}; echo built; cat"} for name in ["styles", "pages"]}
+builders["pages"]["inputs"] = ["styles"]
+with Project(builders, patience="1s") as project:
+    project.expect(["wait"], 0)
+    project.watcher.send_signal(signal.SIGSTOP)
+    os.waitpid(project.watcher.pid, os.WUNTRACED)
+    with open(f"/proc/{int(project.read('pages'))}/fd/1", "wb") as pipe:
+        with contextlib.suppress(PermissionError):
+            fcntl.fcntl(pipe, fcntl.F_SETPIPE_SZ, 1 << 20)
+        pipe.write(b"building\nbuilt\n".rjust(fcntl.fcntl(pipe, fcntl.F_GETPIPE_SZ), b"\n"))
+    with open(f"/proc/{int(project.read('styles'))}/fd/1", "wb") as pipe:
+        pipe.write(b"building\nbuilt\n")
+    project.watcher.send_signal(signal.SIGCONT)
+    project.expect(["wait"], 1, "settling\n  pages is behind")
 
 # A builder is dead even if something that it started still has its pipe open.
 with Project({"styles": {"run": "sleep 60 & echo $$ > pid; echo built; cat"}}) as project:
