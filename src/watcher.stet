@@ -44,9 +44,9 @@ pub fn run(take setup: Config) {
 
 fn Watcher.watch(edit self) {
   // Nothing is decided on news from before the watcher last stalled.
-  claim before Watcher.take_requests { has_swept_since_stalling() }
-  claim before Watcher.answer_waiters { has_swept_since_stalling() }
-  claim before Watcher.start_follow_ups { has_swept_since_stalling() }
+  claim before Watcher.take_requests(_, at) { has_just_swept(at) }
+  claim before Watcher.answer_waiters(_, at) { has_just_swept(at) }
+  claim before Watcher.start_follow_ups(_, at) { has_just_swept(at) }
 
   while not tasks.is_canceled() {
     // These may take a long time, so they mustn't come between a sweep and what's decided.
@@ -54,8 +54,7 @@ fn Watcher.watch(edit self) {
     if not @unprinted.is_empty() { io.write_stdout(replace(edit @unprinted, "")) }
 
     // Decisions are dated before the sweep, since that has all that was written up to then.
-    now = Clock.monotonic()
-    @sweep()
+    now = @sweep()
     @take_requests(now)
     @answer_waiters(now)
     @announce(now)
@@ -68,8 +67,9 @@ fn Watcher.watch(edit self) {
   }
 }
 
-spec fn has_swept_since_stalling() -> Bool {
-  Watcher.sweep returned _
+spec fn has_just_swept(now: MonotonicTime) -> Bool {
+  last Watcher.sweep returned began_at
+    and began_at == now
     and after Watcher.stop_builders_to_restart returned _ { Watcher.sweep returned _ }
     and after io.write_stdout returned _ { Watcher.sweep returned _ }
 }
@@ -83,13 +83,21 @@ fn Watcher.time_to_wait(self, now: MonotonicTime) -> Duration {
   }
 }
 
-fn Watcher.sweep(edit self) {
+// Returns the time just before the pipes were read.
+fn Watcher.sweep(edit self) -> MonotonicTime {
+  claim Clock.monotonic.calls.first()?.result == result
+  claim before Processes.sweep { Clock.monotonic returned _ }
+
+  // If it found anything, the next sweep follows at once, so that a prompt start can count.
+  claim if Watcher.handle called { @time_to_wait(result) == 0s }
+
   // The clock ticks once for each reading of the pipes, after all that it found has been recorded.
   claim Processes.sweep.calls.size == 1 and @site.board.tick == old @site.board.tick + 1
   claim before Site.end_sweep {
     last Processes.sweep returned swept and Watcher.handle.calls.size == swept.events.size
   }
 
+  began_at = Clock.monotonic()
   found = @processes.sweep()
   heard_at = Clock.monotonic()
   @unprinted.add(found.transcript)
@@ -98,6 +106,7 @@ fn Watcher.sweep(edit self) {
 
   // A start only counts as later than a finish if a whole sweep came between them.
   @is_sweep_owed = not found.events.is_empty()
+  began_at
 }
 
 fn Watcher.handle(edit self, job: Job, event: Event, now: MonotonicTime) {
