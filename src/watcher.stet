@@ -200,6 +200,9 @@ fn Watcher.answer_waiters(edit self, now: MonotonicTime) {
 // Returns none if the command has to go on waiting.
 fn Waiter.answer(self, state: Site, now: MonotonicTime) -> Reply? {
   claim (result?.outcome == :settled) == (state.verdict(@asked_at, now) == :settled)
+  claim (result?.outcome == :unsettled) == (state.verdict(@asked_at, now) == :stuck)
+  claim (result is none)
+    == (state.verdict(@asked_at, now) == :pending and now - @asked_at < @timeout)
 
   outcome: Outcome = match state.verdict(@asked_at, now) {
     :settled => :settled
