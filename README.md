@@ -52,17 +52,39 @@ success line. Otherwise a stale or failed build may pass for a new one (see NOTE
 `stdbuf -oL`, `PYTHONUNBUFFERED=1` or the like.
 
 ## What's proved
+The proofs are about the watcher's record of what it has heard. They start once a message has been
+found in a builder's output, and stop where a reply is handed to the socket or a command is started.
 - A waiting command's answer is "settled" exactly when the record shows that every builder's latest
   build succeeded and began after its inputs' finished, and `quiet` has passed since both the
   question and the last change. `wait` runs its command only after that answer.
 - Recording a start, an error, a death, a restart, or the success of a builder that another consumes
   never leaves the site settled. A success doesn't clear an error or freshen a stale build, and no
-  message revives a dead builder.
-- The decision to run a follow-up is only made for a settled site, and never twice for the same
-  state, which is identified by the recorded number of builds.
+  message revives a dead builder. Nor does a nudge or a follow-up change which builds are current.
+- Recording a message, a launch, a death or a restart changes just that builder, and begins a new
+  quiet period. A message is only ignored if its builder is dead or not yet launched, or has failed
+  and not started again.
+- The pipes are read in sweeps. A start that's read in the same sweep as an input's success, or in
+  the next, doesn't count as later.
+- Once a settled state has ended, the next one has a higher number. A follow-up is due exactly when
+  the site is settled, the follow-up isn't running, and the number is higher than at its last run.
+  So it's never due twice for one state.
+- The record calls a builder behind, failed or dead only if it is. A command is turned away once
+  `quiet` has passed if one is dead, or has stayed failed on current inputs, and if one is behind
+  once nothing has happened for `patience`. Otherwise it's only turned away for a builder that's
+  behind, for a loop or at its timeout.
+- After the watcher has been held up by printing or by stopping a builder, it reads the pipes again
+  before it answers anyone or runs a follow-up.
 
 ## What's only tested
-Everything that feeds that record or acts on those decisions: reading the config, finding messages
-in the output, working out their order across pipes, the socket, and starting follow-ups. So are
-the explanations, finding loops, nudges, and that no process outlives the watcher. The tests in src/
-use simulated time and builders, and the scripts in test/ use real processes.
+- **What feeds the record:** reading the config, finding messages however the output is split, that
+  a sweep empties every pipe, and that events and requests are passed on in order, with their times.
+- **What acts on it:** the socket, that the watcher wakes up in time to answer, and that the
+  follow-up which is started is the one that was due.
+- **The rest:** the wording of explanations, finding loops, when nudges run, and that no process
+  outlives the watcher.
+
+The tests in src/ use simulated time and builders, and compare the whole program with a plain model
+on generated stories. The scripts in test/ use real processes.
+
+That builders come after their inputs, and that indexes and counts are in range, is checked at run
+time. A failed check would stop the watcher, and release nobody.
