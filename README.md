@@ -70,8 +70,8 @@ found in a builder's output, and stop where a reply is handed to the socket or a
   So it's never due twice for one state.
 - The record calls a builder behind, failed or dead only if it is. A command is turned away once
   `quiet` has passed if one is dead, or has stayed failed on current inputs, and if one is behind
-  once nothing has happened for `patience`. Otherwise it's only turned away for a builder that's
-  behind, for a loop or at its timeout.
+  once nothing has happened for `patience`. Before its timeout, it's only turned away if a builder
+  is behind, failed or dead, or a loop was found.
 - After the watcher has been held up by printing or by stopping a builder, it reads the pipes again
   before it answers anyone or runs a follow-up.
 
