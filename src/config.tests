@@ -37,3 +37,9 @@ test "times are checked" {
   expect problem(config_text([builder("a")], `"quiet": "5s",`))
     == "patience (5s) has to be longer than quiet (5s)"
 }
+
+test "an error message that could never be found is refused" {
+  message = each(`"FAILED\n"`, `"\u001b[31mFAILED"`)
+  expect problem(config_text([builder("a")]).replace(`"error"]`, "{message}]"))
+    .ends_with("can't have a line break, a color or another control character")
+}
