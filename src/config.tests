@@ -1,3 +1,6 @@
+import json
+import ./board { Message }
+import ./chatter
 import ./fixtures { builder, config_text }
 
 fn problem(source: Str) -> Text {
@@ -42,4 +45,30 @@ test "an error message that could never be found is refused" {
   message = each(`"FAILED\n"`, `"\u001b[31mFAILED"`)
   expect problem(config_text([builder("a")]).replace(`"error"]`, "{message}]"))
     .ends_with("can't have a line break, a color or another control character")
+}
+
+// Declares the text as a message, and has a builder print it.
+fn expect_accepted_if_heard(text: Str, kind: Message) {
+  pattern = text.replace(`\`, `\\`)
+  var patterns = Patterns {}
+  match kind {
+    :start => patterns.start.push(pattern)
+    :success => patterns.success.push(pattern)
+    :error => patterns.error.push(pattern)
+  }
+
+  var reader = chatter.Reader(patterns)
+  is_heard = reader.read("{text}\n").any(item => item is :message(_, _))
+  list = "\"{kind.name}\": ["
+  source = config_text([builder("a")]).replace(list, "{list}{json.quote(pattern)}, ")
+  expect (problem(source) == "no problem") == is_heard
+}
+
+test "a message is accepted exactly when a builder could be heard to say it" (text: Text) {
+  expect_accepted_if_heard(text, each(Message.all))
+}
+
+test "each of the first 256 characters is accepted in a message exactly if it could be heard" {
+  char = Char(u8(each(0..256)))
+  expect_accepted_if_heard(each("{char}", "{char}a", "a{char}b", "a{char}"), each(Message.all))
 }
