@@ -35,6 +35,8 @@
 - A line that matches several kinds is an error if it can be, or else a success. A start or an error
   counts before its line has ended, however long the line is, though a message that itself spans
   more than 4 KB may only be found at the end. A carriage return ends a line.
+- A config is refused if a message has a control character other than a tab, since it could never
+  be found.
 - An error stands until the next start, and the first error line is the one that's reported.
 - A success belongs to the latest start, so a builder mustn't run two builds at once. But if that
   start is in the success's own line and a build was already under way, it belongs to that build.

@@ -88,10 +88,12 @@ type EscapeState = plain | after_escape | in_control_sequence | in_system_comman
 
 // Leaves out colors, screen clearing, window titles and control characters other than tabs.
 fn Line.add(edit self, byte: u8) {
-  is_printable = byte == '\t' or (byte >= ' ' and byte != 127)
-  if @escape_state == :plain and is_printable { @visible.push(byte) }
+  if @escape_state == :plain and is_printable(byte) { @visible.push(byte) }
   @escape_state = if byte == escape { :after_escape } else { next_state(@escape_state, byte) }
 }
+
+// Messages are only looked for among these bytes.
+pub fn is_printable(byte: u8) -> Bool { byte == '\t' or (byte >= ' ' and byte != 127) }
 
 table next_state(state: EscapeState, byte: u8) -> EscapeState {
   :after_escape        | '['          => :in_control_sequence

@@ -25,7 +25,12 @@ pub data Config {
 pub data Invalid { message: Text }
 
 type Nonblank = Text where not it.is_blank(), "can't be blank"
-type Messages = List<Nonblank> where not it.is_empty(), "needs at least one message"
+
+type Pattern = Nonblank
+  where it.bytes.all(chatter.is_printable),
+    "can't have a line break, a color or another control character"
+
+type Messages = List<Pattern> where not it.is_empty(), "needs at least one message"
 
 data BuilderEntry is Json {
   run: Nonblank,
