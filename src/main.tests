@@ -316,6 +316,15 @@ test "a builder that prints each build on one line can catch up, and recover fro
   })
 }
 
+test "a start that's drawn over a success holds up a waiting command" {
+  with_config(config_text([builder("styles")]), () => {
+    redraw = each("\u{1b}c", "\u{1b}[2K\u{1b}[1G")
+    keeps_running("styles", [:stdout("built"), :sleep(1s), :stdout("{redraw}building\n")])
+    _ = start_command("watch")
+    expect run_command("wait --timeout 5s").exit_code == 124
+  })
+}
+
 // The builder succeeds at launch, and then plays its part in the steps, which are a second apart.
 fn script_for(name: Name, steps: [Step]) -> Script {
   var script: List<ScriptStep> = [:stdout("built\n")]
