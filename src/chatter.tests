@@ -157,3 +157,38 @@ test "output that's split many times gives the model's messages" (
   expect split.filter(message => message != :start)
     == messages_when_cut(pieces, []).filter(message => message != :start)
 }
+
+// Ways to draw over a line without a carriage return.
+table Redraw    | output: Str {
+  reset         | "\u{1b}c"
+  clear         | "\u{1b}[2J"
+  home          | "\u{1b}[H\u{1b}[K"
+  position      | "\u{1b}[3;1f"
+  first_column  | "\u{1b}[2K\u{1b}[1G"
+  left          | "\u{1b}[1000D"
+  up            | "\u{1b}[A"
+  previous_line | "\u{1b}[F"
+  restore       | "\u{1b}[u"
+  old_restore   | "\u{1b}8"
+  backspaces    | "\u{8}\u{8}\u{8}"
+}
+
+// Each piece is drawn over the one before.
+fn messages_when_redrawn(pieces: [Piece], redraw: Redraw, places: [u16]) -> List<Message> {
+  output = pieces.map(piece => piece.output).join(redraw.output)
+  messages_in(read_all(cut_at(output, places.map(place => Int(place) % (output.size + 1)))))
+}
+
+test "a builder whose screen says that it's building is never last heard to succeed" (
+  before: List<Piece>,
+  places: List<u16>,
+) {
+  heard = messages_when_redrawn(before + [:start, :newline], each(Redraw.all), places)
+  expect heard.last() is some(:start | :error)
+}
+
+// A second start could freshen a stale build.
+test "a start that's redrawn as a spinner counts once" (frames: u8, places: List<u16>) {
+  pieces = List.filled(Int(frames) + 1, Piece.start) + [:newline]
+  expect messages_when_redrawn(pieces, each(Redraw.all), places) == [:start]
+}
