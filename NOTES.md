@@ -34,7 +34,8 @@
 - A builder is dead once it exits, even with 0, or closes its output.
 - A line that matches several kinds is an error if it can be, or else a success. A start or an error
   counts before its line has ended, however long the line is, though a message that itself spans
-  more than 4 KB may only be found at the end. A carriage return ends a line.
+  more than 4 KB may only be found at the end. A carriage return ends a line. So does clearing the
+  screen or moving the cursor back, but only after a success, so such a spinner counts as one start.
 - A config is refused if a message has a control character other than a tab, since it could never
   be found.
 - An error stands until the next start, and the first error line is the one that's reported.

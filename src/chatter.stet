@@ -3,6 +3,7 @@ import glob
 import ./board { Message }
 
 const bell: u8 = 7
+const backspace: u8 = 8
 const escape: u8 = 27
 
 // Each search of an unfinished line goes back this far, to find a message that was cut in two.
@@ -36,6 +37,7 @@ type Line {
   visible: List<u8> = [],
   escape_state: EscapeState = :plain,
   searched_bytes: Size = 0,
+  overdrawn_bytes: Size = 0,  // How much of it there was when the cursor last went back.
   kind: Message? = none,  // What it counts as so far. That's been reported, unless it's a success.
   was_start: Bool = false,
 }
@@ -46,7 +48,13 @@ pub fn Reader.new(take patterns: Patterns) -> Reader { Reader { patterns } }
 pub fn Reader.read(edit self, chunk: [u8]) -> List<Item> {
   var items = List<Item>()
   for byte in chunk {
-    if byte is '\n' | '\r' { items.append(@end_line()) } else { @unfinished.add(byte) }
+    if byte is '\n' | '\r' {
+      items.append(@end_line())
+    } else if moves_back(@unfinished.escape_state, byte) {
+      items.append(@redraw())
+    } else {
+      @unfinished.add(byte)
+    }
   }
 
   if @search_unfinished() is some(message) {
@@ -54,6 +62,16 @@ pub fn Reader.read(edit self, chunk: [u8]) -> List<Item> {
   }
 
   items
+}
+
+// A success ends its line if it's drawn over, or it would outrank the start that replaces it. Any
+// other line goes on, so that the frames of a spinner count as one start.
+fn Reader.redraw(edit self) -> List<Item> {
+  edit line = @unfinished
+  frame = line.visible[line.overdrawn_bytes..].utf8_lossy()
+  line.overdrawn_bytes = line.visible.size
+  line.escape_state = :plain
+  if has_match(@patterns.success, frame) { @end_line() } else { [] }
 }
 
 // "Building..." may not get its newline until the build ends, so it counts at once. A success has
@@ -94,6 +112,14 @@ fn Line.add(edit self, byte: u8) {
 
 // Messages are only looked for among these bytes.
 pub fn is_printable(byte: u8) -> Bool { byte == '\t' or (byte >= ' ' and byte != 127) }
+
+// Whether the byte completes a code that clears the screen, or can move the cursor back or up.
+table moves_back(state: EscapeState, byte: u8) -> Bool {
+  :plain               | chatter.backspace => true
+  :after_escape        | '8' or 'c'        => true
+  :in_control_sequence | 'A' or 'D' or 'F'..='H' or 'J' or 'f' or 'u' => true
+  _                    | _                 => false
+}
 
 table next_state(state: EscapeState, byte: u8) -> EscapeState {
   :after_escape        | '['          => :in_control_sequence
