@@ -179,6 +179,18 @@ test "a waiting command is told who is retriggering whom, until they stop" {
   })
 }
 
+test "restarting a builder again and again isn't a loop" {
+  with_config(config_text([builder("styles")]), () => {
+    keeps_running("styles", build())
+    _ = start_command("watch")
+    for _ in 0..12 {
+      expect run_command("restart styles").exit_code == 0
+      expect run_command("wait").exit_code == 0
+      scenarios.wait(1m)
+    }
+  })
+}
+
 fn with_nudge() -> Text {
   config_text([builder("pages", ["styles"], `"nudge": "touch",`), builder("styles")])
 }

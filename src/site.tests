@@ -87,3 +87,21 @@ test "a builder that keeps setting itself off is named" {
   expect report.obstacles(site, at(2s))[0]
     == "styles seems to be endlessly retriggering itself: styles -> styles, for 10 builds in a row"
 }
+
+test "a loop that ended an hour ago doesn't turn a command away" {
+  var site = built_site()
+  for build in 0..21 { site.say(1s + 100ms * build, build % 2, [:start, :success]) }
+  site.say(1h, pages, [:start])
+  expect site.verdict(at(1h), at(1h + 1s)) == :pending
+}
+
+test "saves that keep failing aren't a loop, even if the consumer notices them first" {
+  var site = built_site()
+  for save in 1..=12 {
+    site.say(2s * save, pages, [:start])
+    site.say(2s * save, styles, [:start])
+    expect site.verdict(at(0s), at(2s * save)) == :pending
+    site.say(2s * save, styles, [:error])
+    site.say(2s * save, pages, [:success])
+  }
+}
