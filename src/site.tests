@@ -105,3 +105,48 @@ test "saves that keep failing aren't a loop, even if the consumer notices them f
     site.say(2s * save, pages, [:success])
   }
 }
+
+data Said { is_pages: Bool, message: Message }
+
+// Plays the messages 100 ms apart, and returns whether a loop was reported after any of them.
+fn Site.play(edit self, story: [Said], edit elapsed: Duration) -> Bool {
+  var has_looped = false
+  for said in story {
+    elapsed += 100ms
+    @say(elapsed, if said.is_pages { pages } else { styles }, [said.message])
+    if @retriggers.find_loop(at(elapsed)) is not none { has_looped = true }
+  }
+
+  has_looped
+}
+
+type FewMessages = List<Said> where it.size <= 9
+
+// What comes between one story and the next.
+type Interlude = answer | restart_styles | restart_pages
+
+test "what came before a rest or a restart never makes a few builds look like a loop" (
+  earlier: FewMessages,
+  later: FewMessages,
+) {
+  var site = built_site(), elapsed = 0s
+  interlude = each(Interlude.all)
+  _ = site.play(List.filled(12, earlier).flat_map(story => story), edit elapsed)
+  for _ in 0..12 {
+    if interlude == :answer {
+      // Any builds end, and then nothing happens until a waiting command has had its answer.
+      for id in 0..2 {
+        if site.board.builders[id].phase == :building { site.say(elapsed, id, [:success]) }
+      }
+
+      asked_at = at(elapsed)
+      while site.verdict(asked_at, at(elapsed)) == :pending { elapsed += 100ms }
+    } else {
+      id = if interlude == :restart_pages { pages } else { styles }
+      site.reset(id, at(elapsed))
+      site.launch(id, at(elapsed))
+    }
+
+    expect not site.play(later, edit elapsed)
+  }
+}
