@@ -47,7 +47,8 @@
 - A nudge runs once for each change to the inputs, after the builder has been behind for `quiet`.
   `patience` then starts over.
 - A loop is reported once an unbroken chain of builds has come to the same builder 10 times. Who
-  set off whom is inferred from timing. A loop that lets the site settle each time around, as one
+  set off whom is inferred from timing. Any restart breaks every chain, and so does a pause in which
+  waiting commands get their answer. So a loop that lets the site settle each time around, as one
   through a follow-up does, looks like a user's edits and isn't reported.
 - A follow-up never overlaps itself, isn't interrupted by a new build and isn't retried if it fails.
   States that pass while it runs are skipped, apart from the latest.

@@ -45,6 +45,11 @@ pub fn Retriggers.finish(edit self, id: BuilderId, now: MonotonicTime) {
   @note_speaker(id, now)
 }
 
+// No later build is counted as following from an earlier one.
+pub fn Retriggers.break_chains(edit self) {
+  for edit record in @records { record.chain.clear() }
+}
+
 fn Retriggers.note_speaker(edit self, id: BuilderId, now: MonotonicTime) {
   @records[id].heard_at = now
   for consumer, inputs in @inputs {

@@ -83,7 +83,9 @@ pub fn Site.hear(edit self, id: BuilderId, message: Message, line: Str, now: Mon
     if later - now < @config.quiet { @verdict(asked_at, later) != :settled }
   }
 
+  was_at_rest = @is_at_rest(now)
   if not @board.hear(id, message) { return }
+  if was_at_rest { @retriggers.break_chains() }
   @note_change(id, line, now)
   if message == :start { @retriggers.start(id, now) } else { @retriggers.finish(id, now) }
 }
@@ -98,6 +100,7 @@ pub fn Site.mark_dead(edit self, id: BuilderId, reason: Str, now: MonotonicTime)
   claim @board == after_death(old @board, id) and not @board.is_consistent()
   claim @has_noted(old self, id, reason, now)
 
+  if @is_at_rest(now) { @retriggers.break_chains() }
   @board.mark_dead(id)
   @note_change(id, reason, now)
   @retriggers.finish(id, now)
@@ -110,6 +113,7 @@ pub fn Site.reset(edit self, id: BuilderId, now: MonotonicTime) {
   @board.reset(id)
   @note_change(id, "", now)
   @retriggers.finish(id, now)
+  @retriggers.break_chains()
 }
 
 fn Site.note_change(edit self, id: BuilderId, detail: Str, now: MonotonicTime) {
@@ -189,6 +193,14 @@ pub fn Site.verdict(self, asked_at: MonotonicTime, now: MonotonicTime) -> Verdic
   }
 
   :pending
+}
+
+// Whether nothing is going on, and every waiting command has had its answer. What comes next is
+// taken for the user's doing, and if it isn't, nobody was kept waiting for it.
+fn Site.is_at_rest(self, now: MonotonicTime) -> Bool {
+  @has_been_still_for(@config.quiet, now)
+    and @board.builders.all(builder => builder.phase != :building)
+    and @verdict(MonotonicTime.distant_past(), now) != :pending
 }
 
 // Whether the builder is unlikely to become current without the user's help.
