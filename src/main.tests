@@ -224,6 +224,21 @@ test "a nudge that does nothing is tried once for each change, and freshens noth
   })
 }
 
+test "a loop that's kept going by a nudge is reported" {
+  with_config(with_nudge(), () => {
+    // Both watch the file that the nudge touches, so pages begins too early each time.
+    rebuilds = List.filled(14, build(700ms)).flat_map(steps => steps)
+    keeps_running("styles", build() + build(4s) + rebuilds)
+    keeps_running("pages", build() + build(3100ms) + rebuilds)
+    Exec.register("sh", Script {}, ["touch"])
+    _ = start_command("watch")
+    scenarios.wait(5s)
+    result = run_command("wait --timeout 24s")
+    expect result.exit_code == 1
+    expect result.stderr.contains("styles seems to be endlessly retriggering pages")
+  })
+}
+
 test "a dead builder stays dead until it's restarted" {
   with_config(config_text([builder("styles")]), () => {
     Exec.register("sh", Script { steps: build() }, ["styles"])
