@@ -1,0 +1,99 @@
+// Toy builders that react to each other and to nudges, wired up in any way.
+import ./board { BuilderId, Message }
+import ./config
+import ./fixtures { builder, config_text }
+import ./site { Site }
+
+// Time moves in steps of this length. A toy notices a change within `quiet`, which is five of them.
+const step = 100ms
+
+type Delay = Int where 1 <= it <= 4
+type Length = Int where 1 <= it <= 15
+
+data Habits {
+  consumes: [Bool; 3],        // Which of the builders before it are declared as its inputs.
+  watches_output: [Bool; 3],  // Whose builds set it off.
+  watches_nudge: [Bool; 3],   // Whose nudges set it off.
+  has_nudge: Bool,
+  abandons_builds: Bool,  // Otherwise it finishes one before it starts the next.
+  delay: Delay,
+  length: Length,
+}
+
+data Toy { habits: Habits, starts_at: Int? = none, ends_at: Int? = none }
+
+type World { site: Site, toys: List<Toy>, began_at: MonotonicTime, steps: Int = 0 }
+
+// Everything has been built in order.
+fn World.new(all_habits: [Habits]) -> World {
+  var builders = List<Text>()
+  for id, habits in all_habits {
+    inputs = List.filled_by(id, input => input).filter(input => habits.consumes[input])
+    builders.push(builder("b{id}", inputs.map(input => "b{input}")))
+  }
+
+  began_at = Clock.monotonic()
+  var world = World {
+    site: Site(config.parse(config_text(builders)), began_at),
+    toys: all_habits.map(habits => Toy { habits }),
+    began_at,
+  }
+
+  for id in 0..all_habits.size {
+    expect world.site.name(id) == "b{id}"
+    world.site.launch(id, began_at)
+    world.say(id, :success)
+    world.site.end_sweep()
+  }
+
+  world
+}
+
+fn World.now(self) -> MonotonicTime { @began_at + step * @steps }
+
+fn World.say(edit self, id: BuilderId, message: Message) { @site.hear(id, message, "", @now()) }
+
+fn World.set_off(edit self, is_watching: fn(Habits) -> Bool) {
+  for edit toy in @toys {
+    if is_watching(toy.habits) and toy.starts_at is none {
+      toy.starts_at = @steps + toy.habits.delay
+    }
+  }
+}
+
+// Each step is one sweep, so a toy that reacts in the very next is too close to count as later.
+fn World.advance(edit self) {
+  @steps += 1
+  for id in 0..@toys.size {
+    if @toys[id].ends_at == @steps {
+      @toys[id].ends_at = none
+      @say(id, :success)
+      @set_off(habits => habits.watches_output[id])
+    }
+
+    toy = @toys[id]
+    is_free = toy.ends_at is none or toy.habits.abandons_builds
+    if is_free and toy.starts_at is some(due) and due <= @steps {
+      @toys[id] = Toy { ..toy, starts_at: none, ends_at: @steps + toy.habits.length }
+      @say(id, :start)
+    }
+  }
+
+  @site.end_sweep()
+  for id, standing in @site.board.standings() {
+    if @toys[id].habits.has_nudge and @site.try_nudge(id, standing, @now()) {
+      @set_off(habits => habits.watches_nudge[id])
+    }
+  }
+}
+
+test "after one save, a waiting command gets an answer, whatever sets off what" (
+  all_habits: [Habits; 3],
+) {
+  var world = World(all_habits)
+  world.toys[each(0..3)].starts_at = 1
+  while world.site.verdict(world.began_at, world.now()) == :pending {
+    expect world.now() - world.began_at < 10m
+    world.advance()
+  }
+}
