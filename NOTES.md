@@ -45,7 +45,7 @@
 - `wait` takes at least `quiet`, so a shorter timeout always runs out. Without a timeout it waits for
   as long as a build takes. A failure on inputs that have since changed counts as being behind.
 - A nudge runs once for each change to the inputs, after the builder has been behind for `quiet`.
-  `patience` then starts over.
+  `patience` then starts over. In a chain of builds, a nudge counts as its builder's build.
 - A loop is reported once an unbroken chain of builds has come to the same builder 10 times. Who
   set off whom is inferred from timing. Any restart breaks every chain, and so does a pause in which
   waiting commands get their answer. So a loop that lets the site settle each time around, as one

@@ -11,6 +11,7 @@ type Record {
   // The builds that led to this builder's latest, oldest first and ending with that one.
   chain: List<BuilderId> = [],
   is_building: Bool = false,
+  is_nudged: Bool = false,  // It was nudged, and hasn't started since.
   started_at: MonotonicTime = MonotonicTime.distant_past(),
   heard_at: MonotonicTime = MonotonicTime.distant_past(),
   active_input: BuilderId? = none,  // The input that spoke last, if any has since its own start.
@@ -26,18 +27,31 @@ pub fn Retriggers.start(edit self, id: BuilderId, now: MonotonicTime) {
   // Some builders repeat their start message as a progress display.
   if @records[id].is_building { return }
 
+  @link(id, @likely_cause(id, now))
+  @records[id].is_building = true
+  @records[id].is_nudged = false
+  @records[id].started_at = now
+  @records[id].active_input = none
+  @note_speaker(id, now)
+}
+
+// A nudge may set off other builders, so it stands in for the build that it asks for.
+pub fn Retriggers.nudge(edit self, id: BuilderId, now: MonotonicTime) {
+  if @records[id].active_input is some(input) { @link(id, input) }
+  @records[id].is_nudged = true
+  @records[id].heard_at = now
+}
+
+// Makes the builder's chain a continuation of its cause's.
+fn Retriggers.link(edit self, id: BuilderId, cause: BuilderId?) {
   var chain = List<BuilderId>()
-  if @likely_cause(id, now) is some(cause) { chain.extend(@records[cause].chain) }
+  if cause is some(earlier) { chain.extend(@records[earlier].chain) }
   if chain.count(each => each == id) >= loop_builds and chain.find(id) is some(oldest) {
     chain.remove_range(0, oldest + 1)
   }
 
   chain.push(id)
   @records[id].chain = chain
-  @records[id].is_building = true
-  @records[id].started_at = now
-  @records[id].active_input = none
-  @note_speaker(id, now)
 }
 
 pub fn Retriggers.finish(edit self, id: BuilderId, now: MonotonicTime) {
@@ -47,7 +61,10 @@ pub fn Retriggers.finish(edit self, id: BuilderId, now: MonotonicTime) {
 
 // No later build is counted as following from an earlier one.
 pub fn Retriggers.break_chains(edit self) {
-  for edit record in @records { record.chain.clear() }
+  for edit record in @records {
+    record.chain.clear()
+    record.is_nudged = false
+  }
 }
 
 fn Retriggers.note_speaker(edit self, id: BuilderId, now: MonotonicTime) {
@@ -64,12 +81,17 @@ fn Retriggers.likely_cause(self, id: BuilderId, now: MonotonicTime) -> BuilderId
 
   var suspects = List<BuilderId>()
   for other, record in @records {
-    is_recent = record.heard_at >= @records[id].started_at and @is_active(other, now)
+    is_recent = record.heard_at >= @records[id].started_at and @may_be_cause(other, now)
     if other != id and is_recent { suspects.push(other) }
   }
 
   if suspects.max_by(other => @records[other].heard_at) is some(latest) { return latest }
-  if @is_active(id, now) { id } else { none }
+  if @may_be_cause(id, now) { id } else { none }
+}
+
+// A nudge may take any time to work.
+fn Retriggers.may_be_cause(self, id: BuilderId, now: MonotonicTime) -> Bool {
+  @records[id].is_nudged or @is_active(id, now)
 }
 
 fn Retriggers.is_active(self, id: BuilderId, now: MonotonicTime) -> Bool {

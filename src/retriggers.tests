@@ -1,11 +1,13 @@
 // Plays a story at 10 ms a letter, and returns the loop at its end. A capital is a builder's start,
-// a small letter its finish, and a dot a second's pause. B consumes A's output, and C is by itself.
+// a small letter its finish, a dot a second's pause, and a plus a nudge of B. B consumes A's
+// output, and C is by itself.
 fn loop_after(story: Str) -> Text {
   var retriggers = Retriggers([[], [0], []], 500ms), now = Clock.monotonic()
   for letter in story.bytes {
     now += if letter == '.' { 1s } else { 10ms }
     if "ABC".find(letter) is some(id) { retriggers.start(id, now) }
     if "abc".find(letter) is some(id) { retriggers.finish(id, now) }
+    if letter == '+' { retriggers.nudge(1, now) }
   }
 
   ids = retriggers.find_loop(now) else return "none"
@@ -31,4 +33,9 @@ test "a user's saves aren't a loop, and nor is a progress display" {
   expect loop_after("AaBb.".repeat(30) + "A") == "none"
   expect loop_after("C" + "AaBb.".repeat(30) + "A") == "none"
   expect loop_after("C".repeat(100) + "c") == "none"
+}
+
+test "a loop through a slow nudge is found, but only while it goes on" {
+  expect loop_after("ABab.+.".repeat(9) + "A") == "AB"
+  expect loop_after("ABab.+.".repeat(20)) == "none"
 }

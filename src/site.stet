@@ -133,7 +133,11 @@ pub fn Site.try_nudge(edit self, id: BuilderId, standing: Standing, now: Monoton
   is_due = standing == :behind
     and @activities[id].nudged_at <= @inputs_changed_at(id)
     and now - @behind_since(id) >= @config.quiet
-  if is_due { @activities[id].nudged_at = now }
+  if is_due {
+    @activities[id].nudged_at = now
+    @retriggers.nudge(id, now)
+  }
+
   is_due
 }
 
