@@ -265,6 +265,25 @@ test "what a builder says while it's being stopped doesn't count for its replace
   })
 }
 
+fn hangs(command: Str) {
+  Exec.register("sh", Script { steps: [:stdout("built\n"), :sleep(1h)], ignores_signals: true }, [
+    command,
+  ])
+}
+
+test "the watcher goes on answering while several hung builders are restarted" {
+  with_config(config_text(Name.all.map(each => builder(each.name))), () => {
+    for each in Name.all { hangs(each.name) }
+    _ = start_command("watch")
+    expect run_command("wait").exit_code == 0
+    restarts = Name.all.map(each => start_command("restart {each.name}"))
+    scenarios.wait(100ms)
+    expect run_command("status").exit_code == 1
+    expect restarts.all(restart => restart.wait_for_exit(10s) == 0)
+    expect run_command("wait").exit_code == 0
+  })
+}
+
 test "a builder that can't be started is dead, and a follow-up that can't isn't retried" {
   with_config(config_text([builder("styles")], follow_ups), () => {
     Exec.register("sh", Script { runnable: false })
