@@ -284,6 +284,33 @@ test "the watcher goes on answering while several hung builders are restarted" {
   })
 }
 
+type Restarts = List<(Name, u8)> where it.size <= 6
+
+test "commands are answered on time, whichever builders are restarted and whenever" (
+  is_hung: [Bool; 3],
+  restarts: Restarts,
+) {
+  with_config(config_text(Name.all.map(each => builder(each.name))), () => {
+    for at, each in Name.all {
+      if is_hung[at] { hangs(each.name) } else { keeps_running(each.name, build()) }
+    }
+
+    _ = start_command("watch")
+    expect run_command("wait").exit_code == 0
+    for (name, pause) in restarts {
+      expect start_command("restart {name.name}").wait_for_exit(100ms) == 0
+      expect start_command("status").wait_for_exit(100ms) == 1
+      expect start_command("wait --timeout 100ms").wait_for_exit(200ms) == 124
+      scenarios.wait(20ms * Int(pause))
+    }
+
+    expect start_command("wait").wait_for_exit(4s) == 0
+    for each in Name.all {
+      expect (start_count(each.name) > 1) == restarts.any(((name, _)) => name == each)
+    }
+  })
+}
+
 test "a builder that can't be started is dead, and a follow-up that can't isn't retried" {
   with_config(config_text([builder("styles")], follow_ups), () => {
     Exec.register("sh", Script { runnable: false })

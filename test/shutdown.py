@@ -10,6 +10,7 @@ signal.signal(signal.SIGINT, signal.SIG_DFL)
 signal.signal(signal.SIGHUP, signal.SIG_DFL)
 
 ESCAPE = "(setsid sleep 60 & echo $! >> pids)"
+LAST_WORDS = "yes | head -c 200000; echo yes > cleaned; exit"  # More than a pipe holds.
 
 
 def survivors(project):
@@ -40,6 +41,27 @@ for ending in [signal.SIGTERM, signal.SIGKILL]:
         project.watcher.send_signal(ending)
         assert project.watcher.wait(30) == -ending
         until(lambda: not survivors(project))
+
+# A builder that's restarted can say its last words and clean up. One that won't go is killed, and
+# its replacement isn't launched until then.
+ALONE = "for pid in $(cat pids); do test -e /proc/$pid && echo error; done; echo $$ >> pids"
+builders = {
+    "talkative": {"run": f"trap '{LAST_WORDS}' TERM; echo built; sleep 60 & wait"},
+    "stubborn": {"run": f"trap '' TERM; {ALONE}; echo built; sleep 60"},
+}
+with Project(builders) as project:
+    project.expect(["wait"], 0)
+    for name in builders:
+        project.expect(["restart", name], 0)
+    project.expect(["wait"], 0)
+    assert project.read("cleaned") == "yes\n"
+    assert survivors(project) == project.read("pids").split()[1:] != []
+
+    # The same goes for one that's stopped with the watcher.
+    os.remove(project.path("cleaned"))
+    project.watcher.terminate()
+    project.watcher.wait(30)
+    assert project.read("cleaned") == "yes\n"
 
 # A restart leaves only the new builder's processes. Then the watcher's output closes, as with
 # `settle watch | head`.
