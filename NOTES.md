@@ -52,8 +52,9 @@
   through a follow-up does, looks like a user's edits and isn't reported.
 - A follow-up never overlaps itself, isn't interrupted by a new build and isn't retried if it fails.
   States that pass while it runs are skipped, apart from the latest.
-- Stopping a command sends SIGTERM, and SIGKILL 3 seconds later. Whatever a builder, a nudge or a
-  follow-up leaves running is killed when it ends.
+- Stopping a command sends SIGTERM, and SIGKILL 3 seconds later. A restarted builder is launched
+  once the old one has gone, and whatever that says meanwhile is printed but doesn't count. Whatever
+  a builder, a nudge or a follow-up leaves running is killed when it ends.
 - The watcher prints output without colors or blank lines, and stops if its output is closed. It
   reads the config once.
 - A command tries to reach the watcher for 2 seconds, and gives up on a reply that's 5 seconds late.

@@ -347,7 +347,7 @@ test "builds that happen while the watcher is stopping a builder aren't taken to
       "icons",
     ])
 
-    // Styles builds from 5s to 6s and pages from 5.5s, but nothing is read from 4s to 7s.
+    // Styles builds from 5s to 6s and pages from 5.5s, while icons takes from 4s to 7s to stop.
     keeps_running("styles", build() + build(4s))
     keeps_running("pages", build() + build(3500ms))
     _ = start_command("watch")

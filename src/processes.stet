@@ -35,6 +35,7 @@ type Process {
   output: net.ConnId?,  // This is none once the child has closed it.
   reader: chatter.Reader,
   has_ended: Bool = false,
+  kill_at: MonotonicTime? = none,  // This is set once it has been asked to stop.
 }
 
 // `transcript` has each line of output, after the label of the child that wrote it.
@@ -118,12 +119,12 @@ pub fn Processes.sweep(edit self) -> Sweep {
     if was_open and process.output is none {
       last_items = process.reader.end_line()
       found.add(process, last_items)
-      found.events.push((process.job, :closed_output))
+      found.report(process, :closed_output)
     }
 
     if ending is some(how) {
       process.has_ended = true
-      found.events.push((process.job, :ended(how)))
+      found.report(process, :ended(how))
     }
   }
 
@@ -166,23 +167,48 @@ fn Sweep.add(edit self, process: Process, items: [chatter.Item]) {
   for item in items {
     match item {
       :line(line) => @transcript.add("[{process.label}] {line}\n")
-      :message(message, line) => @events.push((process.job, :said(message, line)))
-      :start_in_doubt => @events.push((process.job, :start_in_doubt))
+      :message(message, line) => @report(process, :said(message, line))
+      :start_in_doubt => @report(process, :start_in_doubt)
     }
   }
 }
 
-// Waits until the job's process is gone, if it has one. No sweep reports anything more from it.
-pub fn Processes.stop(edit self, job: Job) {
-  index = @running.find_where(each => each.job == job) else return
-  var process = @running.remove(index)
-  _ = exec.stop(process.child, :term, grace)
-  process.close_output()
+// What a process does after it was asked to stop mustn't count for its replacement.
+fn Sweep.report(edit self, process: Process, take event: Event) {
+  if process.kill_at is none { @events.push((process.job, event)) }
 }
 
-// This works in a canceled task too.
+// Asks the job's process to stop, if it has one, and kills it once `grace` has passed. This doesn't
+// wait, so call it until the process is gone.
+pub fn Processes.stop(edit self, job: Job) {
+  index = @running.find_where(each => each.job == job) else return
+  edit process = @running[index]
+  now = Clock.monotonic()
+  match process.kill_at {
+    none => {
+      process.kill_at = now + grace
+      _ = Exec.signal(process.child, :term, true)  // If this fails, it's killed in the end.
+    }
+    some(due) => if now >= due {
+      _ = exec.stop(process.child, :kill, 0s)
+      process.close_output()
+      _ = @running.remove(index)
+    }
+  }
+}
+
+pub fn Processes.is_stopping(self) -> Bool { @running.any(process => process.kill_at is not none) }
+
+// Waits until every process is gone. This works in a canceled task too.
 pub fn Processes.stop_all(edit self) {
-  children = @running.map(process => process.child.id())
-  _ = tasks.uncanceled(forever, () => tasks.map(children, child => exec.stop(child, :term, grace)))
-  @running.clear()
+  tasks.uncanceled(forever, () => {
+    while not @running.is_empty() {
+      for job in @running.map(process => process.job) { @stop(job) }
+      _ = tasks.sleep(10ms)
+
+      // A process can't clean up while its pipe is full.
+      for edit process in @running { _ = process.drain() }
+      @running.retain(process => process.reap() is none)
+    }
+  })
 }

@@ -49,7 +49,7 @@ fn Watcher.watch(edit self) {
   claim before Watcher.start_follow_ups(_, at) { has_just_swept(at) }
 
   while not tasks.is_canceled() {
-    // These may take a long time, so they mustn't come between a sweep and what's decided.
+    // Killing and printing may take time, so they mustn't come between a sweep and what's decided.
     @stop_builders_to_restart()
     if not @unprinted.is_empty() { io.write_stdout(replace(edit @unprinted, "")) }
 
@@ -76,6 +76,7 @@ spec fn has_just_swept(now: MonotonicTime) -> Bool {
 
 fn Watcher.time_to_wait(self, now: MonotonicTime) -> Duration {
   if @is_sweep_owed or not @unprinted.is_empty() { return 0s }
+  if @processes.is_stopping() { return tick }
   if @waiters.is_empty() and @site.has_been_still_for(@site.config.quiet, now) {
     forever
   } else {
