@@ -106,6 +106,14 @@ test "a waiting command is told which builder failed, and isn't run" {
   })
 }
 
+test "an error that's written in pieces is reported whole" {
+  with_config(config_text([builder("styles")]), () => {
+    keeps_running("styles", [:stderr("error"), :sleep(100ms), :stderr(": no such color\n")])
+    _ = start_command("watch")
+    expect run_command("wait").stderr.ends_with("  styles failed: error: no such color\n")
+  })
+}
+
 test "a wait ends without a release at its timeout, or if the watcher goes away" {
   with_config(two_builders(), () => {
     keeps_running("styles", [])
