@@ -114,6 +114,26 @@ test "an error that's written in pieces is reported whole" {
   })
 }
 
+test "the explanation is the failed build's first error line, wherever the output is split" (
+  places: List<u8>,
+) {
+  earlier = each("", "error: an earlier build's\n")
+  output = "{earlier}building\nerror «½» in a.css\nerror «½» in a.css again\nbuilt\n"
+  var steps = List<ScriptStep>(), from = 0
+  for cut in places.map(place => Int(place) % output.size).sorted() + [output.size] {
+    if output.bytes[..cut].utf8() is not none and cut > from {
+      steps.append([:stdout(output[from..cut]), :sleep(1ms)])
+      from = cut
+    }
+  }
+
+  with_config(config_text([builder("styles")]), () => {
+    keeps_running("styles", steps)
+    _ = start_command("watch")
+    expect run_command("wait").stderr.ends_with("  styles failed: error «½» in a.css\n")
+  })
+}
+
 test "a wait ends without a release at its timeout, or if the watcher goes away" {
   with_config(two_builders(), () => {
     keeps_running("styles", [])
