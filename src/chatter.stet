@@ -30,6 +30,7 @@ pub type Item =
   | line(Text)
   | message(Message, line: Text)
   | start_in_doubt  // The latest start may only have been the beginning of a success's line.
+  | whole_error(line: Text)  // An error's line has ended. Its message may have had only a part.
 
 pub type Reader { patterns: Patterns, unfinished: Line = Line {} }
 
@@ -94,6 +95,8 @@ pub fn Reader.end_line(edit self) -> List<Item> {
   if line.is_blank() { return [] }
   match @patterns.classify(line, ended.kind) {
     some(:success) if ended.was_start => [:line(line), :start_in_doubt, :message(:success, line)]
+    some(:error) if ended.kind == :error => [:line(line), :whole_error(line)]
+    some(:error) => [:line(line), :message(:error, line), :whole_error(line)]
     some(message) if message == :success or message != ended.kind => [
       :line(line),
       :message(message, line),

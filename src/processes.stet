@@ -16,7 +16,12 @@ const max_pipe_bytes = 1 << 20
 
 pub type Job = builder(BuilderId) | nudge(BuilderId) | follow_up(index: Size)
 
-pub type Event = said(Message, line: Text) | start_in_doubt | closed_output | ended(Ending)
+pub type Event =
+  | said(Message, line: Text)
+  | start_in_doubt
+  | whole_error(line: Text)
+  | closed_output
+  | ended(Ending)
 
 pub type Ending = exited(Int) | killed(Int) | not_started(reason: Text)
 
@@ -169,6 +174,7 @@ fn Sweep.add(edit self, process: Process, items: [chatter.Item]) {
       :line(line) => @transcript.add("[{process.label}] {line}\n")
       :message(message, line) => @report(process, :said(message, line))
       :start_in_doubt => @report(process, :start_in_doubt)
+      :whole_error(line) => @report(process, :whole_error(line))
     }
   }
 }

@@ -5,7 +5,8 @@ import ./retriggers { Retriggers }
 
 pub data Activity {
   changed_at: MonotonicTime,
-  detail: Text = "",  // The line that last changed the builder's phase, or how it died.
+  detail: Text = "",              // The line that last changed the builder's phase, or how it died.
+  has_whole_error: Bool = false,  // Until then, an error's `detail` may be just a part of its line.
   nudged_at: MonotonicTime = MonotonicTime.distant_past(),
 }
 
@@ -96,6 +97,20 @@ pub fn Site.doubt_start(edit self, id: BuilderId) {
   @board.doubt_start(id)
 }
 
+// An error may be heard before its line ends. The first error line to end after a failure is the
+// one that caused it.
+pub fn Site.complete_error(edit self, id: BuilderId, line: Str) {
+  claim @board == old @board
+  claim every other, activity in @activities {
+    activity.changed_at == old @activities[other].changed_at
+  }
+
+  if @board.builders[id].phase == :failed and not @activities[id].has_whole_error {
+    @activities[id].detail = line
+    @activities[id].has_whole_error = true
+  }
+}
+
 pub fn Site.mark_dead(edit self, id: BuilderId, reason: Str, now: MonotonicTime) {
   claim @board == after_death(old @board, id) and not @board.is_consistent()
   claim @has_noted(old self, id, reason, now)
@@ -119,6 +134,7 @@ pub fn Site.reset(edit self, id: BuilderId, now: MonotonicTime) {
 fn Site.note_change(edit self, id: BuilderId, detail: Str, now: MonotonicTime) {
   @activities[id].changed_at = now
   @activities[id].detail = detail
+  @activities[id].has_whole_error = false
 }
 
 // Returns whether to run the builder's nudge now. It gets one for each change to its inputs, once

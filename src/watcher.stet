@@ -115,6 +115,7 @@ fn Watcher.handle(edit self, job: Job, event: Event, now: MonotonicTime) {
     (:builder(id), :said(message, _)) =>
       @site.board == site.after_message(old @site.board, id, message)
     (:builder(id), :start_in_doubt) => @site.board == site.after_doubt(old @site.board, id)
+    (:builder(_), :whole_error(_)) => @site.board == old @site.board
     (:builder(id), :closed_output | :ended(_)) =>
       @site.board == site.after_death(old @site.board, id)
     (:nudge(_) | :follow_up(_), _) => identical(@site, old @site)
@@ -123,6 +124,7 @@ fn Watcher.handle(edit self, job: Job, event: Event, now: MonotonicTime) {
   match (job, event) {
     (:builder(id), :said(message, line)) => @site.hear(id, message, line, now)
     (:builder(id), :start_in_doubt) => @site.doubt_start(id)
+    (:builder(id), :whole_error(line)) => @site.complete_error(id, line)
     // Even if it's still running, its next build would go unheard.
     (:builder(id), :closed_output) => @site.mark_dead(id, "closed its output", now)
     (:builder(id), :ended(ending)) => {
@@ -134,7 +136,10 @@ fn Watcher.handle(edit self, job: Job, event: Event, now: MonotonicTime) {
       @say("the follow-up {@site.config.follow_ups[index].name} {ending.describe()}")
     }
     (:nudge(id), :ended(ending)) => @say("the nudge for {@site.name(id)} {ending.describe()}")
-    (:nudge(_) | :follow_up(_), :said(_, _) | :start_in_doubt | :closed_output) => {}
+    (
+      :nudge(_) | :follow_up(_),
+      :said(_, _) | :start_in_doubt | :whole_error(_) | :closed_output,
+    ) => {}
   }
 }
 
