@@ -205,6 +205,17 @@ pub fn Site.verdict(self, asked_at: MonotonicTime, now: MonotonicTime) -> Verdic
     @board.standings().any(standing => standing is :dead | :failed | :behind)
   }
 
+  // Nor before a failed builder has had `quiet` to try again, or a stale one `patience` to catch
+  // up.
+  claim if result == :stuck and @retriggers.find_loop(now) is none {
+    not every id, standing in @board.standings() {
+      waited = now - @activities[id].changed_at
+      standing != :dead
+        and (standing != :failed or waited < @config.quiet)
+        and (standing != :behind or now - @behind_since(id) < @config.patience)
+    }
+  }
+
   if now - asked_at < @config.quiet { return :pending }
   if @is_settled(now) { return :settled }
   if @retriggers.find_loop(now) is not none { return :stuck }

@@ -195,6 +195,12 @@ fn Watcher.answer_waiters(edit self, now: MonotonicTime) {
       and at == now
   }
 
+  // No answer is decided and then dropped.
+  claim after Waiter.answer returned some(_) { Callers.reply called }
+  claim before Waiter.answer {
+    after Waiter.answer returned some(_) { Callers.reply called }
+  }
+
   for waiter in replace(edit @waiters, []) {
     match waiter.answer(@site, now) {
       some(reply) => @callers.reply(waiter.caller, reply)
