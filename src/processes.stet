@@ -193,7 +193,10 @@ pub fn Processes.stop(edit self, job: Job) {
   match process.kill_at {
     none => {
       process.kill_at = now + grace
-      _ = Exec.signal(process.child, :term, true)  // If this fails, it's killed in the end.
+
+      // A suspended process has to be woken to clean up. If these fail, it's killed in the end.
+      _ = Exec.signal(process.child, :term, true)
+      _ = Exec.signal(process.child, :cont, true)
     }
     some(due) => if now >= due {
       _ = exec.stop(process.child, :kill, 0s)

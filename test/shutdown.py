@@ -63,6 +63,13 @@ with Project(builders) as project:
     project.watcher.wait(30)
     assert project.read("cleaned") == "yes\n"
 
+# One that's suspended is woken, so that it can clean up too.
+with Project({"styles": {"run": f"trap '{LAST_WORDS}' TERM; echo built; kill -STOP $$"}}) as project:
+    project.expect(["wait"], 0)
+    project.expect(["restart", "styles"], 0)
+    project.expect(["wait"], 0)
+    assert project.read("cleaned") == "yes\n"
+
 # A restart leaves only the new builder's processes. Then the watcher's output closes, as with
 # `settle watch | head`.
 builders = {"styles": {"run": f"{ESCAPE}; while sleep 0.1; do echo noise; done"}}
