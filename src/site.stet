@@ -205,14 +205,18 @@ pub fn Site.verdict(self, asked_at: MonotonicTime, now: MonotonicTime) -> Verdic
     @board.standings().any(standing => standing is :dead | :failed | :behind)
   }
 
-  // Nor before a failed builder has had `quiet` to try again, or a stale one `patience` to catch
-  // up.
+  // Nor before a failed builder has had `quiet` to recover, or a stale one `patience`.
   claim if result == :stuck and @retriggers.find_loop(now) is none {
     not every id, standing in @board.standings() {
       waited = now - @activities[id].changed_at
+      has_time_left = waited < @config.patience
+        or now - @activities[id].nudged_at < @config.patience
+        or @config.builders[id].inputs.any(
+          input => now - @activities[input].changed_at < @config.patience
+        )
       standing != :dead
         and (standing != :failed or waited < @config.quiet)
-        and (standing != :behind or now - @behind_since(id) < @config.patience)
+        and (standing != :behind or has_time_left)
     }
   }
 

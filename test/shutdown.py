@@ -64,7 +64,8 @@ with Project(builders) as project:
     assert project.read("cleaned") == "yes\n"
 
 # One that's suspended is woken, so that it can clean up too.
-with Project({"styles": {"run": f"trap '{LAST_WORDS}' TERM; echo built; kill -STOP $$"}}) as project:
+builders = {"styles": {"run": f"trap '{LAST_WORDS}' TERM; echo built; kill -STOP $$"}}
+with Project(builders) as project:
     project.expect(["wait"], 0)
     project.expect(["restart", "styles"], 0)
     project.expect(["wait"], 0)
