@@ -6,9 +6,23 @@
   arrives, or builders that print each build on one line could never catch up. That start can't
   freshen a build that was under way. But it does clear an error, and it does count as a new build
   of an idle builder, so a success line that's merely written in pieces can cause a wrong release.
+  Read all at once, the line is only a success. So a quick one-line build stays failed or behind,
+  and a start that happens to contain a success ("Building built-ins.js") releases commands early.
+  A setting for builders that print each build on one line would tell these apart.
 - **Is a second start during a build a new build, or a progress display?** It's taken for a new
   build, since many builders abandon one when a file changes. So a progress line that's declared as
-  a start can freshen a stale build.
+  a start can freshen a stale build, and if builds overlap, the first success releases commands.
+  Counting from the earliest start would be safer, but builders that abandon builds would need a
+  nudge.
+- **Does a success count if its line never ends?** It doesn't, since the line may go on to say "with
+  errors". So a builder that leaves "done" on a status line seems to be building for good. It could
+  count once the line has been still for `quiet`.
+- **Is a success that's endlessly repeated, with no start, a loop?** It isn't reported as one, since
+  a builder may print a success for each file. If they come less than `quiet` apart, commands wait
+  until their timeout, and aren't told why. Counting them would turn commands away in a long build.
+- **What if `.settle.*` is deleted while the watcher runs, as by `git clean -X`?** Commands can't
+  reach it, and a second watcher can start, which doubles the builders and follow-ups. Locking the
+  folder would prevent that, but the program would need the right to edit all of it.
 - **What if a builder never rebuilds after its input does?** That happens when the input's output
   didn't change, or when the builder noticed the new files before the input announced its success.
   By the spec's rule it's stale, so it stays stale, and waiting commands are told so. The config may
@@ -58,4 +72,5 @@
 - The watcher prints output without colors or blank lines, and stops if its output is closed. It
   reads the config once.
 - A command tries to reach the watcher for 2 seconds, and gives up on a reply that's 5 seconds late.
-  The two have to belong to the same user.
+  A wait with no timeout never does, even if the watcher is suspended or can't print. The two have
+  to belong to the same user. 512 commands are served at once, and any more wait for a place.

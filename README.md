@@ -46,7 +46,8 @@ Give a `nudge` to a builder that has inputs. It may start a moment before its in
 success, or see no change to rebuild for, and then it's behind until it builds again.
 
 Choose a `start` message that's printed once for each build, and isn't in a progress line or a
-success line. Otherwise a stale or failed build may pass for a new one (see NOTES.md).
+success line. Otherwise a stale or failed build may pass for a new one (see NOTES.md). Choose a
+`success` message that can't turn up in other lines, as in a file's name, and whose line gets ended.
 
 `settle` only knows what the builders say. Their output is a pipe, so one that buffers it needs
 `stdbuf -oL`, `PYTHONUNBUFFERED=1` or the like.
@@ -71,7 +72,7 @@ found in a builder's output, and stop where a reply is handed to the socket or a
 - The record calls a builder behind, failed or dead only if it is. A command is turned away once
   `quiet` has passed if one is dead, or has stayed failed on current inputs, and if one is behind
   once nothing has happened for `patience`. Before its timeout, it's only turned away if a builder
-  is behind, failed or dead, or a loop was found.
+  is dead, has been failed for `quiet` or behind for `patience`, or a loop was found.
 - After the watcher has been held up by printing or by stopping a builder, it reads the pipes again
   before it answers anyone or runs a follow-up.
 
@@ -80,11 +81,12 @@ found in a builder's output, and stop where a reply is handed to the socket or a
   a sweep empties every pipe, and that events and requests are passed on in order, with their times.
 - **What acts on it:** the socket, that the watcher wakes up in time to answer, and that the
   follow-up which is started is the one that was due.
-- **The rest:** the wording of explanations, finding loops, when nudges run, and that no process
-  outlives the watcher.
+- **The rest:** the wording of explanations, finding loops, when nudges run, stopping builders, and
+  that no process outlives the watcher.
 
 The tests in src/ use simulated time and builders, and compare the whole program with a plain model
-on generated stories. The scripts in test/ use real processes.
+on generated stories. Loops are tried on generated builders that set each other off. The scripts
+in test/ use real processes.
 
 That builders come after their inputs, and that indexes and counts are in range, is checked at run
 time. A failed check would stop the watcher, and release nobody.
