@@ -9,29 +9,12 @@
   Read all at once, the line is only a success. So a quick one-line build stays failed or behind,
   and a start that happens to contain a success ("Building built-ins.js") releases commands early.
   A setting for builders that print each build on one line would tell these apart.
-- **Is a second start during a build a new build, or a progress display?** It's taken for a new
-  build, since many builders abandon one when a file changes. So a progress line that's declared as
-  a start can freshen a stale build, and if builds overlap, the first success releases commands.
-  Counting from the earliest start would be safer, but builders that abandon builds would need a
-  nudge.
-- **Does a success count if its line never ends?** It doesn't, since the line may go on to say "with
-  errors". So a builder that leaves "done" on a status line seems to be building for good. It could
-  count once the line has been still for `quiet`.
 - **Is a success that's endlessly repeated, with no start, a loop?** It isn't reported as one, since
   a builder may print a success for each file. If they come less than `quiet` apart, commands wait
   until their timeout, and aren't told why. Counting them would turn commands away in a long build.
 - **What if `.settle.*` is deleted while the watcher runs, as by `git clean -X`?** Commands can't
   reach it, and a second watcher can start, which doubles the builders and follow-ups. Locking the
   folder would prevent that, but the program would need the right to edit all of it.
-- **What if a builder never rebuilds after its input does?** That happens when the input's output
-  didn't change, or when the builder noticed the new files before the input announced its success.
-  By the spec's rule it's stale, so it stays stale, and waiting commands are told so. The config may
-  give it a `nudge` to make it rebuild.
-- **May two builders consume each other's output?** Each would have to begin after the other had
-  finished, so the site could never settle. Such a config is refused.
-- **Should a dead builder be started again?** The spec doesn't say. It isn't, unless the user asks.
-- **What about a builder that has no start message?** Nobody could tell that it's building, so the
-  config has to declare all three kinds.
 
 ## Rules that must always hold
 1. My command is never released while a builder is known to be building, stale, failed or dead.
@@ -45,13 +28,17 @@
 ## Other rules
 - A builder is launched once its inputs are current, and the launch counts as its first start. If it
   doesn't build at launch, declare its "watching" line as a success.
-- A builder is dead once it exits, even with 0, or closes its output.
+- A builder is dead once it exits, even with 0, or closes its output. It's only started again on
+  request.
+- A builder that doesn't rebuild after its input stays stale, even if that output didn't change.
 - A line that matches several kinds is an error if it can be, or else a success. A start or an error
   counts before its line has ended, however long the line is, though a message that itself spans
   more than 4 KB may only be found at the end. A carriage return ends a line. So does clearing the
   screen or moving the cursor back, but only after a success, so such a spinner counts as one start.
 - A config is refused if a message has a control character other than a tab, since it could never
-  be found.
+  be found. So is one with a cycle of inputs, or a builder with no start, success or error message.
+- A success counts only once its line ends, since the line may go on to say "with errors".
+- A second start during a build is a new build, and not a progress display.
 - An error stands until the next start, and the first error line is the one that's reported.
 - A success belongs to the latest start, so a builder mustn't run two builds at once. But if that
   start is in the success's own line and a build was already under way, it belongs to that build.

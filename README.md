@@ -50,7 +50,10 @@ success line. Otherwise a stale or failed build may pass for a new one (see NOTE
 `success` message that can't turn up in other lines, as in a file's name, and whose line gets ended.
 
 `settle` only knows what the builders say. Their output is a pipe, so one that buffers it needs
-`stdbuf -oL`, `PYTHONUNBUFFERED=1` or the like.
+`stdbuf -oL`, `PYTHONUNBUFFERED=1` or the like. There are other limits:
+- Overlapping builds of one builder can release a command early, since the first success is taken
+  for the latest build's.
+- A start message that spans over 4 KB may be heard late, when its line ends.
 
 ## What's proved
 The proofs are about the watcher's record of what it has heard. They start once a message has been
