@@ -40,6 +40,8 @@
 - A success counts only once its line ends, since the line may go on to say "with errors".
 - A second start during a build is a new build, and not a progress display.
 - An error stands until the next start, and the first error line is the one that's reported.
+- With `one_line`, a line that has a start and a success or an error, in either order, is a start
+  and then that result. Any start is dated when it's heard, and not when its line ends.
 - A success belongs to the latest start, so a builder mustn't run two builds at once. But if that
   start is in the success's own line and a build was already under way, it belongs to that build.
 - A second success with no start before it makes consumers stale, but isn't a new settled state.

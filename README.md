@@ -36,6 +36,7 @@ rights, so trust it as you would a Makefile.
 |-|-|
 | `builders.NAME.run` | The command, which keeps running. |
 | `builders.NAME.start`, `success`, `error` | Lists of messages. One may appear anywhere in a line, and colors are ignored. `*` matches any text, `?` any character, and `\` escapes. |
+| `builders.NAME.one_line` | Whether a line with a start, and also a success or an error, is a whole build. The default is `false`. |
 | `builders.NAME.inputs` | The builders whose output it consumes, if any. |
 | `builders.NAME.nudge` | An optional command that makes it rebuild, such as `touch src/index.js`. |
 | `follow_ups.NAME` | An optional command to run when the site settles, at most once for each state. |
@@ -45,12 +46,19 @@ rights, so trust it as you would a Makefile.
 Give a `nudge` to a builder that has inputs. It may start a moment before its input announces a
 success, or see no change to rebuild for, and then it's behind until it builds again.
 
+Set `one_line` to `true` for a builder that prints a build's start and its result on one line, as in
+"Compiling... finished", or that moves the cursor back to draw the result over the start. Leave it
+out if a start message only happens to turn up in success or error lines, or those would pass for
+new builds.
+
 Choose a `start` message that's printed once for each build, and isn't in a progress line or a
 success line. Otherwise a stale or failed build may pass for a new one (see NOTES.md). Choose a
 `success` message that can't turn up in other lines, as in a file's name, and whose line gets ended.
 
 `settle` only knows what the builders say. Their output is a pipe, so one that buffers it needs
 `stdbuf -oL`, `PYTHONUNBUFFERED=1` or the like. There are other limits:
+- A one-line build that's printed only at its end can't be seen while it runs. It's also dated late,
+  so it may pass for current though it began before its input finished.
 - Overlapping builds of one builder can release a command early, since the first success is taken
   for the latest build's.
 - A start message that spans over 4 KB may be heard late, when its line ends.

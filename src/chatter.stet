@@ -10,16 +10,11 @@ const escape: u8 = 27
 // Going back to the line's beginning would take quadratic time.
 const overlap_bytes = 4096
 
-pub data Patterns { start: List<Text> = [], success: List<Text> = [], error: List<Text> = [] }
-
-// If a line matches several kinds, it counts as the one that's least likely to settle the site.
-// A false start is the worst mistake, since it would clear an error or freshen a stale build.
-// `earlier` is what the line counted as before it had this text.
-fn Patterns.classify(self, text: Str, earlier: Message?) -> Message? {
-  if earlier == :error or has_match(@error, text) { return :error }
-  if earlier == :success or has_match(@success, text) { return :success }
-  if earlier == :start or has_match(@start, text) { return :start }
-  none
+pub data Patterns {
+  start: List<Text> = [],
+  success: List<Text> = [],
+  error: List<Text> = [],
+  one_line: Bool = false,  // A line with a start, and a success or an error, is a whole build.
 }
 
 fn has_match(patterns: [Text], line: Str) -> Bool {
@@ -39,8 +34,9 @@ type Line {
   escape_state: EscapeState = :plain,
   searched_bytes: Size = 0,
   overdrawn_bytes: Size = 0,  // How much of it there was when the cursor last went back.
-  kind: Message? = none,  // What it counts as so far. That's been reported, unless it's a success.
-  was_start: Bool = false,
+  has_start: Bool = false,    // A start has been reported.
+  has_success: Bool = false,
+  has_error: Bool = false,
 }
 
 pub fn Reader.new(take patterns: Patterns) -> Reader { Reader { patterns } }
@@ -58,10 +54,7 @@ pub fn Reader.read(edit self, chunk: [u8]) -> List<Item> {
     }
   }
 
-  if @search_unfinished() is some(message) {
-    items.push(:message(message, @unfinished.visible.utf8_lossy()))
-  }
-
+  items.append(@search_unfinished())
   items
 }
 
@@ -75,34 +68,50 @@ fn Reader.redraw(edit self) -> List<Item> {
   if has_match(@patterns.success, frame) { @end_line() } else { [] }
 }
 
-// "Building..." may not get its newline until the build ends, so it counts at once. A success has
-// to wait, since its line may go on to say "with errors".
-fn Reader.search_unfinished(edit self) -> Message? {
+fn Reader.search_unfinished(edit self) -> List<Item> {
   edit line = @unfinished
-  if line.searched_bytes == line.visible.size { return none }
+  if line.searched_bytes == line.visible.size { return [] }
 
   recent = line.visible[max(line.searched_bytes - overlap_bytes, 0)..].utf8_lossy()
   line.searched_bytes = line.visible.size
-  earlier = line.kind
-  line.kind = @patterns.classify(recent, earlier)
-  if line.kind == :start { line.was_start = true }
-  if line.kind == earlier or line.kind == :success { none } else { line.kind }
+  line.search(recent, @patterns)
+}
+
+// Reports what's new in this part of the line. "Building..." may not get its newline until the
+// build ends, so a start can't wait for that. A success has to, as it may go on to say "with
+// errors".
+fn Line.search(edit self, text: Str, patterns: Patterns) -> List<Item> {
+  is_new_start = not @has_start and has_match(patterns.start, text)
+  is_new_error = not @has_error and has_match(patterns.error, text)
+  if is_new_error { @has_error = true }
+  if has_match(patterns.success, text) { @has_success = true }
+
+  if is_new_start and (patterns.one_line or not (@has_success or @has_error)) {
+    @has_start = true
+
+    // An error belongs to its line's build, even if it comes before the start.
+    messages: List<Message> = if @has_error { [:start, :error] } else { [:start] }
+    return messages.map(message => Item.message(message, @visible.utf8_lossy()))
+  }
+
+  if is_new_error { [:message(:error, @visible.utf8_lossy())] } else { [] }
 }
 
 pub fn Reader.end_line(edit self) -> List<Item> {
-  ended = replace(edit @unfinished, Line {})
+  var ended = replace(edit @unfinished, Line {})
   line = ended.visible.utf8_lossy()
   if line.is_blank() { return [] }
-  match @patterns.classify(line, ended.kind) {
-    some(:success) if ended.was_start => [:line(line), :start_in_doubt, :message(:success, line)]
-    some(:error) if ended.kind == :error => [:line(line), :whole_error(line)]
-    some(:error) => [:line(line), :message(:error, line), :whole_error(line)]
-    some(message) if message == :success or message != ended.kind => [
-      :line(line),
-      :message(message, line),
-    ]
-    else => [:line(line)]
+
+  var items: List<Item> = [:line(line)]
+  items.append(ended.search(line, @patterns))
+  if ended.has_error {
+    items.push(:whole_error(line))
+  } else if ended.has_success {
+    if ended.has_start { items.push(:start_in_doubt) }
+    items.push(:message(:success, line))
   }
+
+  items
 }
 
 type EscapeState = plain | after_escape | in_control_sequence | in_system_command

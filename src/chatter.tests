@@ -1,8 +1,9 @@
-fn read_all(chunks: [[u8]]) -> List<Item> {
+fn read_all(chunks: [[u8]], one_line: Bool = false) -> List<Item> {
   var reader = Reader(Patterns {
     start: ["Building"],
     success: ["done in *ms"],
     error: ["ERROR", "with errors"],
+    one_line,
   })
 
   var items = List<Item>()
@@ -14,8 +15,8 @@ fn messages_in(items: [Item]) -> List<Message> {
   items.filter_map(item => if item is :message(message, _) { message } else { none })
 }
 
-fn messages(chunks: [Str]) -> List<Message> {
-  messages_in(read_all(chunks.map(chunk => chunk.bytes)))
+fn messages(chunks: [Str], one_line: Bool = false) -> List<Message> {
+  messages_in(read_all(chunks.map(chunk => chunk.bytes), one_line))
 }
 
 test "messages are found anywhere in a line" {
@@ -34,6 +35,14 @@ test "a start or an error counts before its line ends, and only once" {
   expect messages(["ERROR"]) == [:error]
   expect messages(["Building", ".", ".\n"]) == [:start]
   expect messages(["Building...", " done in 3ms\n"]) == [:start, :success]
+}
+
+test "with one_line, a start and a success or an error are a whole build, in either order" {
+  expect messages(["Building done in 3ms"], one_line: true) == [:start]
+  expect messages(["Building done in 3ms\n"], one_line: true) == [:start, :success]
+  expect messages(["done in 3ms", " Building\n"], one_line: true) == [:start, :success]
+  expect messages(["ERROR Building\n"], one_line: true) == [:start, :error]
+  expect messages(["ERROR", " Building\n"], one_line: true) == [:error, :start, :error]
 }
 
 test "a message is found at the end of a very long line" {

@@ -37,6 +37,7 @@ data BuilderEntry is Json {
   start: Messages,
   success: Messages,
   error: Messages,
+  one_line: Bool = false,
   inputs: List<Text> = [],
   nudge: Nonblank?,
 }
@@ -65,7 +66,12 @@ pub fn parse(source: [u8]) -> Config {
     builders.push(Builder {
       name,
       command: entry.run,
-      patterns: Patterns { start: entry.start, success: entry.success, error: entry.error },
+      patterns: Patterns {
+        start: entry.start,
+        success: entry.success,
+        error: entry.error,
+        one_line: entry.one_line,
+      },
       inputs: Set.of(entry.inputs).map(input => ids[input]),
       nudge: entry.nudge,
     })

@@ -33,6 +33,17 @@ test "mistakes are named" {
   expect parse(config_text([builder("a"), builder("a")])) fails Invalid { .. }
 }
 
+test "one_line is true or false, and false by default" {
+  (setting, expected) =
+    each(("", false), (`"one_line": false,`, false), (`"one_line": true,`, true))
+  expect parse(config_text([builder("a", [], setting)])).builders[0].patterns.one_line == expected
+}
+
+test "any other value of one_line is refused" {
+  value = each(`"yes"`, `"true"`, "1", "0", "null", "[]")
+  expect problem(config_text([builder("a", [], "\"one_line\": {value},")])).contains("one_line")
+}
+
 test "times are checked" {
   quiet = each("0s", "-1s", "soon")
   expect problem(config_text([builder("a")], "\"quiet\": \"{quiet}\","))

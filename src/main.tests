@@ -426,6 +426,95 @@ test "a start that's drawn over a success holds up a waiting command" {
   })
 }
 
+fn compiler(name: Str, inputs: List<Text> = [], one_line: Bool = false) -> Text {
+  builder(name, inputs, if one_line { `"one_line": true,` } else { "" })
+    .replace(`["building"]`, `["Compiling"]`)
+    .replace(`["built"]`, `["finished"]`)
+    .replace(`["error"]`, `["ERROR"]`)
+}
+
+// Prints the lines after a delay, each in one write or else with a pause after "Compiling".
+fn prints(delay: Duration, lines: [Str], is_split: Bool = false) -> List<ScriptStep> {
+  var steps: List<ScriptStep> = [:sleep(delay)]
+  for line in lines {
+    if is_split and line.strip_prefix("Compiling") is some(rest) {
+      steps.append([:stdout("Compiling"), :sleep(100ms), :stdout("{rest}\n")])
+    } else {
+      steps.push(:stdout("{line}\n"))
+    }
+  }
+
+  steps
+}
+
+fn compiles(delay: Duration, is_split: Bool = false) -> List<ScriptStep> {
+  prints(delay, ["Compiling", "finished"], is_split)
+}
+
+fn expect_turned_away(reason: Str) {
+  result = run_command("wait -- echo GO")
+  expect result.exit_code == 1 and start_count("GO") == 0
+  expect result.stderr.ends_with("the site isn't settling\n  {reason}\n")
+}
+
+const b_is_behind = "b is behind: it hasn't begun a build since a finished"
+const reload = `"follow_ups": {"reload": "reload"},`
+
+test "a one_line that's neither true nor false starts no builder" {
+  with_config(config_text([builder("a", [], `"one_line": "yes",`)]), () => {
+    expect run_command("watch").exit_code == 2 and start_count("a") == 0
+  })
+}
+
+test "a one-line build replaces an error, or clears it" {
+  is_split = each(false, true)
+  with_config(config_text([compiler("a", one_line: true)]), () => {
+    failures = prints(0s, ["Compiling", "ERROR x", "Compiling ERROR y"], is_split)
+    keeps_running("a", failures + prints(2s, ["Compiling finished"], is_split))
+    _ = start_command("watch")
+    expect_turned_away("a failed: Compiling ERROR y")
+    scenarios.wait(2s)
+    expect run_command("wait").exit_code == 0
+  })
+}
+
+test "a one-line build freshens a stale builder, unless a build was already under way" {
+  is_split = each(false, true)
+  is_under_way = each(false, true)
+  with_config(config_text([compiler("a"), compiler("b", ["a"], one_line: true)]), () => {
+    early = prints(1s, [if is_under_way { "Compiling" } else { "noise" }], is_split)
+    keeps_running("a", compiles(0s) + compiles(2s, is_split))
+    keeps_running("b", compiles(0s) + early + prints(2s, ["Compiling finished"], is_split))
+    _ = start_command("watch")
+    scenarios.wait(4s)
+    if is_under_way { return expect_turned_away(b_is_behind) }
+    expect run_command("wait").exit_code == 0
+  })
+}
+
+test "a start is dated when it's heard, and not when its line ends" {
+  (one_line, ending) = each((true, " finished\n"), (true, "\nfinished\n"), (false, "\nfinished\n"))
+  with_config(config_text([compiler("a"), compiler("b", ["a"], one_line)]), () => {
+    slow_build: List<ScriptStep> = [:sleep(1s), :stdout("Compiling"), :sleep(2s), :stdout(ending)]
+    keeps_running("a", compiles(0s) + compiles(2s))
+    keeps_running("b", compiles(0s) + slow_build)
+    _ = start_command("watch")
+    scenarios.wait(1s)
+    expect_turned_away(b_is_behind)
+  })
+}
+
+test "a one-line build runs a follow-up again" {
+  with_config(config_text([compiler("a", one_line: true)], reload), () => {
+    keeps_running("a", compiles(0s) + prints(2s, ["Compiling finished"], each(false, true)))
+    Exec.register("sh", Script {}, ["reload"])
+    _ = start_command("watch")
+    scenarios.wait(1900ms)
+    expect start_count("reload") == 1
+    expect run_command("wait").exit_code == 0 and start_count("reload") == 2
+  })
+}
+
 // The builder succeeds at launch, and then plays its part in the steps, which are a second apart.
 fn script_for(name: Name, steps: [Step]) -> Script {
   var script: List<ScriptStep> = [:stdout("built\n")]
