@@ -466,6 +466,26 @@ test "a one_line that's neither true nor false starts no builder" {
   })
 }
 
+test "without one_line, a start in a success's or an error's line leaves an earlier error standing" {
+  with_config(config_text([compiler("a")]), () => {
+    lines: List<Str> = ["Compiling", "ERROR x", "Compiling ERROR y", "Compiling finished"]
+    keeps_running("a", prints(0s, lines, each(false, true)))
+    _ = start_command("watch")
+    expect_turned_away("a failed: ERROR x")
+  })
+}
+
+test "without one_line, a start in a success's line leaves a stale builder stale" {
+  is_split = each(false, true)
+  with_config(config_text([compiler("a"), compiler("b", ["a"])]), () => {
+    keeps_running("a", compiles(0s) + compiles(2s, is_split))
+    keeps_running("b", compiles(0s) + prints(3s, ["Compiling finished"], is_split))
+    _ = start_command("watch")
+    scenarios.wait(3s)
+    expect_turned_away(b_is_behind)
+  })
+}
+
 test "a one-line build replaces an error, or clears it" {
   is_split = each(false, true)
   with_config(config_text([compiler("a", one_line: true)]), () => {
@@ -504,14 +524,16 @@ test "a start is dated when it's heard, and not when its line ends" {
   })
 }
 
-test "a one-line build runs a follow-up again" {
-  with_config(config_text([compiler("a", one_line: true)], reload), () => {
+test "a start in a success's line runs a follow-up again only with one_line" {
+  one_line = each(false, true)
+  with_config(config_text([compiler("a", [], one_line)], reload), () => {
     keeps_running("a", compiles(0s) + prints(2s, ["Compiling finished"], each(false, true)))
     Exec.register("sh", Script {}, ["reload"])
     _ = start_command("watch")
     scenarios.wait(1900ms)
     expect start_count("reload") == 1
-    expect run_command("wait").exit_code == 0 and start_count("reload") == 2
+    expect run_command("wait").exit_code == 0
+    expect start_count("reload") == if one_line { 2 } else { 1 }
   })
 }
 
