@@ -167,6 +167,16 @@ test "output that's split many times gives the model's messages" (
     == messages_when_cut(pieces, []).filter(message => message != :start)
 }
 
+// A wildcard could match a line that's still blank, or the half of a character.
+test "whatever the pattern, a split makes no message of a line that has none" {
+  pattern = each("?", "*", "a??", "\u{fffd}")
+  line = each(" ", "\u{2003}", "a…", "…".repeat(1400)) + "\n"
+  var whole = Reader(Patterns { start: [pattern] }), split = Reader(Patterns { start: [pattern] })
+  var items = List<Item>()
+  for byte in line.bytes { items.append(split.read([byte])) }
+  expect messages_in(items) == messages_in(whole.read(line))
+}
+
 // Ways to draw over a line without a carriage return.
 table Redraw    | output: Str {
   reset         | "\u{1b}c"

@@ -537,28 +537,52 @@ test "a start in a success's line runs a follow-up again only with one_line" {
   })
 }
 
-// The builder succeeds at launch, and then plays its part in the steps, which are a second apart.
-fn script_for(name: Name, steps: [Step]) -> Script {
-  var script: List<ScriptStep> = [:stdout("built\n")]
-  for step in steps {
-    script.push(:sleep(1s))
-    if step.builder != name { continue }
-    script.push(match step.act {
-      :start => :stdout("building\n")
-      :success => :stdout("built\n")
-      :error => :stderr("error\n")
-      :whole_build => :stdout("building\nbuilt\n")
+// Whether a success's or an error's line also has a start, and where.
+type ExtraStart = absent | in_front | at_end
+
+// A step and how it's printed, with a pause after `cut` bytes.
+data Printed { step: Step, extra_start: ExtraStart = :absent, cut: u8 = 0 }
+
+fn Printed.line(self, message: Str) -> Text {
+  match @extra_start {
+    :absent => "{message}\n"
+    :in_front => "building {message}\n"
+    :at_end => "{message} building\n"
+  }
+}
+
+// The builder succeeds at launch, and then plays its part in the story, a step each second.
+fn script_for(name: Name, story: [Printed]) -> Script {
+  var script: List<ScriptStep> = [:stdout("built\n"), :sleep(1s)]
+  for printed in story {
+    if printed.step.builder != name {
+      script.push(:sleep(1s))
+      continue
+    }
+
+    output: Text = match printed.step.act {
+      :start => "building\n"
+      :success => printed.line("built")
+      :error => printed.line("error")
+      :whole_build => "building\nbuilt\n"
       :exit => return Script { steps: script }
-    })
+    }
+
+    cut = Int(printed.cut) % output.size
+    for (piece, pause) in [(output[..cut], 50ms), (output[cut..], 950ms)] {
+      script.push(if printed.step.act == :error { :stderr(piece) } else { :stdout(piece) })
+      script.push(:sleep(pause))
+    }
   }
 
   Script { steps: script + [:read_to_end] }
 }
 
 // Consumers are listed first, so that the config has to be put in order.
-fn config_for(history: History) -> Text {
+fn config_for(history: History, one_liners: [Name]) -> Text {
   builders = Name.all.reversed().map(each => {
-    builder(each.name, history.inputs(each).map(input => "{input.name}"))
+    inputs = history.inputs(each).map(input => "{input.name}")
+    builder(each.name, inputs, "\"one_line\": {one_liners.has(each)},")
   })
 
   config_text(builders, `"patience": "1h", "follow_ups": {"reload": "reload"},`)
@@ -575,27 +599,33 @@ fn expect_explanation(stderr: Str, history: History) {
 }
 
 // Starts a waiting command just before each step, and compares what happens with the model.
-fn compare_with_model(edges: List<(Name, Name)>, steps: [Step]) {
+fn compare_with_model(edges: List<(Name, Name)>, story: [Printed], one_liners: [Name] = []) {
   var history = History { edges }
-  with_config(config_for(history), () => {
-    for each in Name.all { Exec.register("sh", script_for(each, steps), [each.name]) }
+  with_config(config_for(history, one_liners), () => {
+    for each in Name.all { Exec.register("sh", script_for(each, story), [each.name]) }
     Exec.register("sh", Script {}, ["reload"])
     _ = start_command("watch")
     scenarios.wait(900ms)
 
-    var states = 1, has_built = false
-    for step in steps {
+    var states = 1, settled_builds = 0
+    for printed in story {
       waiting = start_command("wait --timeout 800ms")
       scenarios.wait(1s)
-      history.steps.push(step)
+      step = printed.step
+      if printed.extra_start != :absent and (step.act is :success | :error) {
+        history.add_shared_line(step, one_liners.has(step.builder))
+      } else {
+        history.steps.push(step)
+      }
+
       expect waiting.exit_code() == history.exit_code()
 
-      if step.act is :start | :whole_build { has_built = true }
+      builds = history.steps.count(each => each.act is :start | :whole_build)
       if not history.obstacles().is_empty() {
         expect_explanation(waiting.stderr(), history)
-      } else if has_built {
+      } else if builds > settled_builds {
         states += 1
-        has_built = false
+        settled_builds = builds
       }
 
       expect start_count("reload") == states
@@ -608,18 +638,22 @@ const all_edges: List<(Name, Name)> = [(:styles, :icons), (:pages, :icons), (:pa
 // Random steps seldom settle a site, so the tests end with these.
 const rebuild_in_order: List<Step> = Name.all.map(name => Step { builder: name, act: :whole_build })
 
-type Steps = List<Step> where it.size <= 12
+fn plainly(steps: [Step]) -> List<Printed> { steps.map(step => Printed { step }) }
+
+type Story = List<Printed> where it.size <= 12
 
 test "releases, explanations and follow-ups agree with a plain model" (
   has_edge: [Bool; 3],
-  steps: Steps,
+  is_one_liner: [Bool; 3],
+  story: Story,
 ) {
   var edges = List<(Name, Name)>()
   for at, edge in all_edges {
     if has_edge[at] { edges.push(edge) }
   }
 
-  compare_with_model(edges, steps + rebuild_in_order)
+  one_liners = Name.all.filter(name => is_one_liner[Int(name)])
+  compare_with_model(edges, story + plainly(rebuild_in_order), one_liners)
 }
 
 test "a builder with two inputs has to begin after both have finished" {
@@ -630,5 +664,19 @@ test "a builder with two inputs has to begin after both have finished" {
     Step { builder: late, act: :whole_build },
     Step { builder: :pages, act: :success },
   ]
-  compare_with_model([(:pages, :icons), (:pages, :styles)], steps + rebuild_in_order)
+  compare_with_model([(:pages, :icons), (:pages, :styles)], plainly(steps + rebuild_in_order))
+}
+
+test "a line with two messages agrees with the model, whatever came before and wherever it's split" {
+  new_input = Step { builder: :styles, act: :whole_build }
+  own = Step { builder: :pages, act: each(:start, :error, :whole_build) }
+  earlier: [Step; 2] = each([new_input, own], [own, new_input])
+  line = Printed {
+    step: Step { builder: :pages, act: each(:success, :error) },
+    extra_start: each(:in_front, :at_end),
+    cut: u8(each(0.."building built\n".size)),
+  }
+
+  one_liners: List<Name> = if each(false, true) { [:pages] } else { [] }
+  compare_with_model([(:pages, :styles)], plainly(earlier) + [line], one_liners)
 }

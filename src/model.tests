@@ -8,6 +8,13 @@ pub data Step { builder: Name, act: Act }
 // Each edge is a consumer and its input. Everything was built in order before the first step.
 pub data History { edges: List<(Name, Name)>, steps: List<Step> = [] }
 
+// Adds a success or an error whose line also has a start.
+pub fn History.add_shared_line(edit self, step: Step, one_line: Bool) {
+  ends_earlier_build = step.act == :success and @condition(step.builder) == "is building"
+  if one_line and not ends_earlier_build { @steps.push(Step { ..step, act: :start }) }
+  @steps.push(step)
+}
+
 pub fn History.inputs(self, name: Name) -> List<Name> {
   @edges.filter(edge => edge.0 == name).map(edge => edge.1)
 }
