@@ -1,14 +1,6 @@
 # Notes
 
 ## Open questions about the spec
-- **Is a line with a start message and then a success message one whole build, or just its end?**
-  "Building... done" may be either. It counts as a start too if it's read before its success
-  arrives, or builders that print each build on one line could never catch up. That start can't
-  freshen a build that was under way. But it does clear an error, and it does count as a new build
-  of an idle builder, so a success line that's merely written in pieces can cause a wrong release.
-  Read all at once, the line is only a success. So a quick one-line build stays failed or behind,
-  and a start that happens to contain a success ("Building built-ins.js") releases commands early.
-  A setting for builders that print each build on one line would tell these apart.
 - **Is a success that's endlessly repeated, with no start, a loop?** It isn't reported as one, since
   a builder may print a success for each file. If they come less than `quiet` apart, commands wait
   until their timeout, and aren't told why. Counting them would turn commands away in a long build.
@@ -24,6 +16,9 @@
 4. Once everything has settled, my command is released.
 5. If a builder is behind, broken or endlessly retriggering another, I'm told which one.
 6. No builder, and nothing that it started, outlives the watcher.
+7. Once a line has ended, what it counts as doesn't depend on how its bytes were split. Without
+   `one_line`, a line with a success never clears an error, freshens a stale builder or makes a
+   follow-up run again for the same builds.
 
 ## Other rules
 - A builder is launched once its inputs are current, and the launch counts as its first start. If it
@@ -31,10 +26,10 @@
 - A builder is dead once it exits, even with 0, or closes its output. It's only started again on
   request.
 - A builder that doesn't rebuild after its input stays stale, even if that output didn't change.
-- A line that matches several kinds is an error if it can be, or else a success. A start or an error
-  counts before its line has ended, however long the line is, though a message that itself spans
-  more than 4 KB may only be found at the end. A carriage return ends a line. So does clearing the
-  screen or moving the cursor back, but only after a success, so such a spinner counts as one start.
+- A line that matches several kinds is an error if it can be, or else a success. Before its line has
+  ended, however long that is, an error counts, and a start holds commands back: the builder "is
+  building". A carriage return ends a line. So does clearing the screen or moving the cursor back,
+  but only after a success, so such a spinner counts as one start.
 - A config is refused if a message has a control character other than a tab, since it could never
   be found. So is one with a cycle of inputs, or a builder with no start, success or error message.
 - A success counts only once its line ends, since the line may go on to say "with errors".
@@ -42,8 +37,8 @@
 - An error stands until the next start, and the first error line is the one that's reported.
 - With `one_line`, a line that has a start and a success or an error, in either order, is a start
   and then that result. Any start is dated when it's heard, and not when its line ends.
-- A success belongs to the latest start, so a builder mustn't run two builds at once. But if that
-  start is in the success's own line and a build was already under way, it belongs to that build.
+- A success belongs to the latest start. But a one-line build's belongs to a build that was already
+  under way, if there was one.
 - A second success with no start before it makes consumers stale, but isn't a new settled state.
 - `wait` takes at least `quiet`, so a shorter timeout always runs out. Without a timeout it waits for
   as long as a build takes. A failure on inputs that have since changed counts as being behind.

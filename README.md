@@ -51,9 +51,9 @@ Set `one_line` to `true` for a builder that prints a build's start and its resul
 out if a start message only happens to turn up in success or error lines, or those would pass for
 new builds.
 
-Choose a `start` message that's printed once for each build, and isn't in a progress line or a
-success line. Otherwise a stale or failed build may pass for a new one (see NOTES.md). Choose a
-`success` message that can't turn up in other lines, as in a file's name, and whose line gets ended.
+Choose a `start` message that's printed once for each build, and isn't in a progress line. Otherwise
+a stale or failed build may pass for a new one. Choose a `success` message that can't turn up in
+other lines, as in a file's name, and whose line gets ended.
 
 `settle` only knows what the builders say. Their output is a pipe, so one that buffers it needs
 `stdbuf -oL`, `PYTHONUNBUFFERED=1` or the like. There are other limits:

@@ -21,7 +21,12 @@ pub data Builder {
   began_after: Int = 0,         // Its latest build began after this tick.
   surely_began_after: Int = 0,  // The same, even if its latest start message was a false one.
   finished_by: Int = 0,         // Its latest successful build had finished by this tick.
+  // The date of a start whose line may yet turn out to be just a success or an error. It holds
+  // commands back, and changes nothing else until the line's message is known.
+  possible_start: Int? = none,
 }
+
+pub fn Builder.may_be_building(self) -> Bool { @phase == :building or @possible_start is not none }
 
 pub type Standing =
   | current
@@ -43,6 +48,11 @@ pub type Board {
   }
   claim every builder in @builders { builder.surely_began_after <= builder.began_after <= @tick }
   claim every builder in @builders { builder.finished_by <= @tick + 1 }
+  claim every builder in @builders {
+    if builder.possible_start is some(date) {
+      builder.heeds(:start) and builder.began_after <= date <= @tick
+    }
+  }
 
   // No settled state has the count 0, which follow-ups take to mean that they haven't run yet.
   claim @builds_begun >= 0
@@ -55,12 +65,13 @@ pub type Board {
 
   claim every method except [launch, hear] { @builds_begun == old @builds_begun }
 
-  // The count never falls. Until it rises, an idle board stays idle, and can't become settled. A
-  // settled board is idle, so once its state has ended, the next one has a higher count.
+  // The count never falls. Until it rises, an idle board stays idle, and its builds can't become
+  // current. A settled board is idle, so once its state has ended, the next one has a higher count.
+  // A possible start that comes to nothing only interrupts a state.
   claim every method { @builds_begun >= old @builds_begun }
   claim every method {
     if @builds_begun == old @builds_begun and (old self).is_idle() {
-      @is_idle() and if @is_consistent() { (old self).is_consistent() }
+      @is_idle() and if @has_current_builds() { (old self).has_current_builds() }
     }
   }
 
@@ -79,11 +90,15 @@ pub fn Board.new(inputs: [List<BuilderId>]) -> Board {
 }
 
 // Every latest build succeeded, and began after the latest builds of its inputs had finished.
-pub spec fn Board.is_consistent(self) -> Bool {
+spec fn Board.has_current_builds(self) -> Bool {
   every builder in @builders {
     builder.phase == :succeeded
       and every input in builder.inputs { @builders[input].finished_by <= builder.began_after }
   }
+}
+
+pub spec fn Board.is_consistent(self) -> Bool {
+  @has_current_builds() and every builder in @builders { builder.possible_start is none }
 }
 
 spec fn Board.is_idle(self) -> Bool {
@@ -101,7 +116,9 @@ pub spec fn Board.has_changed_only(self, earlier: Board, id: BuilderId) -> Bool 
 pub fn Board.is_settled(self) -> Bool {
   claim result == @is_consistent()
 
-  @builders.all(builder => builder.phase == :succeeded and not @is_outdated(builder))
+  @builders.all(builder => {
+    builder.phase == :succeeded and not builder.may_be_building() and not @is_outdated(builder)
+  })
 }
 
 fn Board.is_outdated(self, builder: Builder) -> Bool {
@@ -114,7 +131,7 @@ pub fn Board.has_missed(self, builder: Builder, input: BuilderId) -> Bool {
 }
 
 spec fn Board.counts_as_current(self, builder: Builder, standings: [Standing]) -> Bool {
-  builder.phase == :succeeded and every input in builder.inputs {
+  builder.phase == :succeeded and builder.possible_start is none and every input in builder.inputs {
     standings[input] == :current and @builders[input].finished_by <= builder.began_after
   }
 }
@@ -125,6 +142,8 @@ spec fn Board.is_true_of(
   standing: Standing,
   standings: [Standing],
 ) -> Bool {
+  if builder.possible_start is not none { return standing == :building }
+
   has_inputs = every input in builder.inputs { standings[input] == :current }
   is_fresh = every input in builder.inputs { @builders[input].finished_by <= builder.began_after }
   match standing {
@@ -152,6 +171,7 @@ pub fn Board.standings(self) -> List<Standing> {
     standing: Standing = match builder.phase {
       :dead => :dead
       :building => :building
+      _ if builder.possible_start is not none => :building
       _ if builder.inputs.any(input => standings[input] != :current) => :waiting
       :unlaunched => :ready
       _ if @is_outdated(builder) => :behind
@@ -180,6 +200,7 @@ pub fn Board.launch(edit self, id: BuilderId) {
     phase: :building,
     began_after: @tick,
     surely_began_after: @tick,
+    possible_start: none,
   }
 
   claim @has_changed_only(old self, id)
@@ -188,24 +209,27 @@ pub fn Board.launch(edit self, id: BuilderId) {
   @builders[id].phase = :building
   @builders[id].began_after = @tick
   @builders[id].surely_began_after = @tick
+  @builders[id].possible_start = none
   @builds_begun += 1
 }
 
 pub fn Board.mark_dead(edit self, id: BuilderId) {
   claim @builders[id].phase == :dead and not @is_consistent()
-  claim @builders[id] == Builder { ..old @builders[id], phase: :dead }
+  claim @builders[id] == Builder { ..old @builders[id], phase: :dead, possible_start: none }
   claim @has_changed_only(old self, id)
 
   @builders[id].phase = :dead
+  @builders[id].possible_start = none
 }
 
 // Call this when the builder is to be stopped and launched again.
 pub fn Board.reset(edit self, id: BuilderId) {
   claim not @is_consistent()
-  claim @builders[id] == Builder { ..old @builders[id], phase: :unlaunched }
+  claim @builders[id] == Builder { ..old @builders[id], phase: :unlaunched, possible_start: none }
   claim @has_changed_only(old self, id)
 
   @builders[id].phase = :unlaunched
+  @builders[id].possible_start = none
 }
 
 // Many builders print "done" after their errors, so only a new start clears a failure.
@@ -228,11 +252,41 @@ pub spec fn phase_after(message: Message) -> Phase {
   }
 }
 
+// A build can't have begun before its process was launched.
+fn Builder.start_date(self, tick: Int) -> Int { @possible_start else max(@began_after, tick - 1) }
+
+// Records a start that may come to nothing. Returns false if it's ignored.
+pub fn Board.hear_possible_start(edit self, id: BuilderId) -> Bool {
+  require id < @builders.size
+  claim result == (old @builders[id]).heeds(:start)
+
+  // It holds commands back, but clears no error and freshens no build.
+  claim not @is_consistent()
+  claim @builders[id]
+    == Builder { ..old @builders[id], possible_start: @builders[id].possible_start }
+  claim @has_changed_only(old self, id)
+
+  // It's dated as any start is.
+  claim if result and old @builders[id].possible_start is none {
+    @builders[id].possible_start == max(old @builders[id].began_after, @tick - 1)
+  }
+
+  if not is_news(@builders[id].phase, :start) { return false }
+
+  @builders[id].possible_start = @builders[id].start_date(@tick)
+  true
+}
+
 // Records a message that was read in the sweep that's under way. Returns false if it's ignored.
+// Either way, it's what any possible start turned out to be.
 pub fn Board.hear(edit self, id: BuilderId, message: Message) -> Bool {
   require id < @builders.size
   claim result == (old @builders[id]).heeds(message)
-  claim if result { @builders[id].phase == phase_after(message) } else { identical(self, old self) }
+  claim if result {
+    @builders[id].phase == phase_after(message) and @builders[id].possible_start is none
+  } else {
+    @builders[id] == Builder { ..old @builders[id], possible_start: none }
+  }
 
   // A start or an error never leaves the site settled.
   claim if message != :success { not @is_consistent() }
@@ -255,9 +309,11 @@ pub fn Board.hear(edit self, id: BuilderId, message: Message) -> Bool {
     @builders[id].phase == :succeeded
   }
 
-  // A start is dated before the previous sweep, unless the builder was launched since then.
+  // A start is dated before the previous sweep, unless the builder was launched since then. One
+  // that was first heard as a possible start keeps that date.
   claim if result and message == :start {
-    @builders[id].began_after == max(old @builders[id].began_after, @tick - 1)
+    @builders[id].began_after
+      == (old @builders[id].possible_start else max(old @builders[id].began_after, @tick - 1))
   }
 
   // The date of a build that was under way is kept, in case this start is a false one.
@@ -275,13 +331,13 @@ pub fn Board.hear(edit self, id: BuilderId, message: Message) -> Bool {
   claim @builds_begun == old @builds_begun + if result and message == :start { 1 } else { 0 }
   claim if @is_consistent() { @builds_begun == old @builds_begun }
 
+  date = @builders[id].start_date(@tick)
+  @builders[id].possible_start = none
   if not is_news(@builders[id].phase, message) { return false }
 
   edit builder = @builders[id]
   match message {
     :start => {
-      // A build can't have begun before its process was launched.
-      date = max(builder.began_after, @tick - 1)
       builder.surely_began_after = if builder.phase == :building {
         builder.began_after
       } else {

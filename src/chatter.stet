@@ -24,6 +24,7 @@ fn has_match(patterns: [Text], line: Str) -> Bool {
 pub type Item =
   | line(Text)
   | message(Message, line: Text)
+  | possible_start  // The line has a start. The next message says what the line counts as.
   | start_in_doubt  // The latest start may only have been the beginning of a success's line.
   | whole_error(line: Text)  // An error's line has ended. Its message may have had only a part.
 
@@ -34,8 +35,7 @@ type Line {
   escape_state: EscapeState = :plain,
   searched_bytes: Size = 0,
   overdrawn_bytes: Size = 0,  // How much of it there was when the cursor last went back.
-  has_start: Bool = false,    // A start has been reported.
-  has_success: Bool = false,
+  has_start: Bool = false,
   has_error: Bool = false,
 }
 
@@ -72,31 +72,36 @@ fn Reader.search_unfinished(edit self) -> List<Item> {
   edit line = @unfinished
   if line.searched_bytes == line.visible.size { return [] }
 
-  recent = line.visible[max(line.searched_bytes - overlap_bytes, 0)..].utf8_lossy()
+  recent = whole_chars(line.visible[max(line.searched_bytes - overlap_bytes, 0)..]).utf8_lossy()
   line.searched_bytes = line.visible.size
-  line.search(recent, @patterns)
+  if recent.is_blank() { [] } else { line.search(recent, @patterns) }
 }
 
-// Reports what's new in this part of the line. "Building..." may not get its newline until the
-// build ends, so a start can't wait for that. A success has to, as it may go on to say "with
-// errors".
+// Leaves out a character that's cut in two at either end, since a pattern might match the half.
+fn whole_chars(bytes: [u8]) -> [u8] {
+  first = bytes.find_where(byte => byte is not 0x80..=0xbf) else bytes.size
+  bytes[first..].trim_partial_char()
+}
+
+// Reports a start or an error that's new in this part of the line. "Building..." may not get its
+// newline until the build ends, so they can't wait for that.
 fn Line.search(edit self, text: Str, patterns: Patterns) -> List<Item> {
   is_new_start = not @has_start and has_match(patterns.start, text)
   is_new_error = not @has_error and has_match(patterns.error, text)
+  if is_new_start { @has_start = true }
   if is_new_error { @has_error = true }
-  if has_match(patterns.success, text) { @has_success = true }
 
-  if is_new_start and (patterns.one_line or not (@has_success or @has_error)) {
-    @has_start = true
-
+  if is_new_start and patterns.one_line {
     // An error belongs to its line's build, even if it comes before the start.
     messages: List<Message> = if @has_error { [:start, :error] } else { [:start] }
     return messages.map(message => Item.message(message, @visible.utf8_lossy()))
   }
 
-  if is_new_error { [:message(:error, @visible.utf8_lossy())] } else { [] }
+  if is_new_error { return [:message(:error, @visible.utf8_lossy())] }
+  if is_new_start and not @has_error { [:possible_start] } else { [] }
 }
 
+// A success only counts here, since its line may go on to say "with errors".
 pub fn Reader.end_line(edit self) -> List<Item> {
   var ended = replace(edit @unfinished, Line {})
   line = ended.visible.utf8_lossy()
@@ -106,9 +111,11 @@ pub fn Reader.end_line(edit self) -> List<Item> {
   items.append(ended.search(line, @patterns))
   if ended.has_error {
     items.push(:whole_error(line))
-  } else if ended.has_success {
-    if ended.has_start { items.push(:start_in_doubt) }
+  } else if has_match(@patterns.success, line) {
+    if ended.has_start and @patterns.one_line { items.push(:start_in_doubt) }
     items.push(:message(:success, line))
+  } else if ended.has_start and not @patterns.one_line {
+    items.push(:message(:start, line))
   }
 
   items

@@ -30,11 +30,17 @@ test "an error outranks a success, and a success outranks a start" {
   expect messages(["Building done in 3ms\n"]) == [:success]
 }
 
-test "a start or an error counts before its line ends, and only once" {
-  expect messages(["Building"]) == [:start]
-  expect messages(["ERROR"]) == [:error]
-  expect messages(["Building", ".", ".\n"]) == [:start]
-  expect messages(["Building...", " done in 3ms\n"]) == [:start, :success]
+test "an error, or a start with one_line, counts before its line ends, and only once" {
+  expect messages(["Building"], one_line: true) == [:start]
+  expect messages(["ERROR"], each(false, true)) == [:error]
+  expect messages(["Building", ".", ".\n"], each(false, true)) == [:start]
+  expect messages(["Building...", " done in 3ms\n"], one_line: true) == [:start, :success]
+}
+
+test "without one_line, a start is only possible until its line ends" {
+  expect read_all(["Building", each("", ".", " done in 3ms")]) == [:possible_start]
+  expect read_all([each("Building done in 3ms", "done in 3ms Building")]) == [:possible_start]
+  expect messages(["Building...", " done in 3ms\n"]) == [:success]
 }
 
 test "with one_line, a start and a success or an error are a whole build, in either order" {
@@ -49,18 +55,21 @@ test "a message is found at the end of a very long line" {
   expect messages(["x".repeat(70_000), "ERR", "OR\n"]) == [:error]
 }
 
-test "a start or an error counts before a very long line ends" {
+test "a start or an error is heard before a very long line ends" {
   filler = each("x", "\u{8}", "\u{1b}[K").repeat(each(4090, 4096, 70_000))
-  expect messages(["Building" + filler]) == [:start]
-  expect messages([filler, "Buil", "ding"]) == [:start]
+  expect read_all(["Building" + filler]) == [:possible_start]
+  expect read_all([filler, "Buil", "ding"]) == [:possible_start]
+  expect messages(["Building" + filler], one_line: true) == [:start]
+  expect messages([filler, "Buil", "ding"], one_line: true) == [:start]
   expect messages(["ERROR" + filler]) == [:error]
-  expect messages(["Building", filler, "ERR", "OR", filler, "\n"]) == [:start, :error]
+  failure: List<Str> = ["Building", filler, "ERR", "OR", filler, "\n"]
+  expect messages(failure) == [:error] and messages(failure, one_line: true) == [:start, :error]
 }
 
-test "a start that spans 4 KB counts before its line ends, though it comes in pieces" {
+test "a start that spans 4 KB is heard before its line ends, though it comes in pieces" {
   var reader = Reader(Patterns { start: ["Building*files"] })
   expect reader.read("noise " + "Building".pad_end(4096 - "files".size)) == []
-  expect messages_in(reader.read("files")) == [:start]
+  expect reader.read("files") == [:possible_start]
 }
 
 test "a message outranks one that's much later in its line" {
@@ -105,31 +114,31 @@ fn cut_at(bytes: [u8], cuts: [Int]) -> List<[u8]> {
   chunks
 }
 
-fn messages_when_cut(pieces: [Piece], cuts: [Int]) -> List<Message> {
-  messages_in(read_all(cut_at(output_of(pieces), cuts)))
+fn messages_when_cut(pieces: [Piece], cuts: [Int], one_line: Bool) -> List<Message> {
+  messages_in(read_all(cut_at(output_of(pieces), cuts), one_line))
 }
 
 // What NOTES.md says should be heard. This never looks at the text.
-fn model_messages(pieces: [Piece], cuts: [Int]) -> List<Message> {
-  var heard = List<Message>(), in_line = List<Message>(), reported: Message? = none, at = 0
+fn model_messages(pieces: [Piece], cuts: [Int], one_line: Bool) -> List<Message> {
+  var heard = List<Message>(), found_at = Map<Message, Int>(), at = 0
   for piece in pieces {
-    kind = [Message.error, :success, :start].first_where(each => in_line.has(each))
-    ends_line = piece is :newline | :carriage_return
-    is_cut = cuts.any(cut => at <= cut < at + piece.output.size)
-    if kind is some(message)
-        and message != reported
-        and (ends_line or (is_cut and message != :success)) {
-      heard.push(message)
-      reported = message
-    }
-
-    if piece.kind is some(message) { in_line.push(message) }
-    if ends_line {
-      in_line.clear()
-      reported = none
-    }
-
     at += piece.output.size
+    if piece.kind is some(kind) and not found_at.has(kind) { found_at[kind] = at }
+    if piece is not :newline | :carriage_return { continue }
+
+    message =
+      [Message.error, :success, :start].first_where(each => found_at.has(each)) else continue
+    if one_line and message != :start and found_at.get(:start) is some(start_at) {
+      // An error that's read before its line's start is heard at once, as well as after it.
+      if message == :error and cuts.any(cut => found_at[:error] <= cut < start_at) {
+        heard.push(:error)
+      }
+
+      heard.push(:start)
+    }
+
+    heard.push(message)
+    found_at.clear()
   }
 
   heard
@@ -142,14 +151,16 @@ test "lines with one message each give those messages, wherever they're split" (
   pieces = lines.flat_map(piece => [Piece.noise, piece, :noise, :newline])
   size = output_of(pieces).size
   expected = lines.filter_map(piece => piece.kind)
-  expect messages_when_cut(pieces, cuts.map(cut => Int(cut) % (size + 1))) == expected
-  expect messages_when_cut(pieces, List.filled_by(size, at => at)) == expected
+  one_line = each(false, true)
+  expect messages_when_cut(pieces, cuts.map(cut => Int(cut) % (size + 1)), one_line) == expected
+  expect messages_when_cut(pieces, List.filled_by(size, at => at), one_line) == expected
 }
 
 test "any four pieces give the model's messages, wherever they're split" {
   pieces = [each(Piece.all), each(Piece.all), each(Piece.all), each(Piece.all), :newline]
+  one_line = each(false, true)
   for cut in 0..output_of(pieces).size {
-    expect messages_when_cut(pieces, [cut]) == model_messages(pieces, [cut])
+    expect messages_when_cut(pieces, [cut], one_line) == model_messages(pieces, [cut], one_line)
   }
 }
 
@@ -159,12 +170,11 @@ test "output that's split many times gives the model's messages" (
 ) {
   pieces = first_pieces + [:newline]
   cuts = places.map(place => Int(place) % output_of(pieces).size)
-  split = messages_when_cut(pieces, cuts)
-  expect split == model_messages(pieces, cuts)
+  one_line = each(false, true)
+  expect messages_when_cut(pieces, cuts, one_line) == model_messages(pieces, cuts, one_line)
 
-  // Whatever the model says, a split never adds, loses or reorders a success or an error.
-  expect split.filter(message => message != :start)
-    == messages_when_cut(pieces, []).filter(message => message != :start)
+  // Whatever the model says, without one_line a split never adds, loses or reorders a message.
+  expect messages_when_cut(pieces, cuts, false) == messages_when_cut(pieces, [], false)
 }
 
 // A wildcard could match a line that's still blank, or the half of a character.
@@ -195,7 +205,9 @@ table Redraw    | output: Str {
 // Each piece is drawn over the one before.
 fn messages_when_redrawn(pieces: [Piece], redraw: Redraw, places: [u16]) -> List<Message> {
   output = pieces.map(piece => piece.output).join(redraw.output)
-  messages_in(read_all(cut_at(output, places.map(place => Int(place) % (output.size + 1)))))
+  messages_in(
+    read_all(cut_at(output, places.map(place => Int(place) % (output.size + 1))), each(false, true))
+  )
 }
 
 test "a builder whose screen says that it's building is never last heard to succeed" (

@@ -14,6 +14,10 @@ fn two_builders(more: Str = "") -> Text {
   config_text([builder("pages", ["styles"]), builder("styles")], more)
 }
 
+fn with_one_line_pages() -> Text {
+  config_text([builder("pages", ["styles"], `"one_line": true,`), builder("styles")])
+}
+
 // After a pause, a build that takes a second.
 fn build(pause: Duration = 0s, last_line: Str = "built") -> List<ScriptStep> {
   [:sleep(pause), :stdout("building\n"), :sleep(1s), :stderr("{last_line}\n")]
@@ -387,7 +391,7 @@ test "builds that happen while the watcher is stopping a builder aren't taken to
 }
 
 test "a success line that's split after a start message doesn't freshen a stale build" {
-  with_config(two_builders(), () => {
+  with_config(each(two_builders(), with_one_line_pages()), () => {
     line = "building is built\n"
     cut = each(0..line.size)
     slow_build: List<ScriptStep> = [:sleep(1s), :stdout("building\n"), :sleep(3s)]
@@ -402,7 +406,7 @@ test "a success line that's split after a start message doesn't freshen a stale 
 }
 
 test "a builder that prints each build on one line can catch up, and recover from an error" {
-  with_config(two_builders(), () => {
+  with_config(with_one_line_pages(), () => {
     one_line: List<ScriptStep> = [
       :sleep(3s),
       :stdout("building..."),
@@ -483,6 +487,18 @@ test "without one_line, a start in a success's line leaves a stale builder stale
     _ = start_command("watch")
     scenarios.wait(3s)
     expect_turned_away(b_is_behind)
+  })
+}
+
+test "a start on a line that hasn't ended holds commands back, until the builder is restarted" {
+  with_config(config_text([compiler("a", [], each(false, true))]), () => {
+    unfinished = each("Compiling", "Compiling finished", "finished Compiling")
+    keeps_running("a", compiles(0s) + [:stdout(unfinished)])
+    _ = start_command("watch")
+    result = run_command("wait --timeout 9s")
+    expect result.exit_code == 124 and result.stderr.ends_with("  a is building\n")
+    keeps_running("a", compiles(0s))
+    expect run_command("restart a").exit_code == 0 and run_command("wait").exit_code == 0
   })
 }
 

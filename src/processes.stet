@@ -18,6 +18,7 @@ pub type Job = builder(BuilderId) | nudge(BuilderId) | follow_up(index: Size)
 
 pub type Event =
   | said(Message, line: Text)
+  | possible_start
   | start_in_doubt
   | whole_error(line: Text)
   | closed_output
@@ -173,6 +174,7 @@ fn Sweep.add(edit self, process: Process, items: [chatter.Item]) {
     match item {
       :line(line) => @transcript.add("[{process.label}] {line}\n")
       :message(message, line) => @report(process, :said(message, line))
+      :possible_start => @report(process, :possible_start)
       :start_in_doubt => @report(process, :start_in_doubt)
       :whole_error(line) => @report(process, :whole_error(line))
     }

@@ -7,11 +7,14 @@ import ./board { BuilderId }
 // A builder is in a loop once one unbroken chain of builds has come to it this many times.
 pub const loop_builds = 10
 
+data Start { at: MonotonicTime, cause: BuilderId? }
+
 type Record {
   // The builds that led to this builder's latest, oldest first and ending with that one.
   chain: List<BuilderId> = [],
   is_building: Bool = false,
-  is_nudged: Bool = false,  // It was nudged, and hasn't started since.
+  possible_start: Start? = none,  // This is only linked into a chain if it turns out to be a start.
+  is_nudged: Bool = false,        // It was nudged, and hasn't started since.
   started_at: MonotonicTime = MonotonicTime.distant_past(),
   heard_at: MonotonicTime = MonotonicTime.distant_past(),
   active_input: BuilderId? = none,  // The input that spoke last, if any has since its own start.
@@ -23,15 +26,31 @@ pub fn Retriggers.new(take inputs: List<List<BuilderId>>, quiet: Duration) -> Re
   Retriggers { records: List.filled(inputs.size, Record {}), inputs, quiet }
 }
 
+// The cause is judged now, since the start's line may not end until its build does.
+pub fn Retriggers.note_possible_start(edit self, id: BuilderId, now: MonotonicTime) {
+  if @records[id].is_building { return }
+
+  @records[id].possible_start = Start { at: now, cause: @likely_cause(id, now) }
+  @note_speaker(id, now)
+}
+
+pub fn Retriggers.forget_possible_start(edit self, id: BuilderId) {
+  @records[id].possible_start = none
+}
+
 pub fn Retriggers.start(edit self, id: BuilderId, now: MonotonicTime) {
   // Some builders repeat their start message as a progress display.
   if @records[id].is_building { return }
 
-  @link(id, @likely_cause(id, now))
+  start = @records[id].possible_start.take() else Start { at: now, cause: @likely_cause(id, now) }
+  @link(id, start.cause)
   @records[id].is_building = true
   @records[id].is_nudged = false
-  @records[id].started_at = now
-  @records[id].active_input = none
+  @records[id].started_at = start.at
+  if @records[id].active_input is some(input) and @records[input].heard_at <= start.at {
+    @records[id].active_input = none
+  }
+
   @note_speaker(id, now)
 }
 
@@ -56,6 +75,7 @@ fn Retriggers.link(edit self, id: BuilderId, cause: BuilderId?) {
 
 pub fn Retriggers.finish(edit self, id: BuilderId, now: MonotonicTime) {
   @records[id].is_building = false
+  @forget_possible_start(id)
   @note_speaker(id, now)
 }
 
@@ -91,7 +111,7 @@ fn Retriggers.likely_cause(self, id: BuilderId, now: MonotonicTime) -> BuilderId
 
 // A nudge may take any time to work.
 fn Retriggers.may_be_cause(self, id: BuilderId, now: MonotonicTime) -> Bool {
-  @records[id].is_nudged or @is_active(id, now)
+  @records[id].is_nudged or @records[id].possible_start is not none or @is_active(id, now)
 }
 
 fn Retriggers.is_active(self, id: BuilderId, now: MonotonicTime) -> Bool {

@@ -76,7 +76,7 @@ pub fn Site.hear(edit self, id: BuilderId, message: Message, line: Str, now: Mon
   claim if (old @board.builders[id]).heeds(message) {
     @has_noted(old self, id, line, now)
   } else {
-    identical(self, old self)
+    @activities == old @activities
   }
 
   // Whatever a builder says, nobody is released until the others have had time to react.
@@ -85,10 +85,19 @@ pub fn Site.hear(edit self, id: BuilderId, message: Message, line: Str, now: Mon
   }
 
   was_at_rest = @is_at_rest(now)
-  if not @board.hear(id, message) { return }
+  if not @board.hear(id, message) { return @retriggers.forget_possible_start(id) }
   if was_at_rest { @retriggers.break_chains() }
   @note_change(id, line, now)
   if message == :start { @retriggers.start(id, now) } else { @retriggers.finish(id, now) }
+}
+
+pub fn Site.hear_possible_start(edit self, id: BuilderId, now: MonotonicTime) {
+  claim @board == after_possible_start(old @board, id) and @activities == old @activities
+
+  was_at_rest = @is_at_rest(now)
+  if not @board.hear_possible_start(id) { return }
+  if was_at_rest { @retriggers.break_chains() }
+  @retriggers.note_possible_start(id, now)
 }
 
 pub fn Site.doubt_start(edit self, id: BuilderId) {
@@ -234,7 +243,7 @@ pub fn Site.verdict(self, asked_at: MonotonicTime, now: MonotonicTime) -> Verdic
 // taken for the user's doing, and if it isn't, nobody was kept waiting for it.
 fn Site.is_at_rest(self, now: MonotonicTime) -> Bool {
   @has_been_still_for(@config.quiet, now)
-    and @board.builders.all(builder => builder.phase != :building)
+    and @board.builders.all(builder => not builder.may_be_building())
     and @verdict(MonotonicTime.distant_past(), now) != :pending
 }
 
@@ -269,6 +278,12 @@ fn after_launch(before: Board, id: BuilderId) -> Board {
 pub fn after_message(before: Board, id: BuilderId, message: Message) -> Board {
   var changed = before
   _ = changed.hear(id, message)
+  changed
+}
+
+pub fn after_possible_start(before: Board, id: BuilderId) -> Board {
+  var changed = before
+  _ = changed.hear_possible_start(id)
   changed
 }
 

@@ -88,6 +88,28 @@ test "a builder that keeps setting itself off is named" {
     == "styles seems to be endlessly retriggering itself: styles -> styles, for 10 builds in a row"
 }
 
+test "a loop is named though each start's line only ends with its build" {
+  var site = built_site()
+  builders = each(1, 2)
+  for build in 0..=9 * builders {
+    expect site.retriggers.find_loop(at(1s + 2s * build)) is none
+    site.hear_possible_start(build % builders, at(1s + 2s * build))
+    site.say(2900ms + 2s * build, build % builders, [:start, :success])
+  }
+
+  expect report.obstacles(site, at(3s + 18s * builders))[0].contains("endlessly retriggering")
+}
+
+test "starts that come to nothing aren't a loop" {
+  var site = built_site()
+  message: Message = each(:success, :error)
+  for line in 0..30 {
+    site.hear_possible_start(pages, at(1s + 100ms * line))
+    expect site.retriggers.find_loop(at(1s + 100ms * line)) is none
+    site.say(1050ms + 100ms * line, pages, [message])
+  }
+}
+
 test "a loop that ended an hour ago doesn't turn a command away" {
   var site = built_site()
   for build in 0..21 { site.say(1s + 100ms * build, build % 2, [:start, :success]) }

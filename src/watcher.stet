@@ -114,6 +114,7 @@ fn Watcher.handle(edit self, job: Job, event: Event, now: MonotonicTime) {
   claim match (job, event) {
     (:builder(id), :said(message, _)) =>
       @site.board == site.after_message(old @site.board, id, message)
+    (:builder(id), :possible_start) => @site.board == site.after_possible_start(old @site.board, id)
     (:builder(id), :start_in_doubt) => @site.board == site.after_doubt(old @site.board, id)
     (:builder(_), :whole_error(_)) => @site.board == old @site.board
     (:builder(id), :closed_output | :ended(_)) =>
@@ -123,6 +124,7 @@ fn Watcher.handle(edit self, job: Job, event: Event, now: MonotonicTime) {
 
   match (job, event) {
     (:builder(id), :said(message, line)) => @site.hear(id, message, line, now)
+    (:builder(id), :possible_start) => @site.hear_possible_start(id, now)
     (:builder(id), :start_in_doubt) => @site.doubt_start(id)
     (:builder(id), :whole_error(line)) => @site.complete_error(id, line)
     // Even if it's still running, its next build would go unheard.
@@ -138,7 +140,7 @@ fn Watcher.handle(edit self, job: Job, event: Event, now: MonotonicTime) {
     (:nudge(id), :ended(ending)) => @say("the nudge for {@site.name(id)} {ending.describe()}")
     (
       :nudge(_) | :follow_up(_),
-      :said(_, _) | :start_in_doubt | :whole_error(_) | :closed_output,
+      :said(_, _) | :possible_start | :start_in_doubt | :whole_error(_) | :closed_output,
     ) => {}
   }
 }
