@@ -553,6 +553,37 @@ test "a start in a success's line runs a follow-up again only with one_line" {
   })
 }
 
+fn delete_watcher_files() {
+  for name in [".settle.lock", ".settle.socket"] { scenarios.remove_file(name) }
+}
+
+fn expect_watcher_refused(watching: HostProcess) {
+  expect watching.wait_for_exit(100ms) == 2
+  expect watching.stderr() == "settle: another watcher is running in this folder\n"
+}
+
+test "a watcher whose files are deleted carries on, and is still the only one" {
+  with_config(config_text([compiler("a")], reload), () => {
+    keeps_running("a", compiles(0s) + prints(1s, ["Compiling"]) + prints(4s, ["finished"]))
+    Exec.register("sh", Script {}, ["reload"])
+    _ = start_command("watch")
+    scenarios.wait(1500ms)
+    waiting = start_command("wait")
+    scenarios.wait(500ms)
+    delete_watcher_files()
+    expect_watcher_refused(start_command("watch"))
+    scenarios.wait(2s)
+    expect run_command("status")
+      == CommandResult { exit_code: 1, stdout: "not settled\n  a is building\n" }
+    expect waiting.exit_code() is none and start_count("reload") == 1
+    expect waiting.wait_for_exit(2s) == 0 and start_count("reload") == 2
+    delete_watcher_files()
+    scenarios.wait(2s)
+    expect run_command("status").exit_code == 0
+    expect start_count("a") == 1 and start_count("reload") == 2
+  })
+}
+
 // Whether a success's or an error's line also has a start, and where.
 type ExtraStart = absent | in_front | at_end
 
