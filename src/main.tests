@@ -1,5 +1,6 @@
 // These tests run the real main on a simulated machine, with scripted builders.
 import exec { Script, ScriptStep }
+import io
 import server/scenarios { CommandResult, HostProcess, run_command, start_command }
 import ./fixtures { builder, config_text }
 import ./model { History, Name, Step }
@@ -553,8 +554,13 @@ test "a start in a success's line runs a follow-up again only with one_line" {
   })
 }
 
+// Unlike `scenarios.remove_file`, this removes a socket too.
+fn delete(name: Str) {
+  scenarios.main_host().run_function(() => io.remove("./{name}") catch e { panic("{e}") })
+}
+
 fn delete_watcher_files() {
-  for name in [".settle.lock", ".settle.socket"] { scenarios.remove_file(name) }
+  for name in [".settle.lock", ".settle.socket"] { delete(name) }
 }
 
 fn expect_watcher_refused(watching: HostProcess) {
@@ -580,6 +586,36 @@ test "a watcher whose files are deleted carries on, and is still the only one" {
     delete_watcher_files()
     scenarios.wait(2s)
     expect run_command("status").exit_code == 0
+    expect start_count("a") == 1 and start_count("reload") == 2
+  })
+}
+
+data Deletion { pause: u8, has_lock: Bool, has_socket: Bool }
+type Deletions = List<Deletion> where it.size <= 5
+
+test "there's one watcher and it can be reached, whichever of its files are deleted and whenever" (
+  deletions: Deletions,
+) {
+  with_config(config_text([compiler("a")], reload), () => {
+    keeps_running("a", compiles(0s) + prints(1s, ["Compiling"]) + prints(30s, ["finished"]))
+    Exec.register("sh", Script {}, ["reload"])
+    _ = start_command("watch")
+    scenarios.wait(1500ms)
+    waiting = List.filled_by(each(0, 2), _ => start_command("wait"))
+    for deletion in deletions {
+      scenarios.wait(10ms * Int(deletion.pause))
+      if deletion.has_lock { delete(".settle.lock") }
+      if deletion.has_socket { delete(".settle.socket") }
+      asking = start_command("status")
+      for rival in [start_command("watch"), start_command("watch")] {
+        expect_watcher_refused(rival)
+      }
+
+      expect asking.wait_for_exit(2s) == 1
+    }
+
+    expect waiting.all(command => command.wait_for_exit(1m) == 0)
+    scenarios.wait(1m)
     expect start_count("a") == 1 and start_count("reload") == 2
   })
 }

@@ -51,6 +51,13 @@ class Project:
         with open(self.path(name)) as file:
             return file.read()
 
+    def open_files(self):
+        return len(os.listdir(f"/proc/{self.watcher.pid}/fd"))
+
+    def cpu_seconds(self):
+        with open(f"/proc/{self.watcher.pid}/stat") as stat:
+            return sum(map(int, stat.read().split()[13:15])) / os.sysconf("SC_CLK_TCK")
+
     def say(self, name, *lines):
         os.write(self.pipes[name], "".join(line + "\n" for line in lines).encode())
 
@@ -63,5 +70,8 @@ class Project:
 
 
 def expect_end(process, code, text=""):
-    output, _ = process.communicate(timeout=50)
+    try:
+        output, _ = process.communicate(timeout=50)
+    finally:
+        process.kill()
     assert process.returncode == code and text in output, (process.args, process.returncode, output)

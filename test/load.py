@@ -22,7 +22,7 @@ with Project({"styles": {}}, quiet="10ms", follow_ups={"count": "echo >> count"}
     open_files = []
     for runs in range(1, 31):
         until(lambda: project.read("log").count("count exited") == runs)
-        open_files.append(len(os.listdir(f"/proc/{project.watcher.pid}/fd")))
+        open_files.append(project.open_files())
         assert project.read("count") == "\n" * runs
         project.expect(["restart", "styles"], 0)
 

@@ -79,6 +79,5 @@ with Project({"styles": {"run": "echo built; exec sleep 60 > /dev/null 2>&1"}}) 
 with Project({"styles": {"run": "echo built; kill -STOP $$"}}) as project:
     project.expect(["wait"], 0)
     time.sleep(1)
-    with open(f"/proc/{project.watcher.pid}/stat") as stat:
-        cpu_seconds = sum(map(int, stat.read().split()[13:15])) / os.sysconf("SC_CLK_TCK")
+    cpu_seconds = project.cpu_seconds()
     assert cpu_seconds < 0.3, cpu_seconds
