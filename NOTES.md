@@ -4,9 +4,6 @@
 - **Is a success that's endlessly repeated, with no start, a loop?** It isn't reported as one, since
   a builder may print a success for each file. If they come less than `quiet` apart, commands wait
   until their timeout, and aren't told why. Counting them would turn commands away in a long build.
-- **What if `.settle.*` is deleted while the watcher runs, as by `git clean -X`?** Commands can't
-  reach it, and a second watcher can start, which doubles the builders and follow-ups. Locking the
-  folder would prevent that, but the program would need the right to edit all of it.
 
 ## Rules that must always hold
 1. My command is never released while a builder is known to be building, stale, failed or dead.
@@ -19,6 +16,7 @@
 7. Once a line has ended, what it counts as doesn't depend on how its bytes were split. Without
    `one_line`, a line with a success never clears an error, freshens a stale builder or makes a
    follow-up run again for the same builds.
+8. A folder has one watcher at most, even if `.settle.*` is deleted.
 
 ## Other rules
 - A builder is launched once its inputs are current, and the launch counts as its first start. If it
@@ -55,6 +53,11 @@
   a builder, a nudge or a follow-up leaves running is killed when it ends.
 - The watcher prints output without colors or blank lines, and stops if its output is closed. It
   reads the config once.
+- Each time that `.settle.*` is deleted, commands can reach the watcher again within 2 seconds. Its
+  builders, record and waiting commands carry on, and no follow-up runs again. If it can't make its
+  socket again, it says so once and keeps trying.
+- The watcher writes nothing in the folder except `.settle.*`, and uses next to no processor time
+  while it's idle.
 - A command tries to reach the watcher for 2 seconds, and gives up on a reply that's 5 seconds late.
   A wait with no timeout never does, even if the watcher is suspended or can't print. The two have
   to belong to the same user. 512 commands are served at once, and any more wait for a place.

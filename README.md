@@ -15,7 +15,8 @@ Build it with `stet build -o tmp/settle`, and then:
     kill $!
 
 ## Commands
-Run them in the folder that has settle.json, and add `.settle.*` to its .gitignore.
+Run them in the folder that has settle.json, and add `.settle.*` to its .gitignore. It's safe to
+delete those files while the watcher runs, as `git clean -X` does.
 
 | Command | What it does |
 |-|-|
@@ -30,7 +31,7 @@ released COMMAND has its own exit code, or 126 or 127 if it can't be run.
 
 ## settle.json
 [demo/settle.json](demo/settle.json) is a whole example. Its commands are run by `sh` with your
-rights, so trust it as you would a Makefile.
+rights, so trust it as you would a Makefile. It can't be a symbolic link that leads out of its folder.
 
 | Setting | Meaning |
 |-|-|

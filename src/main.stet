@@ -2,6 +2,7 @@
 import cli
 import exec
 import io
+import net
 import sockets
 import ./callers
 import ./client
@@ -21,6 +22,22 @@ claim never uses callers.Callers.reply except [
 
 claim never uses site.Site.end_sweep except [watcher.Watcher.sweep]
 claim never uses processes.Processes.sweep except [watcher.Watcher.sweep]
+
+// The right to edit the folder is only used to lock it. The user's commands have their own rights.
+claim never uses files except [files.read, io.lock, exec.start, exec.replace]
+claim before io.lock(path, _, _) { path.bytes == "./" or path.bytes == ".settle.lock" }
+
+// Nor does it connect to anything but the watcher's socket.
+claim never uses network except [
+  network.io,
+  net.connect_at,
+  net.listen_at,
+  Sockets.peer_credentials,
+  exec.start,
+  exec.replace,
+]
+
+claim before net.connect_at(path) { path.bytes == "./.settle.socket" }
 
 // Runs the builders in ./settle.json, and tells waiting commands when they have all finished.
 type Action =
@@ -44,13 +61,20 @@ fn complain(exit_code: u8, message: Str) -> u8 {
   exit_code
 }
 
+// The folder's lock survives `git clean`. On a network disk, only the file's reaches other
+// machines. The system releases both however this process ends, so they're never left stale.
+fn lock_folder() -> (io.Lock, io.Lock) { (io.lock("./", 0s), io.lock(".settle.lock", 0s)) }
+
 fn watch() -> u8 {
+  claim before watcher.run {
+    any io.lock(path, _, is_shared) returned _ { path.bytes == "./" and not is_shared }
+  }
+
   setup = config.parse(io.read("settle.json")) catch config.Invalid(e) {
     return complain(2, "settle.json: {e.message}")
   }
 
-  // The system releases the lock however this process ends, so it's never left stale.
-  _lock = io.lock(".settle.lock", 0s) catch io.Error { reason: :busy, .. } {
+  _locks = lock_folder() catch io.Error { reason: :busy, .. } {
     return complain(2, "another watcher is running in this folder")
   }
 

@@ -1,4 +1,5 @@
 // What commands and the watcher say to each other, as lines of JSON on a Unix socket.
+import io
 import json { Json }
 import net
 import unix
@@ -17,6 +18,8 @@ pub Reply is Json
 pub fn listen() -> net.Conn { net.listen_at("./.settle.socket") }
 
 pub fn connect() -> net.Conn { net.connect_at("./.settle.socket") }
+
+pub fn socket_file() -> io.Stat? { io.stat("./.settle.socket") }
 
 pub fn is_same_user(connection: net.Conn) -> Bool {
   Sockets.peer_credentials(connection) is :known(peer) and peer.user == Process.user()

@@ -12,6 +12,9 @@ import ./site { Site }
 // How often to look again while some period of time is running out.
 const tick = 20ms
 
+// How often to see whether the socket has been deleted. Commands keep trying for longer than this.
+const socket_check_interval = 500ms
+
 data Waiter { caller: CallerId, asked_at: MonotonicTime, timeout: Duration }
 
 type Watcher {
@@ -23,6 +26,8 @@ type Watcher {
   unprinted: Text = "",
   is_sweep_owed: Bool = true,
   announced_state: Int? = none,
+  socket_check_at: MonotonicTime = MonotonicTime.distant_past(),
+  is_reachable: Bool = true,
 }
 
 // Runs the builders until the task is canceled.
@@ -49,7 +54,8 @@ fn Watcher.watch(edit self) {
   claim before Watcher.start_follow_ups(_, at) { has_just_swept(at) }
 
   while not tasks.is_canceled() {
-    // Killing and printing may take time, so they mustn't come between a sweep and what's decided.
+    // These may take time, so they mustn't come between a sweep and what's decided.
+    @check_socket(Clock.monotonic())
     @stop_builders_to_restart()
     if not @unprinted.is_empty() { io.write_stdout(replace(edit @unprinted, "")) }
 
@@ -71,6 +77,7 @@ spec fn has_just_swept(now: MonotonicTime) -> Bool {
   last Watcher.sweep returned began_at
     and began_at == now
     and after Watcher.stop_builders_to_restart returned _ { Watcher.sweep returned _ }
+    and after Watcher.check_socket returned _ { Watcher.sweep returned _ }
     and after io.write_stdout returned _ { Watcher.sweep returned _ }
 }
 
@@ -78,10 +85,27 @@ fn Watcher.time_to_wait(self, now: MonotonicTime) -> Duration {
   if @is_sweep_owed or not @unprinted.is_empty() { return 0s }
   if @processes.is_stopping() { return tick }
   if @waiters.is_empty() and @site.has_been_still_for(@site.config.quiet, now) {
-    forever
+    max(@socket_check_at - now, 0s)
   } else {
     tick
   }
+}
+
+fn Watcher.check_socket(edit self, now: MonotonicTime) {
+  // Losing the socket costs no build, waiting command or record of a follow-up.
+  claim identical(@site, old @site) and identical(@follow_ups, old @follow_ups)
+  claim @waiters == old @waiters
+
+  if now < @socket_check_at { return }
+
+  @socket_check_at = now + socket_check_interval
+  @callers.keep_listening() catch e {
+    if @is_reachable { @say("new commands can't reach the watcher for now: {e}") }
+    @is_reachable = false
+    return
+  }
+
+  @is_reachable = true
 }
 
 // Returns the time just before the pipes were read.
