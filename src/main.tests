@@ -554,6 +554,35 @@ test "a start in a success's line runs a follow-up again only with one_line" {
   })
 }
 
+// Prints a success every 100 ms, for five seconds.
+fn repeats_success() -> List<ScriptStep> {
+  List.filled(50, prints(100ms, ["finished"])).flat_map(steps => steps)
+}
+
+const a_repeated = "  a repeated its success without starting a build\n"
+
+test "a builder that keeps repeating its success is named, until it stops" {
+  with_config(config_text([compiler("a"), compiler("b")]), () => {
+    keeps_running("a", compiles(0s) + [:sleep(1s)] + repeats_success())
+    keeps_running("b", compiles(0s))
+    _ = start_command("watch")
+    scenarios.wait(1500ms)
+    expect run_command("status")
+      == CommandResult { exit_code: 1, stdout: "not settled\n{a_repeated}  b is current\n" }
+
+    notice = "settle: waiting\n{a_repeated}"
+    expect run_command("wait --timeout 2s") == CommandResult {
+      exit_code: 124,
+      stderr: "{notice}settle: timed out before the site had settled and been quiet\n{a_repeated}",
+    }
+
+    waiting = start_command("wait")
+    expect waiting.wait_for_exit(2900ms) is none and waiting.stderr() == notice
+    expect waiting.wait_for_exit(300ms) == 0
+    expect run_command("status").stdout == "settled\n  a is current\n  b is current\n"
+  })
+}
+
 // Unlike `scenarios.remove_file`, this removes a socket too.
 fn delete(name: Str) {
   scenarios.main_host().run_function(() => io.remove("./{name}") catch e { panic("{e}") })
