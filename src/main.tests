@@ -583,6 +583,29 @@ test "a builder that keeps repeating its success is named, until it stops" {
   })
 }
 
+test "a command that repeated successes keep waiting is told whose they are, whenever it asked" (
+  delay: u8,
+) {
+  // a builds from 1s to 2s, which leaves b behind. Then one of them repeats its success.
+  repeater = each("a", "b")
+  with_config(config_text([compiler("a"), compiler("b", ["a"])]), () => {
+    a_builds = compiles(0s) + prints(1s, ["Compiling"]) + prints(1s, ["finished"])
+    keeps_running("a", a_builds + if repeater == "a" { repeats_success() } else { [] })
+    keeps_running(
+      "b",
+      compiles(0s) + [:sleep(2s)] + if repeater == "b" { repeats_success() } else { [] },
+    )
+    _ = start_command("watch")
+    scenarios.wait(600ms + 10ms * Int(delay))
+    waiting = [start_command("wait"), start_command("wait")]
+    scenarios.wait(3s)
+    reason: Text = if repeater == "a" { a_repeated } else { b_is_behind }
+    for command in waiting {
+      expect command.exit_code() is none and command.stderr().count(reason) == 1
+    }
+  })
+}
+
 // Unlike `scenarios.remove_file`, this removes a socket too.
 fn delete(name: Str) {
   scenarios.main_host().run_function(() => io.remove("./{name}") catch e { panic("{e}") })

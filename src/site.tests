@@ -172,3 +172,31 @@ test "what came before a rest or a restart never makes a few builds look like a 
     expect not site.play(later, edit elapsed)
   }
 }
+
+test "whatever came before, repeated successes are named and aren't a loop" (earlier: FewMessages) {
+  var site = built_site(), elapsed = 0s
+  _ = site.play(List.filled(12, earlier).flat_map(story => story), edit elapsed)
+  for id in 0..2 { site.say(elapsed, id, [:start, :success]) }
+  asked_at = at(elapsed)
+  for _ in 0..60 {
+    elapsed += 100ms
+    site.say(elapsed, pages, [:success])
+    expect site.verdict(asked_at, at(elapsed)) == :pending
+  }
+
+  expect report.obstacles(site, at(elapsed + 499ms))
+    == ["pages repeated its success without starting a build"]
+  expect report.status(site, at(elapsed + 500ms)) == ["styles is current", "pages is current"]
+}
+
+test "repeated successes don't keep alive a loop that has ended" {
+  var site = built_site()
+  has_start = each(false, true)
+  for build in 0..12 { site.say(800ms + 100ms * build, pages, [:start, :success]) }
+  for line in 0..10 {
+    if has_start { site.hear_possible_start(pages, at(2s + 100ms * line)) }
+    site.say(2s + 100ms * line, pages, [:success])
+  }
+
+  expect site.verdict(at(2s), at(3s)) == :pending
+}
