@@ -1,9 +1,7 @@
 # Notes
 
 ## Open questions about the spec
-- **Is a success that's endlessly repeated, with no start, a loop?** It isn't reported as one, since
-  a builder may print a success for each file. If they come less than `quiet` apart, commands wait
-  until their timeout, and aren't told why. Counting them would turn commands away in a long build.
+None.
 
 ## Rules that must always hold
 1. My command is never released while a builder is known to be building, stale, failed or dead.
@@ -17,6 +15,7 @@
    `one_line`, a line with a success never clears an error, freshens a stale builder or makes a
    follow-up run again for the same builds.
 8. A folder has one watcher at most, even if `.settle.*` is deleted.
+9. If a builder's repeated successes keep me waiting, I'm told which builder it is.
 
 ## Other rules
 - A builder is launched once its inputs are current, and the launch counts as its first start. If it
@@ -37,7 +36,12 @@
   and then that result. Any start is dated when it's heard, and not when its line ends.
 - A success belongs to the latest start. But a one-line build's belongs to a build that was already
   under way, if there was one.
-- A second success with no start before it makes consumers stale, but isn't a new settled state.
+- A second success with no start before it makes consumers stale, but isn't a new settled state. For
+  `quiet` after it, a builder that's otherwise current "repeated its success without starting a
+  build", in `status`, in a notice of waiting and at a timeout. A command that's already waiting gets
+  a new notice, unless it has had that builder's line.
+- A repeated success isn't a loop, doesn't prolong one, and turns nobody away. A build that follows
+  it closely still joins that builder's chain, since some builders print a success for each file.
 - `wait` takes at least `quiet`, so a shorter timeout always runs out. Without a timeout it waits for
   as long as a build takes. A failure on inputs that have since changed counts as being behind.
 - A nudge runs once for each change to the inputs, after the builder has been behind for `quiet`.

@@ -6,7 +6,7 @@ import unix
 
 pub type Request = status | wait(timeout_ms: Int?) | restart(name: Text)
 
-// A request gets one final reply. A wait may get one that says :waiting before that.
+// A request gets one final reply. A wait may get some that say :waiting before that.
 pub type Outcome = settled | unsettled | waiting | timed_out | restarting | no_such_builder
 
 pub data Reply { outcome: Outcome, lines: List<Text> = [] }

@@ -7,31 +7,50 @@ import ./site { Site }
 const max_detail_bytes = 300
 
 // Returns a line for each builder.
-pub fn status(state: Site, now: MonotonicTime) -> List<Text> { lines(state, now, _ => true) }
+pub fn status(state: Site, now: MonotonicTime) -> List<Text> { lines(state, now, (_, _) => true) }
 
 // Returns a line for each thing that's keeping the site from settling.
 pub fn obstacles(state: Site, now: MonotonicTime) -> List<Text> {
-  lines(state, now, standing => standing != :current)
+  lines(state, now, (id, standing) => standing != :current or state.is_repeating(id, now))
 }
 
-fn lines(state: Site, now: MonotonicTime, is_wanted: fn(Standing) -> Bool) -> List<Text> {
+// Returns those of the obstacles that are about a builder which is repeating its success.
+pub fn repeaters(state: Site, now: MonotonicTime) -> List<Text> {
+  builder_lines(state, now, (id, _) => state.is_repeating(id, now))
+}
+
+fn lines(
+  state: Site,
+  now: MonotonicTime,
+  is_wanted: fn(BuilderId, Standing) -> Bool,
+) -> List<Text> {
+  var found = builder_lines(state, now, is_wanted)
+  if state.retriggers.find_loop(now) is some(ids) { found.insert(0, describe_loop(state, ids)) }
+  found
+}
+
+fn builder_lines(
+  state: Site,
+  now: MonotonicTime,
+  is_wanted: fn(BuilderId, Standing) -> Bool,
+) -> List<Text> {
   standings = state.board.standings()
   var found = List<Text>()
-  if state.retriggers.find_loop(now) is some(ids) { found.push(describe_loop(state, ids)) }
   for id, standing in standings {
-    if is_wanted(standing) {
-      found.push("{state.name(id)} {describe(state, id, standings)}")
+    if is_wanted(id, standing) {
+      found.push("{state.name(id)} {describe(state, id, standings, now)}")
     }
   }
 
   found
 }
 
-fn describe(state: Site, id: BuilderId, standings: [Standing]) -> Text {
+fn describe(state: Site, id: BuilderId, standings: [Standing], now: MonotonicTime) -> Text {
   builder = state.board.builders[id]
   detail = shorten(state.activities[id].detail.trim())
   failure = if builder.phase == :failed { ", and its last build failed: {detail}" } else { "" }
   match standings[id] {
+    :current if state.is_repeating(id, now) => "repeated its success without starting a build"
     :current => "is current"
     :building => "is building"
     :ready => "is starting"

@@ -16,6 +16,7 @@ type Record {
   possible_start: Start? = none,  // This is only linked into a chain if it turns out to be a start.
   is_nudged: Bool = false,        // It was nudged, and hasn't started since.
   started_at: MonotonicTime = MonotonicTime.distant_past(),
+  finished_at: MonotonicTime = MonotonicTime.distant_past(),  // A nudge counts, but not a repeat.
   heard_at: MonotonicTime = MonotonicTime.distant_past(),
   active_input: BuilderId? = none,  // The input that spoke last, if any has since its own start.
 }
@@ -58,6 +59,7 @@ pub fn Retriggers.start(edit self, id: BuilderId, now: MonotonicTime) {
 pub fn Retriggers.nudge(edit self, id: BuilderId, now: MonotonicTime) {
   if @records[id].active_input is some(input) { @link(id, input) }
   @records[id].is_nudged = true
+  @records[id].finished_at = now
   @records[id].heard_at = now
 }
 
@@ -75,6 +77,13 @@ fn Retriggers.link(edit self, id: BuilderId, cause: BuilderId?) {
 
 pub fn Retriggers.finish(edit self, id: BuilderId, now: MonotonicTime) {
   @records[id].is_building = false
+  @records[id].finished_at = now
+  @forget_possible_start(id)
+  @note_speaker(id, now)
+}
+
+// It may set off a build, but doesn't show that a loop is still going.
+pub fn Retriggers.repeat_success(edit self, id: BuilderId, now: MonotonicTime) {
   @forget_possible_start(id)
   @note_speaker(id, now)
 }
@@ -111,17 +120,18 @@ fn Retriggers.likely_cause(self, id: BuilderId, now: MonotonicTime) -> BuilderId
 
 // A nudge may take any time to work.
 fn Retriggers.may_be_cause(self, id: BuilderId, now: MonotonicTime) -> Bool {
-  @records[id].is_nudged or @records[id].possible_start is not none or @is_active(id, now)
-}
-
-fn Retriggers.is_active(self, id: BuilderId, now: MonotonicTime) -> Bool {
-  @records[id].is_building or now - @records[id].heard_at < @quiet
+  record = @records[id]
+  record.is_nudged
+    or record.is_building
+    or record.possible_start is not none
+    or now - record.heard_at < @quiet
 }
 
 // Returns a loop that's still going. Each builder sets off the next, and the last the first.
 pub fn Retriggers.find_loop(self, now: MonotonicTime) -> List<BuilderId>? {
   for id, record in @records {
-    if @is_active(id, now) and record.chain.count(each => each == id) >= loop_builds {
+    is_active = record.is_building or now - record.finished_at < @quiet
+    if is_active and record.chain.count(each => each == id) >= loop_builds {
       causes = record.chain[..record.chain.size - 1]
       previous = causes.find_last_where(each => each == id) else panic("it was just counted")
       return copy causes[previous..]

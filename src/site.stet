@@ -7,6 +7,7 @@ pub data Activity {
   changed_at: MonotonicTime,
   detail: Text = "",              // The line that last changed the builder's phase, or how it died.
   has_whole_error: Bool = false,  // Until then, an error's `detail` may be just a part of its line.
+  has_repeated: Bool = false,     // That change was a second success, with no start before it.
   nudged_at: MonotonicTime = MonotonicTime.distant_past(),
 }
 
@@ -75,6 +76,8 @@ pub fn Site.hear(edit self, id: BuilderId, message: Message, line: Str, now: Mon
   claim @board == after_message(old @board, id, message)
   claim if (old @board.builders[id]).heeds(message) {
     @has_noted(old self, id, line, now)
+      and @activities[id].has_repeated
+        == (message == :success and old @board.builders[id].phase == :succeeded)
   } else {
     @activities == old @activities
   }
@@ -85,10 +88,16 @@ pub fn Site.hear(edit self, id: BuilderId, message: Message, line: Str, now: Mon
   }
 
   was_at_rest = @is_at_rest(now)
+  is_repeat = message == :success and @board.builders[id].phase == :succeeded
   if not @board.hear(id, message) { return @retriggers.forget_possible_start(id) }
   if was_at_rest { @retriggers.break_chains() }
   @note_change(id, line, now)
-  if message == :start { @retriggers.start(id, now) } else { @retriggers.finish(id, now) }
+  @activities[id].has_repeated = is_repeat
+  match message {
+    :start => @retriggers.start(id, now)
+    :success if is_repeat => @retriggers.repeat_success(id, now)
+    :success | :error => @retriggers.finish(id, now)
+  }
 }
 
 pub fn Site.hear_possible_start(edit self, id: BuilderId, now: MonotonicTime) {
@@ -144,6 +153,7 @@ fn Site.note_change(edit self, id: BuilderId, detail: Str, now: MonotonicTime) {
   @activities[id].changed_at = now
   @activities[id].detail = detail
   @activities[id].has_whole_error = false
+  @activities[id].has_repeated = false
 }
 
 // Returns whether to run the builder's nudge now. It gets one for each change to its inputs, once
@@ -177,6 +187,13 @@ pub fn Site.is_settled(self, now: MonotonicTime) -> Bool {
 
 pub fn Site.has_been_still_for(self, duration: Duration, now: MonotonicTime) -> Bool {
   @activities.all(activity => now - activity.changed_at >= duration)
+}
+
+// Whether the builder's repeated success is keeping the site from being quiet.
+pub fn Site.is_repeating(self, id: BuilderId, now: MonotonicTime) -> Bool {
+  claim if result { not @is_settled(now) }
+
+  @activities[id].has_repeated and now - @activities[id].changed_at < @config.quiet
 }
 
 // A command is often started just after a file is saved, and before any builder has noticed. So it

@@ -15,7 +15,12 @@ const tick = 20ms
 // How often to see whether the socket has been deleted. Commands keep trying for longer than this.
 const socket_check_interval = 500ms
 
-data Waiter { caller: CallerId, asked_at: MonotonicTime, timeout: Duration }
+data Waiter {
+  caller: CallerId,
+  asked_at: MonotonicTime,
+  timeout: Duration,
+  told: Set<Text>,  // The lines of the notices that it has had.
+}
 
 type Watcher {
   site: Site,
@@ -63,6 +68,7 @@ fn Watcher.watch(edit self) {
     now = @sweep()
     @take_requests(now)
     @answer_waiters(now)
+    @name_repeaters(now)
     @announce(now)
     @start_follow_ups(now)
     @launch_builders()
@@ -196,8 +202,8 @@ fn Watcher.take_request(edit self, caller: CallerId, request: Request, now: Mono
     }
     :wait(timeout_ms) => {
       timeout = timeout_ms.map(ms => Duration.from_ms(ms)) else forever
-      @waiters.push(Waiter { caller, asked_at: now, timeout })
       lines = report.obstacles(@site, now)
+      @waiters.push(Waiter { caller, asked_at: now, timeout, told: Set.of(lines) })
       if not lines.is_empty() { @callers.reply(caller, Reply { outcome: :waiting, lines }) }
     }
     :restart(name) => {
@@ -250,6 +256,22 @@ fn Waiter.answer(self, state: Site, now: MonotonicTime) -> Reply? {
   }
 
   Reply { outcome, lines: report.obstacles(state, now) }
+}
+
+// Repeated successes turn nobody away, so a command that asked before they began needs a new
+// notice.
+fn Watcher.name_repeaters(edit self, now: MonotonicTime) {
+  claim before Callers.reply(_, _, sent) { sent.outcome == :waiting }
+
+  if @waiters.is_empty() { return }
+
+  repeaters = report.repeaters(@site, now)
+  for edit waiter in @waiters {
+    if repeaters.all(line => waiter.told.has(line)) { continue }
+    lines = report.obstacles(@site, now)
+    waiter.told.extend(lines)
+    @callers.reply(waiter.caller, Reply { outcome: :waiting, lines })
+  }
 }
 
 fn Watcher.stop_builders_to_restart(edit self) {
