@@ -25,7 +25,7 @@ pub type Item =
   | line(Text)
   | message(Message, line: Text)
   | possible_start  // The line has a start. The next message says what the line counts as.
-  | start_in_doubt  // The latest start may only have been the beginning of a success's line.
+  | start_in_doubt  // The latest start is in a success's line, which may end an earlier build.
   | whole_error(line: Text)  // An error's line has ended. Its message may have had only a part.
 
 pub type Reader { patterns: Patterns, unfinished: Line = Line {} }
@@ -107,8 +107,7 @@ pub fn Reader.end_line(edit self) -> List<Item> {
   line = ended.visible.utf8_lossy()
   if line.is_blank() { return [] }
 
-  var items: List<Item> = [:line(line)]
-  items.append(ended.search(line, @patterns))
+  var items = ended.search(line, @patterns)
   if ended.has_error {
     items.push(:whole_error(line))
   } else if has_match(@patterns.success, line) {
@@ -118,6 +117,7 @@ pub fn Reader.end_line(edit self) -> List<Item> {
     items.push(:message(:start, line))
   }
 
+  items.insert(0, :line(line))
   items
 }
 
