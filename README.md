@@ -2,7 +2,8 @@
 
 `settle` runs your style, script and template builders, reads their chatter, and holds commands
 back until the whole site has settled into one consistent, successful build. If it isn't settling,
-it says which builder is behind, broken or endlessly retriggering another. It runs on Linux.
+it says which builder is behind, broken or endlessly retriggering another, or keeps repeating its
+success. It runs on Linux.
 
 ## Try it
 Build it with `stet build -o tmp/settle`, and then:
@@ -68,33 +69,43 @@ other lines, as in a file's name, and whose line gets ended.
 The proofs are about the watcher's record of what it has heard. They start once a message has been
 found in a builder's output, and stop where a reply is handed to the socket or a command is started.
 - A waiting command's answer is "settled" exactly when the record shows that every builder's latest
-  build succeeded and began after its inputs' finished, and `quiet` has passed since both the
-  question and the last change. `wait` runs its command only after that answer.
+  build succeeded and began after its inputs' finished, no start is waiting for its line to end, and
+  `quiet` has passed since both the question and the last change. `wait` runs its command only after
+  that answer.
 - Recording a start, an error, a death, a restart, or the success of a builder that another consumes
   never leaves the site settled. A success doesn't clear an error or freshen a stale build, and no
   message revives a dead builder. Nor does a nudge or a follow-up change which builds are current.
 - Recording a message, a launch, a death or a restart changes just that builder, and begins a new
   quiet period. A message is only ignored if its builder is dead or not yet launched, or has failed
   and not started again.
+- Without `one_line`, a start on an unfinished line is recorded as a possible one. That holds commands
+  back, but clears no error, freshens no build and makes no new state. If it turns out to be a start,
+  it keeps the date when it was heard. Deciding what the line turns out to be is only tested.
 - The pipes are read in sweeps. A start that's read in the same sweep as an input's success, or in
   the next, doesn't count as later.
-- Once a settled state has ended, the next one has a higher number. A follow-up is due exactly when
-  the site is settled, the follow-up isn't running, and the number is higher than at its last run.
-  So it's never due twice for one state.
+- Once a settled state has ended, the next one has a higher number. Only a start or a launch raises
+  it, so a repeated success, or a possible start that comes to nothing, makes no new state. A
+  follow-up is due exactly when the site is settled, the follow-up isn't running, and the number is
+  higher than at its last run. So it's never due twice for one state.
 - The record calls a builder behind, failed or dead only if it is. A command is turned away once
   `quiet` has passed if one is dead, or has stayed failed on current inputs, and if one is behind
   once nothing has happened for `patience`. Before its timeout, it's only turned away if a builder
   is dead, has been failed for `quiet` or behind for `patience`, or a loop was found.
 - After the watcher has been held up by printing or by stopping a builder, it reads the pipes again
   before it answers anyone or runs a follow-up.
+- A watcher only starts once it has locked the folder itself, and making its socket again changes
+  neither its record nor its list of waiting commands. Apart from listening on a socket and running
+  your commands, all that it does to change files is to lock the folder and `.settle.lock`. The
+  program connects to nothing but `.settle.socket`.
 
 ## What's only tested
 - **What feeds the record:** reading the config, finding messages however the output is split, that
   a sweep empties every pipe, and that events and requests are passed on in order, with their times.
-- **What acts on it:** the socket, that the watcher wakes up in time to answer, and that the
-  follow-up which is started is the one that was due.
-- **The rest:** the wording of explanations, finding loops, when nudges run, stopping builders, and
-  that no process outlives the watcher.
+- **What acts on it:** the socket, that it comes back and the lock holds when `.settle.*` is deleted,
+  that the watcher wakes up in time to answer, and that the follow-up which is started is the one
+  that was due.
+- **The rest:** the wording of explanations, naming a builder that repeats its success, finding
+  loops, when nudges run, stopping builders, and that no process outlives the watcher.
 
 The tests in src/ use simulated time and builders, and compare the whole program with a plain model
 on generated stories. Loops are tried on generated builders that set each other off. The scripts
