@@ -802,6 +802,11 @@ test "a builder with two inputs has to begin after both have finished" {
   compare_with_model([(:pages, :icons), (:pages, :styles)], plainly(steps + rebuild_in_order))
 }
 
+test "a repeated success isn't given as a reason for turning a command away" {
+  steps = [Step { builder: :styles, act: :exit }, Step { builder: :icons, act: :success }]
+  compare_with_model([], plainly(steps))
+}
+
 test "a line with two messages agrees with the model, whatever came before and wherever it's split" {
   new_input = Step { builder: :styles, act: :whole_build }
   own = Step { builder: :pages, act: each(:start, :error, :whole_build) }

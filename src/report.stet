@@ -14,6 +14,11 @@ pub fn obstacles(state: Site, now: MonotonicTime) -> List<Text> {
   lines(state, now, (id, standing) => standing != :current or state.is_repeating(id, now))
 }
 
+// Returns the reasons for turning a command away, which a repeated success never is.
+pub fn problems(state: Site, now: MonotonicTime) -> List<Text> {
+  lines(state, now, (_, standing) => standing != :current)
+}
+
 // Returns those of the obstacles that are about a builder which is repeating its success.
 pub fn repeaters(state: Site, now: MonotonicTime) -> List<Text> {
   builder_lines(state, now, (id, _) => state.is_repeating(id, now))

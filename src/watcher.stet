@@ -250,7 +250,7 @@ fn Waiter.answer(self, state: Site, now: MonotonicTime) -> Reply? {
 
   outcome: Outcome = match state.verdict(@asked_at, now) {
     :settled => :settled
-    :stuck => :unsettled
+    :stuck => return Reply { outcome: :unsettled, lines: report.problems(state, now) }
     :pending if now - @asked_at >= @timeout => :timed_out
     :pending => return none
   }
