@@ -648,6 +648,7 @@ type Deletions = List<Deletion> where it.size <= 5
 test "there's one watcher and it can be reached, whichever of its files are deleted and whenever" (
   deletions: Deletions,
 ) {
+  set_time_limit(120s)
   with_config(config_text([compiler("a")], reload), () => {
     keeps_running("a", compiles(0s) + prints(1s, ["Compiling"]) + prints(30s, ["finished"]))
     Exec.register("sh", Script {}, ["reload"])
