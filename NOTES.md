@@ -1,7 +1,12 @@
 # Notes
 
 ## Open questions about the spec
-None.
+- Is `**/vendor` a "plain folder"? For now only a pattern with no wildcard is, so leaving out every
+  such folder takes `!**/vendor/**`.
+- Should `!vendor` leave out `vendor/.env`? It means `!vendor/**`, and no wildcard matches a leading
+  dot, so for now `**/.env` still makes that file a source, and has vendor watched.
+- Whose nudge is meant in "a change made while a nudge runs"? For now it's any builder's, or two
+  nudges that write each other's sources would run forever.
 
 ## Rules that must always hold
 1. My command is never released while a builder is known to be building, stale, failed or dead.
@@ -16,6 +21,11 @@ None.
    follow-up run again for the same builds.
 8. A folder has one watcher at most, even if `.settle.*` is deleted.
 9. If a builder's repeated successes keep me waiting, I'm told which builder it is.
+10. If a source changed before I ran `wait` or `status`, however shortly before, I'm never told that
+    the site has settled until each of its builders has succeeded in a build begun after that
+    change. If the order can't be told, the build doesn't count.
+11. Unless changes were missed, a file that isn't a builder's source never makes it stale.
+12. If a changed source keeps me waiting, I'm told which builder and which file.
 
 ## Other rules
 - A builder is launched once its inputs are current, and the launch counts as its first start. If it
@@ -42,14 +52,33 @@ None.
   a new notice, unless it has had that builder's line.
 - A repeated success isn't a loop, doesn't prolong one, and turns nobody away. A build that follows
   it closely still joins that builder's chain, since some builders print a success for each file.
-- `wait` takes at least `quiet`, so a shorter timeout always runs out. Without a timeout it waits for
-  as long as a build takes. A failure on inputs that have since changed counts as being behind.
-- A nudge runs once for each change to the inputs, after the builder has been behind for `quiet`.
-  `patience` then starts over. In a chain of builds, a nudge counts as its builder's build.
+- In a source pattern, only `*`, `?` and a leading `!` are special. A name that begins with a dot is
+  only matched by a part that does. `./` and doubled slashes are ignored, and a final slash means
+  the files below. A config is refused if a pattern is blank, absolute or has a `..` part, or if a
+  list is empty or only leaves out. The watcher's own `.settle.*` files are never sources.
+- A link whose path matches is a source itself, so making, replacing or deleting it is a change.
+  `watch` warns at its start of each pattern without `!` that matches no file, or only links.
+- A change makes its builder stale until it begins a later build, or is launched. It "is behind: it
+  hasn't begun a build since PATH changed", with the latest such path, unless it's dead, building,
+  waiting or behind an input. A command that's already waiting gets a new notice, once for each
+  such builder.
+- If changes may have been missed, every builder with sources is stale, with "its sources may have"
+  in place of PATH. If sources can't be watched, at the start or later, `watch` says why and exits
+  with 2. That includes a folder that a pattern reaches and that can't be read, but not a missing
+  one. Work in a folder that no pattern reaches, or that's wholly left out, disturbs nothing.
+- If every builder has `sources`, a settled site releases `wait` at once. Any other answer takes at
+  least `quiet`, so a shorter timeout runs out. Without a timeout it waits for as long as a build
+  takes. A failure on inputs or sources that have since changed counts as being behind.
+- A nudge runs once for each change to the inputs or sources, after the builder has been behind for
+  `quiet`. `patience` then starts over, and each change starts both times over. A change to a source
+  while any nudge runs earns no nudge. In a chain of builds, a nudge counts as its builder's build.
 - A loop is reported once an unbroken chain of builds has come to the same builder 10 times. Who
   set off whom is inferred from timing. Any restart breaks every chain, and so does a pause in which
   waiting commands get their answer. So a loop that lets the site settle each time around, as one
   through a follow-up does, looks like a user's edits and isn't reported.
+- A change to a source breaks no chain. If it comes during a build, or within `quiet` of one, the
+  build that it sets off joins that chain, however late it starts. If sources of a loop's builders
+  have changed since its first build began, its report names the last.
 - A follow-up never overlaps itself, isn't interrupted by a new build and isn't retried if it fails.
   States that pass while it runs are skipped, apart from the latest.
 - Stopping a command sends SIGTERM, and SIGKILL 3 seconds later. A restarted builder is launched
@@ -61,7 +90,7 @@ None.
   builders, record and waiting commands carry on, and no follow-up runs again. If it can't make its
   socket again, it says so once and keeps trying.
 - The watcher writes nothing in the folder except `.settle.*`, and uses next to no processor time
-  while it's idle.
+  while it's idle, even with 20,000 sources.
 - A command tries to reach the watcher for 2 seconds, and gives up on a reply that's 5 seconds late.
   A wait with no timeout never does, even if the watcher is suspended or can't print. The two have
   to belong to the same user. 512 commands are served at once, and any more wait for a place.
