@@ -32,7 +32,7 @@ released COMMAND has its own exit code, or 126 or 127 if it can't be run.
 
 ## settle.json
 [demo/settle.json](demo/settle.json) is a whole example. Its commands are run by `sh` with your
-rights, so trust it as you would a Makefile. It can't be a symbolic link that leads out of its folder.
+rights, so trust it as you would a Makefile.
 
 | Setting | Meaning |
 |-|-|

@@ -81,3 +81,10 @@ with Project({"styles": {"run": "echo built; kill -STOP $$"}}) as project:
     time.sleep(1)
     cpu_seconds = project.cpu_seconds()
     assert cpu_seconds < 0.3, cpu_seconds
+
+# settle.json may be a link that leads out of its folder.
+project = Project({"styles": {}})
+os.rename(project.path("settle.json"), "shared.json")
+os.symlink("../shared.json", project.path("settle.json"))
+with project:
+    project.expect(["wait"], 0)
