@@ -4,12 +4,14 @@ import json { Json }
 import time
 import ./board { BuilderId }
 import ./chatter { Patterns }
+import ./sources { Sources }
 
 pub data Builder {
   name: Text,
   command: Text,
   patterns: Patterns,
   inputs: List<BuilderId>,
+  sources: Sources?,
   nudge: Text?,  // A command that makes it rebuild.
 }
 
@@ -39,6 +41,7 @@ data BuilderEntry is Json {
   error: Messages,
   one_line: Bool = false,
   inputs: List<Text> = [],
+  sources: List<Text>?,
   nudge: Nonblank?,
 }
 
@@ -73,6 +76,7 @@ pub fn parse(source: [u8]) -> Config {
         one_line: entry.one_line,
       },
       inputs: Set.of(entry.inputs).map(input => ids[input]),
+      sources: parse_sources(name, entry),
       nudge: entry.nudge,
     })
   }
@@ -85,6 +89,12 @@ pub fn parse(source: [u8]) -> Config {
 fn parse_duration(setting: Str, text: Str) -> Duration {
   if time.parse_duration(text) is some(duration) and duration > 0s { return duration }
   fail Invalid { message: "{setting} has to be a positive length of time, such as 500ms or 5s" }
+}
+
+fn parse_sources(name: Str, entry: BuilderEntry) -> Sources? {
+  Sources.parse(try entry.sources) catch e {
+    fail Invalid { message: "in the sources of {name}, {e.message}" }
+  }
 }
 
 fn check_name(name: Str) {

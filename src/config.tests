@@ -44,6 +44,21 @@ test "any other value of one_line is refused" {
   expect problem(config_text([builder("a", [], "\"one_line\": {value},")])).contains("one_line")
 }
 
+test "sources that name no file in the folder are refused" {
+  (list, reason) = each(
+    ("[]", "there has to be a pattern without !"),
+    (`["!src"]`, "there has to be a pattern without !"),
+    (`["src", " "]`, `" " is blank`),
+    (`["src", "!"]`, `"!" is blank`),
+    (`["/src"]`, `"/src" is absolute`),
+    (`["src", "!/src"]`, `"!/src" is absolute`),
+    (`["src/../../x"]`, `"src/../../x" has a .. part`),
+    (`["a..b", "!.."]`, `"!.." has a .. part`),
+  )
+  expect problem(config_text([builder("a", [], "\"sources\": {list},")]))
+    == "in the sources of a, {reason}"
+}
+
 test "times are checked" {
   quiet = each("0s", "-1s", "soon")
   expect problem(config_text([builder("a")], "\"quiet\": \"{quiet}\","))
