@@ -5,7 +5,8 @@
 // and the board's clock ticks at the end of each sweep. A message that's read while the clock says
 // t was written after tick t - 1, or the sweep before would have found it, and before tick t + 1.
 // A start is dated by the first of those and a finish by the second, so that a build only counts
-// as having begun after another finished if it certainly did.
+// as having begun after another finished if it certainly did. Each sweep also collects the changes
+// to source files, which are dated as finishes are.
 
 // A builder's position in dependency order.
 pub type BuilderId = Size
@@ -21,6 +22,7 @@ pub data Builder {
   began_after: Int = 0,         // Its latest build began after this tick.
   surely_began_after: Int = 0,  // The same, even if its latest start message was a false one.
   finished_by: Int = 0,         // Its latest successful build had finished by this tick.
+  sources_changed_by: Int = 0,  // The latest change to its sources had been made by this tick.
   // The date of a start whose line may yet turn out to be just a success or an error. It holds
   // commands back, and changes nothing else until the line's message is known.
   possible_start: Int? = none,
@@ -28,13 +30,16 @@ pub data Builder {
 
 pub fn Builder.may_be_building(self) -> Bool { @phase == :building or @possible_start is not none }
 
+// Whether its latest build may have begun before one of its sources changed.
+pub fn Builder.has_missed_source(self) -> Bool { @sources_changed_by > @began_after }
+
 pub type Standing =
   | current
   | building
   | waiting  // One of its inputs isn't current.
   | ready    // Its inputs are current, so it can be launched.
-  | behind   // Its inputs are current, but it hasn't begun a build since they finished.
-  | failed   // It failed although its inputs were current.
+  | behind   // Its inputs are current, but they or its sources are newer than its latest start.
+  | failed   // It failed although its inputs and sources were current.
   | dead
 
 pub type Board {
@@ -48,6 +53,7 @@ pub type Board {
   }
   claim every builder in @builders { builder.surely_began_after <= builder.began_after <= @tick }
   claim every builder in @builders { builder.finished_by <= @tick + 1 }
+  claim every builder in @builders { builder.sources_changed_by <= @tick + 1 }
   claim every builder in @builders {
     if builder.possible_start is some(date) {
       builder.heeds(:start) and builder.began_after <= date <= @tick
@@ -64,6 +70,13 @@ pub type Board {
   claim every method except [end_sweep] { @tick == old @tick }
 
   claim every method except [launch, hear] { @builds_begun == old @builds_begun }
+
+  // A change to a source is never forgotten.
+  claim every method {
+    @builders.size == old @builders.size and every id, builder in @builders {
+      builder.sources_changed_by >= old @builders[id].sources_changed_by
+    }
+  }
 
   // The count never falls. Until it rises, an idle board stays idle, and its builds can't become
   // current. A settled board is idle, so once its state has ended, the next one has a higher count.
@@ -89,10 +102,12 @@ pub fn Board.new(inputs: [List<BuilderId>]) -> Board {
   Board { builders: inputs.map(list => Builder { inputs: list }) }
 }
 
-// Every latest build succeeded, and began after the latest builds of its inputs had finished.
+// Every latest build succeeded, and began after its sources last changed and the latest builds of
+// its inputs had finished.
 spec fn Board.has_current_builds(self) -> Bool {
   every builder in @builders {
     builder.phase == :succeeded
+      and builder.sources_changed_by <= builder.began_after
       and every input in builder.inputs { @builders[input].finished_by <= builder.began_after }
   }
 }
@@ -122,6 +137,10 @@ pub fn Board.is_settled(self) -> Bool {
 }
 
 fn Board.is_outdated(self, builder: Builder) -> Bool {
+  builder.has_missed_source() or @has_missed_input(builder)
+}
+
+pub fn Board.has_missed_input(self, builder: Builder) -> Bool {
   builder.inputs.any(input => @has_missed(builder, input))
 }
 
@@ -131,6 +150,8 @@ pub fn Board.has_missed(self, builder: Builder, input: BuilderId) -> Bool {
 }
 
 spec fn Board.counts_as_current(self, builder: Builder, standings: [Standing]) -> Bool {
+  if builder.sources_changed_by > builder.began_after { return false }
+
   builder.phase == :succeeded and builder.possible_start is none and every input in builder.inputs {
     standings[input] == :current and @builders[input].finished_by <= builder.began_after
   }
@@ -145,7 +166,8 @@ spec fn Board.is_true_of(
   if builder.possible_start is not none { return standing == :building }
 
   has_inputs = every input in builder.inputs { standings[input] == :current }
-  is_fresh = every input in builder.inputs { @builders[input].finished_by <= builder.began_after }
+  is_fresh = builder.sources_changed_by <= builder.began_after
+    and every input in builder.inputs { @builders[input].finished_by <= builder.began_after }
   match standing {
     :current => builder.phase == :succeeded and has_inputs and is_fresh
     :building => builder.phase == :building
@@ -230,6 +252,15 @@ pub fn Board.reset(edit self, id: BuilderId) {
 
   @builders[id].phase = :unlaunched
   @builders[id].possible_start = none
+}
+
+// Records a change to the builder's sources that was found in the sweep that's under way.
+pub fn Board.note_source_change(edit self, id: BuilderId) {
+  claim not @is_consistent()
+  claim @builders[id] == Builder { ..old @builders[id], sources_changed_by: @tick + 1 }
+  claim @has_changed_only(old self, id)
+
+  @builders[id].sources_changed_by = @tick + 1
 }
 
 // Many builders print "done" after their errors, so only a new start clears a failure.
@@ -386,5 +417,25 @@ pub fn close_start_stays_stale(
   if is_next_sweep { board.end_sweep() }
   _ = board.hear(consumer, :start)
   _ = board.hear(consumer, :success)
+  not board.is_settled()
+}
+
+// Nor does anything call this. It's the proof that a change to a source isn't made up for by
+// anything that's read in the same sweep or the next, nor by a success in the one after.
+pub fn change_needs_later_start(
+  edit board: Board,
+  id: BuilderId,
+  same_sweep: [Message],
+  next_sweep: [Message],
+) -> Bool {
+  require id < board.builders.size
+  claim result
+
+  board.note_source_change(id)
+  for message in same_sweep { _ = board.hear(id, message) }
+  board.end_sweep()
+  for message in next_sweep { _ = board.hear(id, message) }
+  board.end_sweep()
+  _ = board.hear(id, :success)
   not board.is_settled()
 }

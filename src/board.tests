@@ -49,6 +49,26 @@ test "a start only counts if a whole sweep lies between it and the input's finis
   expect board.is_settled() == (sweeps >= 2)
 }
 
+test "a start only counts if a whole sweep lies between it and a change to a source" {
+  var board = settled_chain()
+  sweeps = each(0..4)
+  board.note_source_change(pages)
+  for _ in 0..sweeps { board.end_sweep() }
+  board.hear_in_order([(pages, :start), (pages, :success)])
+  expect board.is_settled() == (sweeps >= 2)
+}
+
+test "a launch makes up for a change that was found before it, but not for one just after" {
+  var board = settled_chain()
+  is_changed_again = each(false, true)
+  board.note_source_change(pages)
+  board.end_sweep()
+  board.launch(pages)
+  if is_changed_again { board.note_source_change(pages) }
+  board.hear_in_order([(pages, :start), (pages, :success)])
+  expect board.is_settled() != is_changed_again
+}
+
 test "an error stands until the next start" {
   var board = settled_chain()
   board.hear_in_order([(pages, :start), (pages, :error), (pages, :success)])

@@ -1,4 +1,5 @@
 // Explains the state of the site in words.
+import printf
 import ./board { BuilderId, Standing }
 import ./retriggers
 import ./site { Site }
@@ -65,11 +66,17 @@ fn describe(state: Site, id: BuilderId, standings: [Standing], now: MonotonicTim
       awaited = builder.inputs.filter(input => standings[input] != :current)
       "is waiting for {names(state, awaited)}{failure}"
     }
-    :behind => {
-      newer = builder.inputs.filter(input => state.board.has_missed(builder, input))
-      "is behind: it hasn't begun a build since {names(state, newer)} finished{failure}"
-    }
+    :behind => "is behind: it hasn't begun a build since {missed_event(state, id)}{failure}"
   }
+}
+
+fn missed_event(state: Site, id: BuilderId) -> Text {
+  builder = state.board.builders[id]
+  newer = builder.inputs.filter(input => state.board.has_missed(builder, input))
+  if not newer.is_empty() { return "{names(state, newer)} finished" }
+
+  path = state.activities[id].changed_source else return "its sources may have changed"
+  "{printf.replace_control_chars(path)} changed"
 }
 
 fn describe_loop(state: Site, ids: [BuilderId]) -> Text {

@@ -9,6 +9,8 @@ pub data Activity {
   has_whole_error: Bool = false,  // Until then, an error's `detail` may be just a part of its line.
   has_repeated: Bool = false,     // That change was a second success, with no start before it.
   nudged_at: MonotonicTime = MonotonicTime.distant_past(),
+  source_changed_at: MonotonicTime = MonotonicTime.distant_past(),
+  changed_source: Text? = none,  // Its path, or none if changes may have been missed.
 }
 
 pub type Site {
@@ -149,6 +151,20 @@ pub fn Site.reset(edit self, id: BuilderId, now: MonotonicTime) {
   @retriggers.break_chains()
 }
 
+// `path` is none if changes may have been missed.
+pub fn Site.note_source_change(edit self, id: BuilderId, path: Text?, now: MonotonicTime) {
+  claim @board == after_source_change(old @board, id) and not @board.is_consistent()
+  claim @activities[id].changed_source == path and @activities[id].source_changed_at == now
+  claim every other, activity in @activities {
+    activity.changed_at == old @activities[other].changed_at
+      and (other == id or activity == old @activities[other])
+  }
+
+  @board.note_source_change(id)
+  @activities[id].changed_source = path
+  @activities[id].source_changed_at = now
+}
+
 fn Site.note_change(edit self, id: BuilderId, detail: Str, now: MonotonicTime) {
   @activities[id].changed_at = now
   @activities[id].detail = detail
@@ -220,6 +236,7 @@ pub fn Site.verdict(self, asked_at: MonotonicTime, now: MonotonicTime) -> Verdic
   // Nor for one that's behind, once nothing has happened for as long as `patience`.
   spec is_out_of_patience = every activity in @activities {
     now - max(activity.changed_at, activity.nudged_at) >= @config.patience
+      and now - activity.source_changed_at >= @config.patience
   }
 
   claim if now - asked_at >= @config.quiet and is_out_of_patience {
@@ -237,6 +254,7 @@ pub fn Site.verdict(self, asked_at: MonotonicTime, now: MonotonicTime) -> Verdic
       waited = now - @activities[id].changed_at
       has_time_left = waited < @config.patience
         or now - @activities[id].nudged_at < @config.patience
+        or now - @activities[id].source_changed_at < @config.patience
         or @config.builders[id].inputs.any(
           input => now - @activities[input].changed_at < @config.patience
         )
@@ -277,7 +295,8 @@ fn Site.is_stuck(self, id: BuilderId, standing: Standing, now: MonotonicTime) ->
 // When the builder last had a reason or a chance to catch up.
 fn Site.behind_since(self, id: BuilderId) -> MonotonicTime {
   activity = @activities[id]
-  max(max(activity.changed_at, activity.nudged_at), @inputs_changed_at(id))
+  had_reason_at = max(activity.source_changed_at, @inputs_changed_at(id))
+  max(max(activity.changed_at, activity.nudged_at), had_reason_at)
 }
 
 fn Site.inputs_changed_at(self, id: BuilderId) -> MonotonicTime {
@@ -313,6 +332,12 @@ pub fn after_doubt(before: Board, id: BuilderId) -> Board {
 pub fn after_death(before: Board, id: BuilderId) -> Board {
   var changed = before
   changed.mark_dead(id)
+  changed
+}
+
+fn after_source_change(before: Board, id: BuilderId) -> Board {
+  var changed = before
+  changed.note_source_change(id)
   changed
 }
 

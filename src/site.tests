@@ -14,6 +14,12 @@ fn Site.say(edit self, elapsed: Duration, id: BuilderId, messages: [Message]) {
   }
 }
 
+fn Site.save(edit self, elapsed: Duration, id: BuilderId, path: Text? = "a.css") {
+  @note_source_change(id, path, at(elapsed))
+  @end_sweep()
+  @end_sweep()
+}
+
 // Pages consumes styles, and both were built at 0s.
 fn built_site() -> Site {
   source = config_text([builder("styles"), builder("pages", ["styles"])])
@@ -71,6 +77,35 @@ test "a build that failed on half-written input gets time to try again" {
   expect site.verdict(at(0s), at(24s)) == :pending
   expect report.obstacles(site, at(1m))[0]
     .ends_with("finished, and its last build failed: line of error")
+}
+
+test "a builder is behind its latest changed source, and each change starts patience over" {
+  var site = built_site()
+  (path, words): (Text?, Str) =
+    each(("b.css", "b.css"), ("b\n.css", "b\u{fffd}.css"), (none, "its sources may have"))
+  site.save(1s, styles)
+  site.save(4s, styles, path)
+  expect site.verdict(at(0s), at(8999ms)) == :pending
+  expect site.verdict(at(0s), at(9s)) == :stuck
+  expect report.obstacles(site, at(1m)) == [
+    "styles is behind: it hasn't begun a build since {words} changed",
+    "pages is waiting for styles",
+  ]
+}
+
+test "being waiting, behind an input, building or dead is said instead of a changed source" {
+  var site = built_site()
+  site.say(1s, styles, [:start])
+  site.save(2s, pages)
+  expect report.status(site, at(1m))[pages] == "pages is waiting for styles"
+  site.say(3s, styles, [:success])
+  site.save(4s, pages)
+  expect report.status(site, at(1m))[pages].ends_with("since styles finished")
+  site.say(5s, pages, [:start])
+  site.save(6s, pages)
+  expect report.status(site, at(1m))[pages] == "pages is building"
+  site.mark_dead(pages, "closed its output", at(7s))
+  expect report.status(site, at(1m))[pages] == "pages is dead: it closed its output"
 }
 
 test "a dead builder is stuck even though its last build succeeded" {
