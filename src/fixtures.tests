@@ -1,5 +1,7 @@
-// Configs for the tests of other modules.
+// Configs and fakes for the tests of other modules.
 import json
+import tasks
+import unix
 
 // A builder whose command is its own name.
 pub fn builder(name: Str, inputs: List<Text> = [], more: Str = "") -> Text {
@@ -9,4 +11,17 @@ pub fn builder(name: Str, inputs: List<Text> = [], more: Str = "") -> Text {
 
 pub fn config_text(builders: [Text], more: Str = "") -> Text {
   "\{{more} \"builders\": \{{builders.join(", ")}}}"
+}
+
+// FakeWatch takes a millisecond over every read. Linux only waits if there's nothing to read, so
+// this doesn't let that millisecond be canceled.
+pub data PromptWatch {}
+
+pub PromptWatch is Watch {
+  forward open, add, add_tree, remove, close
+
+  fn read(self, watcher: unix.Watcher) -> Watch.read {
+    queued = tasks.uncanceled(2ms, () => Watch.read(watcher))
+    if queued is :ok(_) { queued } else { Watch.read(watcher) }
+  }
 }
