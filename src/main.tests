@@ -1,8 +1,9 @@
 // These tests run the real main on a simulated machine, with scripted builders.
 import exec { Script, ScriptStep }
 import io
+import system
 import server/scenarios { CommandResult, HostProcess, run_command, start_command }
-import ./fixtures { builder, config_text }
+import ./fixtures { PromptWatch, builder, config_text }
 import ./model { History, Name, Step }
 
 with scenarios
@@ -670,6 +671,164 @@ test "there's one watcher and it can be reached, whichever of its files are dele
     expect waiting.all(command => command.wait_for_exit(1m) == 0)
     scenarios.wait(1m)
     expect start_count("a") == 1 and start_count("reload") == 2
+  })
+}
+
+const css = `"sources": ["src/**/*.css", "!src/vendor"],`
+
+fn with_sources(source: Str, scene: fn()) {
+  files: List<(Str, [u8])> = [
+    ("settle.json", source.bytes),
+    ("src/a.css", []),
+    ("src/parts/p.css", []),
+  ]
+  scenarios.run(() => with Watch = PromptWatch {} { main() }, autostart: false, files: files, scene)
+}
+
+// Starts the watcher, and returns a second later, when the site has settled.
+fn start_settled() -> HostProcess {
+  Exec.register("sh", Script {}, ["reload"])
+  watching = start_command("watch")
+  scenarios.wait(1s)
+  expect run_command("status").exit_code == 0
+  watching
+}
+
+fn on_disk(work: fn() fails io.Error) {
+  scenarios.main_host().run_function(() => work() catch e { panic("{e}") })
+}
+
+fn write(path: Str) {
+  on_disk(() => {
+    if path.find_last('/') is some(at) { io.make_folders(system.any_path(path[..at])) }
+    io.open_to_write(system.any_path(path)).add("x")
+  })
+}
+
+fn behind(path: Str = "src/a.css", name: Str = "a") -> Text {
+  "{name} is behind: it hasn't begun a build since {path} changed"
+}
+
+fn expect_unsettled(lines: [Text]) {
+  expect run_command("status")
+    == CommandResult { exit_code: 1, stdout: "not settled\n  {lines.join("\n  ")}\n" }
+}
+
+test "a changed source holds commands back until its builder and the consumers have built" {
+  with_sources(config_text([builder("a", [], css), builder("b", ["a"])], reload), () => {
+    keeps_running("a", prints(0s, ["built"]) + build(3s))
+    keeps_running("b", prints(0s, ["built"]) + build(4200ms))
+    _ = start_settled()
+    write("src/a.css")
+    expect_unsettled([behind(), "b is waiting for a"])
+    waiting = start_command("wait")
+    expect waiting.wait_for_exit(4400ms) is none and start_count("reload") == 1
+    expect waiting.wait_for_exit(1s) == 0 and start_count("reload") == 2
+  })
+}
+
+test "a build that began before a source changed doesn't count, but a restart does" {
+  with_sources(config_text([builder("a", [], css)], reload), () => {
+    keeps_running("a", prints(0s, ["built"]) + build(2s))
+    _ = start_settled()
+    scenarios.wait(1500ms)
+    write("src/a.css")
+    waiting = start_command("wait")
+    expect waiting.wait_for_exit(5s) is none and waiting.wait_for_exit(1s) == 1
+    expect waiting.stderr().ends_with("settling\n  {behind()}\n") and start_count("reload") == 1
+    expect run_command("restart a").exit_code == 0 and run_command("wait").exit_code == 0
+  })
+}
+
+test "a failure on sources that have since changed turns nobody away" {
+  with_sources(config_text([builder("a", [], css)]), () => {
+    keeps_running("a", build(0s, "error x") + build(3s))
+    _ = start_command("watch")
+    scenarios.wait(2s)
+    write("src/a.css")
+    expect_unsettled(["{behind()}, and its last build failed: error x"])
+    expect run_command("wait").exit_code == 0
+  })
+}
+
+// The scene begins once a, which never builds again, has settled.
+fn with_idle_builder(settings: Str, scene: fn(HostProcess)) {
+  with_sources(config_text([builder("a", [], settings)]), () => {
+    keeps_running("a", prints(0s, ["built"]))
+    scene(start_settled())
+  })
+}
+
+type Alteration = replace | delete | add_folder | move_folder
+
+test "a source changes when it's replaced, deleted, made or moved, alone or with its folder" {
+  with_idle_builder(css, _ => {
+    match each(Alteration.all) {
+      :replace => {
+        write("src/a.tmp")
+        on_disk(() => io.rename("src/a.tmp", "src/a.css"))
+        expect_unsettled([behind()])
+      }
+      :delete => {
+        on_disk(() => io.remove("src/a.css"))
+        expect_unsettled([behind()])
+      }
+      :add_folder => {
+        write("src/x/y/n.css")
+        expect_unsettled([behind("src/x/y/n.css")])
+      }
+      :move_folder => {
+        on_disk(() => io.rename("src/parts", "parts"))
+        expect_unsettled([behind("src/parts/p.css")])
+      }
+    }
+  })
+}
+
+test "a pattern that matches no file gets a warning, and is watched all the same" {
+  with_idle_builder(`"sources": ["src", "lib/*.js"],`, watching => {
+    expect watching.stdout().lines().filter(line => line.contains("warning"))
+      == ["settle: warning: no file matches lib/*.js, for a"]
+    path = each("src/parts/p.css", "lib/m.js")
+    write(path)
+    expect_unsettled([behind(path)])
+  })
+}
+
+test "other files make nobody stale, and the watcher's own never do" {
+  with_idle_builder(`"sources": ["src/**/*.css", "!src/vendor", ".*"],`, _ => {
+    for path in ["src/notes.txt", "src/.hidden.css", "src/vendor/v.css", "a.css"] { write(path) }
+    on_disk(() => io.make_folders("src/empty.css"))
+    delete_watcher_files()
+    expect run_command("status").exit_code == 0
+  })
+}
+
+test "if changes were missed, just the builders that have sources are stale" {
+  builders = [builder("a", [], css), builder("b", [], `"sources": ["lib"],`), builder("c")]
+  with_sources(config_text(builders), () => {
+    for name in ["a", "b", "c"] { keeps_running(name, prints(0s, ["built"])) }
+    _ = start_settled()
+    Watch.emit(-1, :events_lost, false, 0, [])
+    missed = "its sources may have"
+    expect_unsettled([behind(missed, "a"), behind(missed, "b"), "c is current"])
+  })
+}
+
+test "a watcher that can't watch the sources says why and exits, later or at its start" {
+  with_idle_builder(css, watching => {
+    scenarios.main_host().edit_disk(disk => disk.max_watches = 3)
+    write("src/x/n.css")
+    stderr = "settle: can't watch the sources in ./src/x: fs.inotify.max_user_watches is too low\n"
+    expect watching.wait_for_exit(1s) == 2 and watching.stderr() == stderr
+    expect run_command("watch") == CommandResult { exit_code: 2, stderr } and start_count("a") == 1
+  })
+}
+
+test "a mistake in the sources starts no builder" {
+  list = each("[]", `["!src"]`, `["/src"]`, `["src/../../x"]`, `"src"`)
+  with_config(config_text([builder("a", [], "\"sources\": {list},")]), () => {
+    expect run_command("watch").exit_code == 2 and start_count("a") == 0
   })
 }
 

@@ -1,6 +1,8 @@
 // The event loop of `settle watch`.
 import io
+import printf
 import tasks
+import ./board { BuilderId }
 import ./callers { CallerId, Callers }
 import ./config { Config }
 import ./follow_up { FollowUp }
@@ -8,6 +10,8 @@ import ./processes { Event, Job, Processes }
 import ./protocol { Outcome, Reply, Request }
 import ./report
 import ./site { Site }
+import ./source_watch { SourceWatch }
+import ./sources { Sources }
 
 // How often to look again while some period of time is running out.
 const tick = 20ms
@@ -27,6 +31,7 @@ type Watcher {
   processes: Processes,
   callers: Callers,
   follow_ups: List<FollowUp>,
+  source_watch: SourceWatch? = none,  // There's none if no builder has sources.
   waiters: List<Waiter> = [],
   unprinted: Text = "",
   is_sweep_owed: Bool = true,
@@ -53,11 +58,12 @@ pub fn run(take setup: Config) {
 }
 
 fn Watcher.watch(edit self) {
-  // Nothing is decided on news from before the watcher last stalled.
+  // Nothing is decided on news from before the watcher last stalled, or last read a request.
   claim before Watcher.take_requests(_, at) { has_just_swept(at) }
   claim before Watcher.answer_waiters(_, at) { has_just_swept(at) }
   claim before Watcher.start_follow_ups(_, at) { has_just_swept(at) }
 
+  @watch_sources()
   while not tasks.is_canceled() {
     // These may take time, so they mustn't come between a sweep and what's decided.
     @check_socket(Clock.monotonic())
@@ -73,10 +79,37 @@ fn Watcher.watch(edit self) {
     @start_follow_ups(now)
     @launch_builders()
     @nudge_builders(now)
-    tasks.limit_waits(@time_to_wait(now), () => {
-      tasks.cancel_when(() => @callers.wait(), () => @processes.wait())
-    })
+    tasks.limit_waits(@time_to_wait(now), () => @wait_for_news())
   }
+}
+
+fn Watcher.watch_sources(edit self) {
+  var builders = Map<BuilderId, Sources>()
+  for id, builder in @site.config.builders {
+    if builder.sources is some(listed) { builders[id] = listed }
+  }
+
+  if builders.is_empty() { return }
+
+  started = SourceWatch.start(builders)
+  for id, listed in builders {
+    for pattern in listed.included {
+      if started.has_file_matching(pattern) { continue }
+      @say(
+        "warning: no file matches {printf.replace_control_chars(pattern.text)}, for {@site.name(id)}"
+      )
+    }
+  }
+
+  @source_watch = started
+}
+
+fn Watcher.wait_for_news(edit self) {
+  edit files =
+    @source_watch else return tasks.cancel_when(() => @callers.wait(), () => @processes.wait())
+
+  (_, _, news) = tasks.race(() => @callers.wait(), () => @processes.wait(), () => files.wait())
+  files.keep(news)
 }
 
 spec fn has_just_swept(now: MonotonicTime) -> Bool {
@@ -85,6 +118,7 @@ spec fn has_just_swept(now: MonotonicTime) -> Bool {
     and after Watcher.stop_builders_to_restart returned _ { Watcher.sweep returned _ }
     and after Watcher.check_socket returned _ { Watcher.sweep returned _ }
     and after io.write_stdout returned _ { Watcher.sweep returned _ }
+    and after Callers.wait returned _ { Watcher.sweep returned _ }
 }
 
 fn Watcher.time_to_wait(self, now: MonotonicTime) -> Duration {
@@ -114,30 +148,60 @@ fn Watcher.check_socket(edit self, now: MonotonicTime) {
   @is_reachable = true
 }
 
-// Returns the time just before the pipes were read.
+// Returns the time just before the pipes were read. Fails if the sources can't be watched.
 fn Watcher.sweep(edit self) -> MonotonicTime {
-  claim Clock.monotonic.calls.first()?.result == result
+  claim if succeeds { Clock.monotonic.calls.first()?.result == result }
   claim before Processes.sweep { Clock.monotonic returned _ }
 
   // If it found anything, the next sweep follows at once, so that a prompt start can count.
-  claim if Watcher.handle called { @time_to_wait(result) == 0s }
+  claim if succeeds and (Watcher.handle called or Watcher.sweep_sources returned true) {
+    @time_to_wait(result) == 0s
+  }
 
   // The clock ticks once for each reading of the pipes, after all that it found has been recorded.
-  claim Processes.sweep.calls.size == 1 and @site.board.tick == old @site.board.tick + 1
+  claim Processes.sweep.calls.size == 1
+  claim if succeeds { @site.board.tick == old @site.board.tick + 1 }
   claim before Site.end_sweep {
     last Processes.sweep returned swept and Watcher.handle.calls.size == swept.events.size
   }
+
+  // The same goes for the changes to sources.
+  claim before Site.end_sweep { Watcher.sweep_sources returned _ }
 
   began_at = Clock.monotonic()
   found = @processes.sweep()
   heard_at = Clock.monotonic()
   @unprinted.add(found.transcript)
   for (job, event) in found.events { @handle(job, event, heard_at) }
+
+  // This comes last, so that what a builder wrote before its success is older than any launch that
+  // the success leads to.
+  has_changes = @sweep_sources()
   @site.end_sweep()
 
-  // A start only counts as later than a finish if a whole sweep came between them.
-  @is_sweep_owed = not found.events.is_empty()
+  // A start only counts as later than a finish or a change if a whole sweep came between them.
+  @is_sweep_owed = has_changes or not found.events.is_empty()
   began_at
+}
+
+// Returns whether any source has changed.
+fn Watcher.sweep_sources(edit self) -> Bool {
+  claim @site.board.tick == old @site.board.tick
+
+  // Every change that's found is recorded, and leaves the site unsettled.
+  claim if succeeds and old (@source_watch is not none) {
+    last SourceWatch.sweep returned found
+      and Site.note_source_change.calls.size == found.size
+      and result == not found.is_empty()
+  }
+
+  claim if succeeds and result { not @site.board.is_consistent() }
+
+  edit files = @source_watch else return false
+  changes = files.sweep()
+  now = Clock.monotonic()
+  for change in changes { @site.note_source_change(change.builder, change.path, now) }
+  not changes.is_empty()
 }
 
 fn Watcher.handle(edit self, job: Job, event: Event, now: MonotonicTime) {
