@@ -825,6 +825,32 @@ test "a watcher that can't watch the sources says why and exits, later or at its
   })
 }
 
+test "a builder that's behind a source is nudged once, after quiet" {
+  with_sources(config_text([builder("a", [], css + `"nudge": "touch",`)]), () => {
+    keeps_running("a", prints(0s, ["built"]) + build(3s))
+    Exec.register("sh", Script {}, ["touch"])
+    _ = start_settled()
+    scenarios.wait(each(0s, 250ms))
+    write("src/parts/p.css")
+    scenarios.wait(450ms)
+    expect start_count("touch") == 0
+    scenarios.wait(100ms)
+    expect start_count("touch") == 1
+    expect run_command("wait").exit_code == 0 and start_count("touch") == 1
+  })
+}
+
+test "a nudge that writes to a source isn't run again" {
+  with_idle_builder(css + `"nudge": "echo",`, _ => {
+    Exec.register("sh", Script { steps: [:sleep(200ms)] }, ["echo"])
+    write("src/parts/p.css")
+    scenarios.wait(600ms)
+    write("src/a.css")
+    expect_turned_away(behind())
+    expect start_count("echo") == 1
+  })
+}
+
 test "a mistake in the sources starts no builder" {
   list = each("[]", `["!src"]`, `["/src"]`, `["src/../../x"]`, `"src"`)
   with_config(config_text([builder("a", [], "\"sources\": {list},")]), () => {

@@ -53,6 +53,8 @@ pub fn Processes.new() -> Processes { Processes {} }
 
 pub fn Processes.has(self, job: Job) -> Bool { @running.any(process => process.job == job) }
 
+pub fn Processes.has_nudge(self) -> Bool { @running.any(process => process.job is :nudge(_)) }
+
 // If the command can't be started, the next sweep reports that as its ending.
 pub fn Processes.start(
   edit self,

@@ -11,6 +11,7 @@ pub data Activity {
   nudged_at: MonotonicTime = MonotonicTime.distant_past(),
   source_changed_at: MonotonicTime = MonotonicTime.distant_past(),
   changed_source: Text? = none,  // Its path, or none if changes may have been missed.
+  is_owed_nudge: Bool = false,   // A change to its sources has earned one, which it hasn't had.
 }
 
 pub type Site {
@@ -152,7 +153,13 @@ pub fn Site.reset(edit self, id: BuilderId, now: MonotonicTime) {
 }
 
 // `path` is none if changes may have been missed.
-pub fn Site.note_source_change(edit self, id: BuilderId, path: Text?, now: MonotonicTime) {
+pub fn Site.note_source_change(
+  edit self,
+  id: BuilderId,
+  path: Text?,
+  is_during_nudge: Bool,
+  now: MonotonicTime,
+) {
   claim @board == after_source_change(old @board, id) and not @board.is_consistent()
   claim @activities[id].changed_source == path and @activities[id].source_changed_at == now
   claim every other, activity in @activities {
@@ -160,7 +167,14 @@ pub fn Site.note_source_change(edit self, id: BuilderId, path: Text?, now: Monot
       and (other == id or activity == old @activities[other])
   }
 
+  // A nudge that writes to a source can't earn another.
+  claim if is_during_nudge and not old @activities[id].is_owed_nudge {
+    not @activities[id].is_owed_nudge
+  }
+
+  is_owed_nudge = not is_during_nudge or @owes_nudge_for_source(id)
   @board.note_source_change(id)
+  @activities[id].is_owed_nudge = is_owed_nudge
   @activities[id].changed_source = path
   @activities[id].source_changed_at = now
 }
@@ -172,8 +186,8 @@ fn Site.note_change(edit self, id: BuilderId, detail: Str, now: MonotonicTime) {
   @activities[id].has_repeated = false
 }
 
-// Returns whether to run the builder's nudge now. It gets one for each change to its inputs, once
-// it has had time to react by itself.
+// Returns whether to run the builder's nudge now. It gets one for each change to its inputs or
+// sources, once it has had time to react by itself.
 pub fn Site.try_nudge(edit self, id: BuilderId, standing: Standing, now: MonotonicTime) -> Bool {
   // A nudge freshens nothing, and cuts no quiet period short.
   claim @board == old @board
@@ -182,14 +196,30 @@ pub fn Site.try_nudge(edit self, id: BuilderId, standing: Standing, now: Monoton
   }
 
   is_due = standing == :behind
-    and @activities[id].nudged_at <= @inputs_changed_at(id)
+    and (@owes_nudge_for_input(id) or @owes_nudge_for_source(id))
     and now - @behind_since(id) >= @config.quiet
   if is_due {
     @activities[id].nudged_at = now
+    @activities[id].is_owed_nudge = false
     @retriggers.nudge(id, now)
   }
 
   is_due
+}
+
+fn Site.owes_nudge_for_input(self, id: BuilderId) -> Bool {
+  @board.has_missed_input(@board.builders[id])
+    and @activities[id].nudged_at <= @inputs_changed_at(id)
+}
+
+fn Site.owes_nudge_for_source(self, id: BuilderId) -> Bool {
+  @board.builders[id].has_missed_source() and @activities[id].is_owed_nudge
+}
+
+// Whether `quiet` has passed since every message, and every change to a source.
+pub fn Site.is_quiet(self, now: MonotonicTime) -> Bool {
+  @has_been_still_for(@config.quiet, now)
+    and @activities.all(activity => now - activity.source_changed_at >= @config.quiet)
 }
 
 // Whether every build is current, and any builder that was going to react has had time to.

@@ -14,8 +14,14 @@ fn Site.say(edit self, elapsed: Duration, id: BuilderId, messages: [Message]) {
   }
 }
 
-fn Site.save(edit self, elapsed: Duration, id: BuilderId, path: Text? = "a.css") {
-  @note_source_change(id, path, at(elapsed))
+fn Site.save(
+  edit self,
+  elapsed: Duration,
+  id: BuilderId,
+  path: Text? = "a.css",
+  is_during_nudge: Bool = false,
+) {
+  @note_source_change(id, path, is_during_nudge, at(elapsed))
   @end_sweep()
   @end_sweep()
 }
@@ -106,6 +112,23 @@ test "being waiting, behind an input, building or dead is said instead of a chan
   expect report.status(site, at(1m))[pages] == "pages is building"
   site.mark_dead(pages, "closed its output", at(7s))
   expect report.status(site, at(1m))[pages] == "pages is dead: it closed its output"
+}
+
+test "each change to a source puts off the nudge, and doesn't cancel one that was earned" {
+  var site = built_site()
+  site.save(1s, styles)
+  site.save(1400ms, styles, is_during_nudge: each(false, true))
+  expect not site.try_nudge(styles, :behind, at(1899ms))
+  expect site.try_nudge(styles, :behind, at(1900ms))
+  expect not site.try_nudge(styles, :behind, at(1m))
+}
+
+test "a change during a nudge earns none, even if an earlier change never needed its own" {
+  var site = built_site()
+  site.save(1s, pages)
+  site.say(1100ms, pages, [:start, :success])
+  site.save(2s, pages, is_during_nudge: true)
+  expect not site.try_nudge(pages, :behind, at(1m))
 }
 
 test "a dead builder is stuck even though its last build succeeded" {

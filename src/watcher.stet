@@ -124,11 +124,7 @@ spec fn has_just_swept(now: MonotonicTime) -> Bool {
 fn Watcher.time_to_wait(self, now: MonotonicTime) -> Duration {
   if @is_sweep_owed or not @unprinted.is_empty() { return 0s }
   if @processes.is_stopping() { return tick }
-  if @waiters.is_empty() and @site.has_been_still_for(@site.config.quiet, now) {
-    max(@socket_check_at - now, 0s)
-  } else {
-    tick
-  }
+  if @waiters.is_empty() and @site.is_quiet(now) { max(@socket_check_at - now, 0s) } else { tick }
 }
 
 fn Watcher.check_socket(edit self, now: MonotonicTime) {
@@ -169,6 +165,7 @@ fn Watcher.sweep(edit self) -> MonotonicTime {
   claim before Site.end_sweep { Watcher.sweep_sources returned _ }
 
   began_at = Clock.monotonic()
+  was_nudging = @processes.has_nudge()  // One that ends in this sweep may have made its changes.
   found = @processes.sweep()
   heard_at = Clock.monotonic()
   @unprinted.add(found.transcript)
@@ -176,7 +173,7 @@ fn Watcher.sweep(edit self) -> MonotonicTime {
 
   // This comes last, so that what a builder wrote before its success is older than any launch that
   // the success leads to.
-  has_changes = @sweep_sources()
+  has_changes = @sweep_sources(was_nudging)
   @site.end_sweep()
 
   // A start only counts as later than a finish or a change if a whole sweep came between them.
@@ -185,7 +182,7 @@ fn Watcher.sweep(edit self) -> MonotonicTime {
 }
 
 // Returns whether any source has changed.
-fn Watcher.sweep_sources(edit self) -> Bool {
+fn Watcher.sweep_sources(edit self, is_during_nudge: Bool) -> Bool {
   claim @site.board.tick == old @site.board.tick
 
   // Every change that's found is recorded, and leaves the site unsettled.
@@ -200,7 +197,10 @@ fn Watcher.sweep_sources(edit self) -> Bool {
   edit files = @source_watch else return false
   changes = files.sweep()
   now = Clock.monotonic()
-  for change in changes { @site.note_source_change(change.builder, change.path, now) }
+  for change in changes {
+    @site.note_source_change(change.builder, change.path, is_during_nudge, now)
+  }
+
   not changes.is_empty()
 }
 
