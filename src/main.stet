@@ -18,7 +18,7 @@ claim never uses exec.replace except [wait]
 claim never uses callers.Callers.reply except [
   watcher.Watcher.take_request,
   watcher.Watcher.answer_waiters,
-  watcher.Watcher.name_repeaters,
+  watcher.Watcher.send_new_notices,
 ]
 
 claim never uses site.Site.end_sweep except [watcher.Watcher.sweep]

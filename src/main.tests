@@ -851,6 +851,34 @@ test "a nudge that writes to a source isn't run again" {
   })
 }
 
+test "waiting commands are told once of each builder that's behind a source" {
+  builders = [builder("a", [], css), builder("b", [], `"sources": ["src/parts"],`)]
+  with_sources(config_text(builders), () => {
+    keeps_running("a", prints(0s, ["built"]) + build(2s))
+    keeps_running("b", prints(0s, ["built"]) + build(1900ms))
+    _ = start_settled()
+    scenarios.wait(1500ms)
+    waiting = [start_command("wait"), start_command("wait")]
+    for path in ["src/a.css", "src/b.css", "src/parts/p.css", "src/parts/q.css"] {
+      write(path)
+      scenarios.wait(1s)
+    }
+
+    for command in waiting {
+      expect command.stderr().lines() == [
+        "settle: waiting",
+        "  a is building",
+        "  b is building",
+        "settle: waiting",
+        "  {behind()}",
+        "settle: waiting",
+        "  {behind("src/parts/p.css")}",
+        "  {behind("src/parts/p.css", "b")}",
+      ]
+    }
+  })
+}
+
 test "a mistake in the sources starts no builder" {
   list = each("[]", `["!src"]`, `["/src"]`, `["src/../../x"]`, `"src"`)
   with_config(config_text([builder("a", [], "\"sources\": {list},")]), () => {

@@ -20,9 +20,22 @@ pub fn problems(state: Site, now: MonotonicTime) -> List<Text> {
   lines(state, now, (_, standing) => standing != :current)
 }
 
-// Returns those of the obstacles that are about a builder which is repeating its success.
-pub fn repeaters(state: Site, now: MonotonicTime) -> List<Text> {
-  builder_lines(state, now, (id, _) => state.is_repeating(id, now))
+// Something that a command is told of once, even if it's already waiting.
+pub type Topic = repeater(line: Text) | changed_source(BuilderId)
+
+// Returns the topics that the obstacles cover.
+pub fn topics(state: Site, now: MonotonicTime) -> List<Topic> {
+  standings = state.board.standings()
+  var found = List<Topic>()
+  for id, standing in standings {
+    if standing == :behind and not state.board.has_missed_input(state.board.builders[id]) {
+      found.push(:changed_source(id))
+    } else if state.is_repeating(id, now) {
+      found.push(:repeater("{state.name(id)} {describe(state, id, standings, now)}"))
+    }
+  }
+
+  found
 }
 
 fn lines(

@@ -8,7 +8,7 @@ import ./config { Config }
 import ./follow_up { FollowUp }
 import ./processes { Event, Job, Processes }
 import ./protocol { Outcome, Reply, Request }
-import ./report
+import ./report { Topic }
 import ./site { Site }
 import ./source_watch { SourceWatch }
 import ./sources { Sources }
@@ -23,7 +23,7 @@ data Waiter {
   caller: CallerId,
   asked_at: MonotonicTime,
   timeout: Duration,
-  told: Set<Text>,  // The lines of the notices that it has had.
+  told: Set<Topic> = Set(),  // What the notices that it has had were about.
 }
 
 type Watcher {
@@ -74,7 +74,7 @@ fn Watcher.watch(edit self) {
     now = @sweep()
     @take_requests(now)
     @answer_waiters(now)
-    @name_repeaters(now)
+    @send_new_notices(now)
     @announce(now)
     @start_follow_ups(now)
     @launch_builders()
@@ -266,8 +266,9 @@ fn Watcher.take_request(edit self, caller: CallerId, request: Request, now: Mono
     }
     :wait(timeout_ms) => {
       timeout = timeout_ms.map(ms => Duration.from_ms(ms)) else forever
-      lines = report.obstacles(@site, now)
-      @waiters.push(Waiter { caller, asked_at: now, timeout, told: Set.of(lines) })
+      var waiter = Waiter { caller, asked_at: now, timeout }
+      lines = waiter.make_notice(@site, now)
+      @waiters.push(waiter)
       if not lines.is_empty() { @callers.reply(caller, Reply { outcome: :waiting, lines }) }
     }
     :restart(name) => {
@@ -322,18 +323,27 @@ fn Waiter.answer(self, state: Site, now: MonotonicTime) -> Reply? {
   Reply { outcome, lines: report.obstacles(state, now) }
 }
 
-// Repeated successes turn nobody away, so a command that asked before they began needs a new
-// notice.
-fn Watcher.name_repeaters(edit self, now: MonotonicTime) {
+// Returns the lines of a notice of waiting, and remembers that the command has had them.
+fn Waiter.make_notice(edit self, state: Site, now: MonotonicTime) -> List<Text> {
+  lines = report.obstacles(state, now)
+  @told.extend(report.topics(state, now))
+
+  // If one of these builders goes on to repeat its success, the same line is no news.
+  @told.extend(lines.map(line => Topic.repeater(line)))
+  lines
+}
+
+// A command that asked before a source changed, or a builder began to repeat its success, doesn't
+// know why it's waiting.
+fn Watcher.send_new_notices(edit self, now: MonotonicTime) {
   claim before Callers.reply(_, _, sent) { sent.outcome == :waiting }
 
   if @waiters.is_empty() { return }
 
-  repeaters = report.repeaters(@site, now)
+  topics = report.topics(@site, now)
   for edit waiter in @waiters {
-    if repeaters.all(line => waiter.told.has(line)) { continue }
-    lines = report.obstacles(@site, now)
-    waiter.told.extend(lines)
+    if topics.all(topic => waiter.told.has(topic)) { continue }
+    lines = waiter.make_notice(@site, now)
     @callers.reply(waiter.caller, Reply { outcome: :waiting, lines })
   }
 }
