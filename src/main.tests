@@ -879,6 +879,24 @@ test "waiting commands are told once of each builder that's behind a source" {
   })
 }
 
+test "a settled site releases a command at once, but only if every builder has sources" {
+  has_b = each(false, true)
+  var builders: List<Text> = [builder("a", [], css)]
+  if has_b { builders.push(builder("b")) }
+  with_sources(config_text(builders, `"quiet": "3s",`), () => {
+    for name in ["a", "b"] { keeps_running(name, prints(0s, ["built"])) }
+    _ = start_command("watch")
+    expect run_command("wait --timeout 2s").exit_code == 124
+    scenarios.wait(2s)
+    expect run_command("wait --timeout {each("1s", "1ms")}").exit_code
+      == if has_b { 124 } else { 0 }
+    write("src/a.css")
+    result = run_command("wait --timeout 1s -- echo GO")
+    expect result.exit_code == 124 and result.stderr.ends_with("quiet\n  {behind()}\n")
+    expect start_count("GO") == 0
+  })
+}
+
 test "a mistake in the sources starts no builder" {
   list = each("[]", `["!src"]`, `["/src"]`, `["src/../../x"]`, `"src"`)
   with_config(config_text([builder("a", [], "\"sources\": {list},")]), () => {

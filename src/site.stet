@@ -243,17 +243,27 @@ pub fn Site.is_repeating(self, id: BuilderId, now: MonotonicTime) -> Bool {
 }
 
 // A command is often started just after a file is saved, and before any builder has noticed. So it
-// gets no answer, good or bad, until a quiet period has passed since it asked.
+// gets no answer, good or bad, until a quiet period has passed since it asked. If every builder has
+// sources, the board already knows of that save, so a release needn't wait.
 pub fn Site.verdict(self, asked_at: MonotonicTime, now: MonotonicTime) -> Verdict {
   claim (result == :settled)
     == (@board.is_consistent()
-      and now - asked_at >= @config.quiet
+      and (now - asked_at >= @config.quiet
+        or every builder in @config.builders { builder.sources is not none })
       and every activity in @activities { now - activity.changed_at >= @config.quiet })
 
   // Nobody is released while a builder is unlaunched, building, failed or dead.
   claim every builder in @board.builders {
     if builder.phase != :succeeded { result != :settled }
   }
+
+  // Nor while a builder's sources have changed since its latest build began.
+  claim every builder in @board.builders {
+    if builder.sources_changed_by > builder.began_after { result != :settled }
+  }
+
+  // Nobody is turned away before a quiet period has passed.
+  claim if result == :stuck { now - asked_at >= @config.quiet }
 
   // Nobody is left waiting for a builder that's dead, or that has failed and stayed so.
   claim if now - asked_at >= @config.quiet {
@@ -294,8 +304,10 @@ pub fn Site.verdict(self, asked_at: MonotonicTime, now: MonotonicTime) -> Verdic
     }
   }
 
-  if now - asked_at < @config.quiet { return :pending }
-  if @is_settled(now) { return :settled }
+  has_waited = now - asked_at >= @config.quiet
+  knows_every_save = @config.builders.all(builder => builder.sources is not none)
+  if (has_waited or knows_every_save) and @is_settled(now) { return :settled }
+  if not has_waited { return :pending }
   if @retriggers.find_loop(now) is not none { return :stuck }
   for id, standing in @board.standings() {
     if @is_stuck(id, standing, now) { return :stuck }
