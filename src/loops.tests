@@ -87,6 +87,50 @@ fn World.advance(edit self) {
   }
 }
 
+// A toy may take longer than `quiet` to notice a change to its sources, but not `patience`.
+type SlowDelay = Int where 2 <= it <= 30
+
+data Writer { delay: SlowDelay, length: Length, has_nudge: Bool }
+type Ring = List<Writer> where 1 <= it.size <= 3
+
+test "builders that each write the next one's sources are found to be in a loop" (ring: Ring) {
+  var all_habits = List<Habits>()
+  for id, writer in ring {
+    var watches_output = [false; 3]
+    watches_output[(id + ring.size - 1) % ring.size] = true
+    all_habits.push(Habits {
+      consumes: [false; 3],
+      watches_output,
+      watches_nudge: [false; 3],
+      has_nudge: writer.has_nudge,
+      abandons_builds: false,
+      delay: 1,
+      length: writer.length,
+    })
+  }
+
+  var world = World(all_habits)
+  world.toys[0].starts_at = 1
+  while world.site.verdict(world.began_at, world.now()) == :pending {
+    expect world.now() - world.began_at < 10m
+    for id in 0..ring.size {
+      if world.toys[id].ends_at == world.steps + 1 {
+        world.site.note_source_change((id + 1) % ring.size, "gen.css", false, world.now())
+      }
+    }
+
+    were_idle = world.toys.map(toy => toy.starts_at is none)
+    world.advance()
+    for id, writer in ring {
+      if were_idle[id] and world.toys[id].starts_at is not none {
+        world.toys[id].starts_at = world.steps + writer.delay
+      }
+    }
+  }
+
+  expect world.site.retriggers.find_loop(world.now())?.size == ring.size
+}
+
 test "after one save, a waiting command gets an answer, whatever sets off what" (
   all_habits: [Habits; 3],
 ) {

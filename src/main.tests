@@ -897,6 +897,28 @@ test "a settled site releases a command at once, but only if every builder has s
   })
 }
 
+test "a builder that keeps writing its own source is in a loop, however slowly it notices" {
+  pause = each(50ms, 1s)
+  with_sources(config_text([builder("a", [], css)]), () => {
+    rebuilds = List.filled(14, build(pause)).flat_map(steps => steps)
+    keeps_running("a", build() + rebuilds)
+    _ = start_command("watch")
+    waiting = start_command("wait")
+    scenarios.wait(500ms)
+    for _ in 0..9 {
+      expect waiting.exit_code() is none
+      write("src/gen.css")
+      scenarios.wait(1s + pause)
+    }
+
+    expect waiting.exit_code() == 1
+    expect waiting.stderr().contains(
+      "a seems to be endlessly retriggering itself: a -> a, for 10 builds in a row, "
+        + "and the last source to change was src/gen.css\n"
+    )
+  })
+}
+
 test "a mistake in the sources starts no builder" {
   list = each("[]", `["!src"]`, `["/src"]`, `["src/../../x"]`, `"src"`)
   with_config(config_text([builder("a", [], "\"sources\": {list},")]), () => {

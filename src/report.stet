@@ -96,8 +96,13 @@ fn describe_loop(state: Site, ids: [BuilderId]) -> Text {
   first = state.name(ids[0])
   second = if ids.get(1) is some(id) { state.name(id) } else { "itself" }
   path = ids.map(id => state.name(id)).join(" -> ")
+  ending = match state.retriggers.last_changed_source(ids) {
+    some(source) => ", and the last source to change was {printf.replace_control_chars(source)}"
+    none => ""
+  }
+
   "{first} seems to be endlessly retriggering {second}: "
-    + "{path} -> {first}, for {retriggers.loop_builds} builds in a row"
+    + "{path} -> {first}, for {retriggers.loop_builds} builds in a row{ending}"
 }
 
 fn names(state: Site, ids: [BuilderId]) -> Text { ids.map(id => state.name(id)).join(" and ") }

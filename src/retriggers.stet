@@ -9,9 +9,12 @@ pub const loop_builds = 10
 
 data Start { at: MonotonicTime, cause: BuilderId? }
 
+data SourceChange { builder: BuilderId, path: Text, at: MonotonicTime }
+
 type Record {
   // The builds that led to this builder's latest, oldest first and ending with that one.
   chain: List<BuilderId> = [],
+  joined_at: Map<BuilderId, MonotonicTime> = Map(),  // When the chain first came to each builder.
   is_building: Bool = false,
   possible_start: Start? = none,  // This is only linked into a chain if it turns out to be a start.
   is_nudged: Bool = false,        // It was nudged, and hasn't started since.
@@ -19,9 +22,17 @@ type Record {
   finished_at: MonotonicTime = MonotonicTime.distant_past(),  // A nudge counts, but not a repeat.
   heard_at: MonotonicTime = MonotonicTime.distant_past(),
   active_input: BuilderId? = none,  // The input that spoke last, if any has since its own start.
+  // The builder that seems to have changed its sources, if any has since its own start.
+  source_writer: BuilderId? = none,
+  source_written_at: MonotonicTime = MonotonicTime.distant_past(),
 }
 
-pub type Retriggers { inputs: List<List<BuilderId>>, quiet: Duration, records: List<Record> }
+pub type Retriggers {
+  inputs: List<List<BuilderId>>,
+  quiet: Duration,
+  records: List<Record>,
+  source_changes: List<SourceChange> = [],  // Each builder's latest, oldest first.
+}
 
 pub fn Retriggers.new(take inputs: List<List<BuilderId>>, quiet: Duration) -> Retriggers {
   Retriggers { records: List.filled(inputs.size, Record {}), inputs, quiet }
@@ -44,7 +55,7 @@ pub fn Retriggers.start(edit self, id: BuilderId, now: MonotonicTime) {
   if @records[id].is_building { return }
 
   start = @records[id].possible_start.take() else Start { at: now, cause: @likely_cause(id, now) }
-  @link(id, start.cause)
+  @link(id, start.cause, start.at)
   @records[id].is_building = true
   @records[id].is_nudged = false
   @records[id].started_at = start.at
@@ -52,27 +63,50 @@ pub fn Retriggers.start(edit self, id: BuilderId, now: MonotonicTime) {
     @records[id].active_input = none
   }
 
+  if @records[id].source_written_at < start.at { @records[id].source_writer = none }
   @note_speaker(id, now)
+}
+
+// The cause is judged now, since the builder may take longer than `quiet` to notice. The site can't
+// settle meanwhile, so such a loop would otherwise keep commands waiting forever.
+pub fn Retriggers.note_source_change(edit self, id: BuilderId, path: Text?, now: MonotonicTime) {
+  if @likely_cause(id, now) is some(writer) {
+    @records[id].source_writer = writer
+    @records[id].source_written_at = now
+  }
+
+  if path is some(known) {
+    @source_changes.retain(change => change.builder != id)
+    @source_changes.push(SourceChange { builder: id, path: known, at: now })
+  }
 }
 
 // A nudge may set off other builders, so it stands in for the build that it asks for.
 pub fn Retriggers.nudge(edit self, id: BuilderId, now: MonotonicTime) {
-  if @records[id].active_input is some(input) { @link(id, input) }
+  // If it set itself off, its start will add to this chain, and the build mustn't count twice.
+  cause = @records[id].active_input else @records[id].source_writer
+  if cause is not none and cause != id { @link(id, cause, now) }
   @records[id].is_nudged = true
   @records[id].finished_at = now
   @records[id].heard_at = now
 }
 
 // Makes the builder's chain a continuation of its cause's.
-fn Retriggers.link(edit self, id: BuilderId, cause: BuilderId?) {
-  var chain = List<BuilderId>()
-  if cause is some(earlier) { chain.extend(@records[earlier].chain) }
+fn Retriggers.link(edit self, id: BuilderId, cause: BuilderId?, now: MonotonicTime) {
+  var chain = List<BuilderId>(), joined_at = Map<BuilderId, MonotonicTime>()
+  if cause is some(earlier) {
+    chain.extend(@records[earlier].chain)
+    joined_at = @records[earlier].joined_at
+  }
+
   if chain.count(each => each == id) >= loop_builds and chain.find(id) is some(oldest) {
     chain.remove_range(0, oldest + 1)
   }
 
   chain.push(id)
+  if not joined_at.has(id) { joined_at[id] = now }
   @records[id].chain = chain
+  @records[id].joined_at = joined_at
 }
 
 pub fn Retriggers.finish(edit self, id: BuilderId, now: MonotonicTime) {
@@ -92,6 +126,8 @@ pub fn Retriggers.repeat_success(edit self, id: BuilderId, now: MonotonicTime) {
 pub fn Retriggers.break_chains(edit self) {
   for edit record in @records {
     record.chain.clear()
+    record.joined_at.clear()
+    record.source_writer = none
     record.is_nudged = false
   }
 }
@@ -103,8 +139,9 @@ fn Retriggers.note_speaker(edit self, id: BuilderId, now: MonotonicTime) {
   }
 }
 
-// Blames an input if it can, then another builder that has spoken since this one last started, and
-// then this one itself. Returns none if the build seems to have been caused by the user.
+// Blames an input if it can, then another builder that has spoken since this one last started,
+// then whichever changed its sources, and then this one itself. Returns none if the build seems to
+// have been caused by the user.
 fn Retriggers.likely_cause(self, id: BuilderId, now: MonotonicTime) -> BuilderId? {
   if @records[id].active_input is some(input) { return input }
 
@@ -115,6 +152,7 @@ fn Retriggers.likely_cause(self, id: BuilderId, now: MonotonicTime) -> BuilderId
   }
 
   if suspects.max_by(other => @records[other].heard_at) is some(latest) { return latest }
+  if @records[id].source_writer is some(writer) { return writer }
   if @may_be_cause(id, now) { id } else { none }
 }
 
@@ -139,4 +177,11 @@ pub fn Retriggers.find_loop(self, now: MonotonicTime) -> List<BuilderId>? {
   }
 
   none
+}
+
+// Returns the last of its builders' sources to change during a loop that `find_loop` returned.
+pub fn Retriggers.last_changed_source(self, ids: [BuilderId]) -> Text? {
+  latest = try @source_changes.last_where(change => ids.has(change.builder))
+  joined_at = @records[ids[0]].joined_at
+  if ids.any(id => joined_at[id] < latest.at) { latest.path } else { none }
 }

@@ -172,6 +172,10 @@ pub fn Site.note_source_change(
     not @activities[id].is_owed_nudge
   }
 
+  // It's the rest that breaks the chains. After this change, no start would find the site at rest.
+  if @is_at_rest(now) { @retriggers.break_chains() }
+  @retriggers.note_source_change(id, path, now)
+
   is_owed_nudge = not is_during_nudge or @owes_nudge_for_source(id)
   @board.note_source_change(id)
   @activities[id].is_owed_nudge = is_owed_nudge

@@ -158,6 +158,32 @@ test "a loop is named though each start's line only ends with its build" {
   expect report.obstacles(site, at(3s + 18s * builders))[0].contains("endlessly retriggering")
 }
 
+test "a loop's report only names a source of its own builders that changed during it" {
+  var site = built_site()
+  is_own = each(false, true)
+  site.save(1s, styles, "before.css")
+  for build in 1..=30 {
+    site.say(1s + 100ms * build, styles, [:start, :success])
+    if build == 2 and is_own { site.save(1250ms, styles, "during.css") }
+    if build == 29 { site.save(3950ms, pages, "other.html") }
+  }
+
+  ending = if is_own { ", and the last source to change was during.css" } else { "" }
+  expect report.obstacles(site, at(4s))[0].ends_with("builds in a row{ending}")
+}
+
+test "saves that each find the site at rest aren't a loop, even if the consumer starts first" {
+  var site = built_site()
+  for save in 1..=12 {
+    for id in 0..2 { site.save(3s * save - 1s, id) }
+    site.say(3s * save, pages, [:start])
+    site.say(3s * save, styles, [:start])
+    expect site.verdict(at(0s), at(3s * save)) == :pending
+    site.say(3s * save, styles, [:error])
+    site.say(3s * save, pages, [:success])
+  }
+}
+
 test "starts that come to nothing aren't a loop" {
   var site = built_site()
   message: Message = each(:success, :error)
