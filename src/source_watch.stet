@@ -167,6 +167,8 @@ fn SourceWatch.forget(edit self, path: Str) {
   if edit @folders.get(parent(path)) is some(above) { _ = above.entries.swap_remove(path) }
   if @files.swap_remove(path) is not none { @changed_paths.push(path) }
   folder = @folders.swap_remove(path) else return
+
+  // allow(may-not-terminate): each call removes a folder.
   for entry in folder.entries { @forget(entry) }
 
   @watched_paths[folder.watch_id].retain(each => each != path)
@@ -205,6 +207,7 @@ fn SourceWatch.add(edit self, path: Str, kind: system.FileKind) {
     fail cannot_watch(path, e.reason)
   }
 
+  // allow(may-not-terminate): no link is followed, and a path that's too long can't be watched.
   for entry in entries { @add(join(path, entry.name), entry.stat.kind) }
 }
 

@@ -150,9 +150,8 @@ fn Watcher.sweep(edit self) -> MonotonicTime {
   claim before Processes.sweep { Clock.monotonic returned _ }
 
   // If it found anything, the next sweep follows at once, so that a prompt start can count.
-  claim if succeeds and (Watcher.handle called or Watcher.sweep_sources returned true) {
-    @time_to_wait(result) == 0s
-  }
+  claim if succeeds and Watcher.handle called { @time_to_wait(result) == 0s }
+  claim if succeeds and last Watcher.sweep_sources returned true { @time_to_wait(result) == 0s }
 
   // The clock ticks once for each reading of the pipes, after all that it found has been recorded.
   claim Processes.sweep.calls.size == 1
@@ -170,6 +169,7 @@ fn Watcher.sweep(edit self) -> MonotonicTime {
   heard_at = Clock.monotonic()
   @unprinted.add(found.transcript)
   for (job, event) in found.events { @handle(job, event, heard_at) }
+  prove if Watcher.handle called { not found.events.is_empty() }
 
   // This comes last, so that what a builder wrote before its success is older than any launch that
   // the success leads to.
