@@ -15,6 +15,8 @@ Build it with `stet build -o tmp/settle`, and then:
     echo oops > source.txt; settle wait -- cat site.txt    # styles failed: Error: source.txt says oops
     kill $!
 
+The first time, it warns that the demo's sources don't exist yet.
+
 ## Commands
 Run them in the folder that has settle.json, and add `.settle.*` to its .gitignore. It's safe to
 delete those files while the watcher runs, as `git clean -X` does.
@@ -28,7 +30,8 @@ delete those files while the watcher runs, as `git clean -X` does.
 
 `wait` and `status` exit with 0 if the site has settled, 1 if it hasn't, and 124 after a timeout. A
 mistake in the arguments or the config gives 2, and so does a watcher that doesn't answer. A
-released COMMAND has its own exit code, or 126 or 127 if it can't be run.
+released COMMAND has its own exit code, or 126 or 127 if it can't be run. `watch` exits with 2 if it
+can't watch the sources.
 
 ## settle.json
 [demo/settle.json](demo/settle.json) is a whole example. Its commands are run by `sh` with your
@@ -40,13 +43,15 @@ rights, so trust it as you would a Makefile.
 | `builders.NAME.start`, `success`, `error` | Lists of messages. One may appear anywhere in a line, and colors are ignored. `*` matches any text, `?` any character, and `\` escapes. |
 | `builders.NAME.one_line` | Whether a line with a start, and also a success or an error, is a whole build. The default is `false`. |
 | `builders.NAME.inputs` | The builders whose output it consumes, if any. |
+| `builders.NAME.sources` | Optional patterns for the files that it builds from, such as `["src/**/*.css", "!src/vendor"]`. |
 | `builders.NAME.nudge` | An optional command that makes it rebuild, such as `touch src/index.js`. |
 | `follow_ups.NAME` | An optional command to run when the site settles, at most once for each state. |
 | `quiet` | How long a builder may take to notice a change and say so. The default is `"500ms"`. |
 | `patience` | How long one may stay behind before waiting commands give up. The default is `"5s"`. |
 
-Give a `nudge` to a builder that has inputs. It may start a moment before its input announces a
-success, or see no change to rebuild for, and then it's behind until it builds again.
+Give a `nudge` to a builder that has inputs or sources. It may start a moment too early, or see no
+change to rebuild for, and then it's behind until it builds again. Use a nudge that only touches a
+file, with a plain `touch`. One that writes to a source makes its builder stale again.
 
 Set `one_line` to `true` for a builder that prints a build's start and its result on one line, as in
 "Compiling... finished", or that moves the cursor back to draw the result over the start. Leave it
@@ -57,21 +62,47 @@ Choose a `start` message that's printed once for each build, and isn't in a prog
 a stale or failed build may pass for a new one. Choose a `success` message that can't turn up in
 other lines, as in a file's name, and whose line gets ended.
 
-`settle` only knows what the builders say. Their output is a pipe, so one that buffers it needs
-`stdbuf -oL`, `PYTHONUNBUFFERED=1` or the like. There are other limits:
+`settle` only knows of builds from what the builders say. Their output is a pipe, so one that
+buffers it needs `stdbuf -oL`, `PYTHONUNBUFFERED=1` or the like. There are other limits:
 - A one-line build that's printed only at its end can't be seen while it runs. It's also dated late,
-  so it may pass for current though it began before its input finished.
+  so it may pass for current though it began before its input finished or a source changed.
 - Overlapping builds of one builder can release a command early, since the first success is taken
   for the latest build's.
 - A start message that spans over 4 KB may be heard late, when its line ends.
 
+## Sources
+When a source is written, created, deleted or renamed, alone or with its folder, its builder is
+behind until it begins another build. So a command that you run just after a save isn't released on
+the old output, or turned away with the old error. Reading or touching a file is no change.
+
+If every builder has `sources`, a settled site releases `wait` at once. Otherwise `wait` first gives
+the builders `quiet` to notice a save.
+
+Patterns match whole paths, relative to the watcher's folder. They can't be absolute or have a `..`.
+- `*` and `?` match within a name, and `**` any number of names, even none. No wildcard matches a
+  name's leading dot. Brackets, braces and backslashes only match themselves.
+- A folder with no wildcard, such as `src`, means `src/**`.
+- A pattern that begins with `!` leaves its matches out, wherever it's listed. To leave out a folder
+  at any depth, write `!**/node_modules/**`.
+
+There are limits:
+- An unlisted source gets no protection. Nor does a file behind a link, as links aren't followed.
+- A builder that ignores a change, or starts in the same instant, stays behind until it builds again.
+- A run of quick saves can look like a loop.
+- Linux doesn't report a write through a memory mapping, through a hard link in another folder, or
+  from another machine. It reports `touch -m` as a write.
+
 ## What's proved
 The proofs are about the watcher's record of what it has heard. They start once a message has been
-found in a builder's output, and stop where a reply is handed to the socket or a command is started.
+found in a builder's output, or a change in its sources, and stop where a reply is handed to the
+socket or a command is started.
 - A waiting command's answer is "settled" exactly when the record shows that every builder's latest
-  build succeeded and began after its inputs' finished, no start is waiting for its line to end, and
-  `quiet` has passed since both the question and the last change. `wait` runs its command only after
-  that answer.
+  build succeeded and began after its inputs' finished and its sources last changed, no start is
+  waiting for its line to end, and `quiet` has passed since the builders' last message. Unless every
+  builder has sources, it has to have passed since the question too. `wait` runs its command only
+  after that answer.
+- Recording a change to a source never leaves the site settled, and the change is never forgotten.
+  Finding the changes, and whose they are, is only tested.
 - Recording a start, an error, a death, a restart, or the success of a builder that another consumes
   never leaves the site settled. A success doesn't clear an error or freshen a stale build, and no
   message revives a dead builder. Nor does a nudge or a follow-up change which builds are current.
@@ -81,8 +112,8 @@ found in a builder's output, and stop where a reply is handed to the socket or a
 - Without `one_line`, a start on an unfinished line is recorded as a possible one. That holds commands
   back, but clears no error, freshens no build and makes no new state. If it turns out to be a start,
   it keeps the date when it was heard. Deciding what the line turns out to be is only tested.
-- The pipes are read in sweeps. A start that's read in the same sweep as an input's success, or in
-  the next, doesn't count as later.
+- The pipes are read in sweeps. A start that's read in the same sweep as an input's success or a
+  change to a source, or in the next, doesn't count as later.
 - Once a settled state has ended, the next one has a higher number. Only a start or a launch raises
   it, so a repeated success, or a possible start that comes to nothing, makes no new state. A
   follow-up is due exactly when the site is settled, the follow-up isn't running, and the number is
@@ -91,8 +122,8 @@ found in a builder's output, and stop where a reply is handed to the socket or a
   `quiet` has passed if one is dead, or has stayed failed on current inputs, and if one is behind
   once nothing has happened for `patience`. Before its timeout, it's only turned away if a builder
   is dead, has been failed for `quiet` or behind for `patience`, or a loop was found.
-- After the watcher has been held up by printing or by stopping a builder, it reads the pipes again
-  before it answers anyone or runs a follow-up.
+- After the watcher has been held up by printing or by stopping a builder, or has waited for
+  requests, it sweeps the pipes and the sources again before it answers anyone or runs a follow-up.
 - A watcher only starts once it has locked the folder itself, and making its socket again changes
   neither its record nor its list of waiting commands. Apart from listening on a socket and running
   your commands, all that it does to change files is to lock the folder and `.settle.lock`. The
@@ -101,15 +132,19 @@ found in a builder's output, and stop where a reply is handed to the socket or a
 ## What's only tested
 - **What feeds the record:** reading the config, finding messages however the output is split, that
   a sweep empties every pipe, and that events and requests are passed on in order, with their times.
+  Also matching source patterns, and that a sweep finds every earlier change to a source, and none to
+  another file.
 - **What acts on it:** the socket, that it comes back and the lock holds when `.settle.*` is deleted,
   that the watcher wakes up in time to answer, and that the follow-up which is started is the one
   that was due.
-- **The rest:** the wording of explanations, naming a builder that repeats its success, finding
-  loops, when nudges run, stopping builders, and that no process outlives the watcher.
+- **The rest:** the wording of explanations, naming a changed source or a builder that repeats its
+  success, finding loops, when nudges run, stopping builders, and that no process outlives the
+  watcher.
 
 The tests in src/ use simulated time and builders, and compare the whole program with a plain model
-on generated stories. Loops are tried on generated builders that set each other off. The scripts
-in test/ use real processes.
+on generated stories. Loops are tried on generated builders that set each other off. Patterns, and
+the changes found on a simulated disk, are compared with plain models too. The scripts in test/ use
+real processes and files.
 
 That builders come after their inputs, and that indexes and counts are in range, is checked at run
 time. A failed check would stop the watcher, and release nobody.

@@ -2,12 +2,15 @@
   "builders": {
     "styles": {
       "run": "./toy-builder source.txt styles.txt",
-      "start": ["Compiling"], "success": ["Wrote *.txt"], "error": ["Error:"]
+      "start": ["Compiling"], "success": ["Wrote *.txt"], "error": ["Error:"],
+      "sources": ["source.txt"],
+      "nudge": "touch source.txt"
     },
     "pages": {
       "run": "./toy-builder styles.txt site.txt",
       "start": ["Compiling"], "success": ["Wrote *.txt"], "error": ["Error:"],
       "inputs": ["styles"],
+      "sources": ["styles.txt"],
       "nudge": "touch styles.txt"
     }
   },
