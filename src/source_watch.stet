@@ -83,6 +83,13 @@ pub fn SourceWatch.keep(edit self, take news: Watch.read) {
   }
 }
 
+// This doesn't wait. A side of a race always runs until it has to, whereas a short time limit could
+// pass before the read was tried.
+fn SourceWatch.read_queued(edit self) {
+  (_, news) = tasks.race(() => {}, () => @wait())
+  @keep(news)
+}
+
 // Collects all the changes that were made before this call. Returns each builder's latest, in the
 // order in which they were made.
 pub fn SourceWatch.sweep(edit self) -> List<Change> {
@@ -90,9 +97,7 @@ pub fn SourceWatch.sweep(edit self) -> List<Change> {
   // ends even if files never stop changing.
   var allowance = @unhandled.size + @max_queued_events + 1
   while allowance > 0 {
-    // A side of a race always runs until it has to wait. A time limit could pass before the read.
-    (_, news) = tasks.race(() => {}, () => @wait())
-    @keep(news)
+    @read_queued()
     if @unhandled.is_empty() { break }
 
     events = replace(edit @unhandled, [])
@@ -120,7 +125,7 @@ fn latest_changes(builders: Map<BuilderId, Sources>, paths: [Text?]) -> List<Cha
 
 fn may_be_source(listed: Sources, path: Text?) -> Bool { listed.has(path else return true) }
 
-// Removing the watches one by one could overflow the queue again.
+// Any folder may have come or gone, so they're all found again.
 fn SourceWatch.start_over(edit self) {
   @watcher = open_watcher()
   @files.clear()
@@ -175,6 +180,9 @@ fn SourceWatch.forget(edit self, path: Str) {
   if @watched_paths[folder.watch_id].is_empty() {
     _ = @watched_paths.swap_remove(folder.watch_id)
     _ = Watch.remove(@watcher, folder.watch_id)  // This fails if the folder took it with it.
+
+    // Each removal queues an event, so those of a large tree would overflow the queue.
+    @read_queued()
   }
 }
 

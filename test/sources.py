@@ -105,9 +105,7 @@ for settings, code, text in [
         assert project.read("log").count("nudging a") == 1
 
 project = site()
-shell(project, "seq -f src/%g 2000 | xargs mkdir")
-for number in range(20000):
-    open(project.path(f"src/{number % 2000 + 1}/{number}.css"), "w").close()
+shell(project, "seq -f src/%g 20000 | xargs mkdir; seq -f src/%g/a.css 20000 | xargs touch")
 with project:
     project.expect(["wait"], 0)
     before = project.cpu_seconds()
@@ -119,8 +117,13 @@ with project:
         flood = subprocess.Popen(["timeout", "30", "dd", "if=/dev/zero", "bs=1"], stdout=log)
     try:
         project.expect(["wait"], 0)
-        shell(project, "echo > src/2000/19999.css")
-        expect_behind(project, "src/2000/19999.css")
+        shell(project, "echo > src/20000/a.css")
+        expect_behind(project, "src/20000/a.css")
     finally:
         flood.terminate()
         flood.wait()
+
+    # Dropping that many watches at once loses no changes.
+    build(project)
+    shell(project, "mv src old")
+    project.expect(["status"], 1, ".css changed")
