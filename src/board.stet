@@ -433,17 +433,10 @@ pub fn change_needs_later_start(
 
   board.note_source_change(id)
   spec changed_by = board.tick + 1
-  for message in same_sweep {
-    invariant id < board.builders.size and board.builders[id].sources_changed_by == changed_by
-    invariant board.tick == changed_by - 1 and board.builders[id].began_after < changed_by
-    invariant if board.builders[id].possible_start is some(date) { date < changed_by }
-
-    _ = board.hear(id, message)
-  }
+  for message in same_sweep { _ = board.hear(id, message) }
 
   board.end_sweep()
   for message in next_sweep {
-    invariant id < board.builders.size and board.builders[id].sources_changed_by == changed_by
     invariant board.tick == changed_by and board.builders[id].began_after < changed_by
     invariant if board.builders[id].possible_start is some(date) { date < changed_by }
 
