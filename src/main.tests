@@ -954,6 +954,7 @@ fn script_for(name: Name, story: [Printed]) -> Script {
       :success => printed.line("built")
       :error => printed.line("error")
       :whole_build => "building\nbuilt\n"
+      :save => "noise\n"  // The test writes the source.
       :exit => return Script { steps: script }
     }
 
@@ -968,10 +969,11 @@ fn script_for(name: Name, story: [Printed]) -> Script {
 }
 
 // Consumers are listed first, so that the config has to be put in order.
-fn config_for(history: History, one_liners: [Name]) -> Text {
+fn config_for(history: History, one_liners: [Name], watched: [Name]) -> Text {
   builders = Name.all.reversed().map(each => {
     inputs = history.inputs(each).map(input => "{input.name}")
-    builder(each.name, inputs, "\"one_line\": {one_liners.has(each)},")
+    sources = if watched.has(each) { "\"sources\": [\"{each.name}.src\"]," } else { "" }
+    builder(each.name, inputs, "\"one_line\": {one_liners.has(each)}, {sources}")
   })
 
   config_text(builders, `"patience": "1h", "follow_ups": {"reload": "reload"},`)
@@ -990,7 +992,10 @@ fn expect_explanation(stderr: Str, history: History) {
 // Starts a waiting command just before each step, and compares what happens with the model.
 fn compare_with_model(edges: List<(Name, Name)>, story: [Printed], one_liners: [Name] = []) {
   var history = History { edges }
-  with_config(config_for(history, one_liners), () => {
+  watched = Name.all.filter(
+    name => story.any(printed => printed.step == Step { builder: name, act: :save })
+  )
+  with_sources(config_for(history, one_liners, watched), () => {
     for each in Name.all { Exec.register("sh", script_for(each, story), [each.name]) }
     Exec.register("sh", Script {}, ["reload"])
     _ = start_command("watch")
@@ -999,19 +1004,25 @@ fn compare_with_model(edges: List<(Name, Name)>, story: [Printed], one_liners: [
     var states = 1, settled_builds = 0
     for printed in story {
       waiting = start_command("wait --timeout 800ms")
-      scenarios.wait(1s)
+      is_released_at_once = watched.size == Name.all.size and history.obstacles().is_empty()
       step = printed.step
+      scenarios.wait(100ms)
+      if step.act == :save {
+        scenarios.write_file("{step.builder.name}.src", "{history.steps.size}")
+      }
+
+      scenarios.wait(900ms)
       if printed.extra_start != :absent and (step.act is :success | :error) {
         history.add_shared_line(step, one_liners.has(step.builder))
       } else {
         history.steps.push(step)
       }
 
-      expect waiting.exit_code() == history.exit_code()
+      expect waiting.exit_code() == if is_released_at_once { 0 } else { history.exit_code() }
 
       builds = history.steps.count(each => each.act is :start | :whole_build)
       if not history.obstacles().is_empty() {
-        expect_explanation(waiting.stderr(), history)
+        if not is_released_at_once { expect_explanation(waiting.stderr(), history) }
       } else if builds > settled_builds {
         states += 1
         settled_builds = builds
@@ -1054,6 +1065,11 @@ test "a builder with two inputs has to begin after both have finished" {
     Step { builder: :pages, act: :success },
   ]
   compare_with_model([(:pages, :icons), (:pages, :styles)], plainly(steps + rebuild_in_order))
+}
+
+test "a site in which every builder has sources agrees with the model" {
+  saves = Name.all.map(name => Step { builder: name, act: :save })
+  compare_with_model(all_edges, plainly(saves + rebuild_in_order + saves.reversed()))
 }
 
 test "a repeated success isn't given as a reason for turning a command away" {

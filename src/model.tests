@@ -1,7 +1,7 @@
 // A plain model of the spec, which knows the true order of events.
 
 pub type Name = icons | styles | pages
-pub type Act = start | success | error | whole_build | exit
+pub type Act = start | success | error | whole_build | exit | save
 
 pub data Step { builder: Name, act: Act }
 
@@ -32,6 +32,10 @@ pub fn History.condition(self, name: Name) -> Text {
   if @inputs(name).any(input => @condition(input) != "is current") { return "is waiting" }
   if @inputs(name).any(input => @latest(input, [:success, :whole_build]) > began) {
     return "is behind"
+  }
+
+  if @latest(name, [:save]) > began {
+    return "is behind: it hasn't begun a build since {name.name}.src changed"
   }
 
   if @latest(name, [:error]) > began { "failed" } else { "is current" }
