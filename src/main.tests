@@ -992,9 +992,8 @@ fn expect_explanation(stderr: Str, history: History) {
 // Starts a waiting command just before each step, and compares what happens with the model.
 fn compare_with_model(edges: List<(Name, Name)>, story: [Printed], one_liners: [Name] = []) {
   var history = History { edges }
-  watched = Name.all.filter(
-    name => story.any(printed => printed.step == Step { builder: name, act: :save })
-  )
+  saves = story.filter(printed => printed.step.act == :save)
+  watched = Name.all.filter(name => saves.any(printed => printed.step.builder == name))
   with_sources(config_for(history, one_liners, watched), () => {
     for each in Name.all { Exec.register("sh", script_for(each, story), [each.name]) }
     Exec.register("sh", Script {}, ["reload"])

@@ -95,9 +95,8 @@ fn Watcher.watch_sources(edit self) {
   for id, listed in builders {
     for pattern in listed.included {
       if started.has_file_matching(pattern) { continue }
-      @say(
-        "warning: no file matches {printf.replace_control_chars(pattern.text)}, for {@site.name(id)}"
-      )
+      shown = printf.replace_control_chars(pattern.text)
+      @say("warning: no file matches {shown}, for {@site.name(id)}")
     }
   }
 
