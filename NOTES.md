@@ -1,12 +1,11 @@
 # Notes
 
 ## Open questions about the spec
-- Is `**/vendor` a "plain folder"? For now only a pattern with no wildcard is, so leaving out every
-  such folder takes `!**/vendor/**`.
-- Should `!vendor` leave out `vendor/.env`? It means `!vendor/**`, and no wildcard matches a leading
-  dot, so for now `**/.env` still makes that file a source, and has vendor watched.
-- Whose nudge is meant in "a change made while a nudge runs"? For now it's any builder's, or two
-  nudges that write each other's sources would run forever.
+- Should an automatic restart break chains of builds, as `settle restart` does? For now it doesn't,
+  because of rule 5: a builder whose every launch puts it behind again would keep commands waiting
+  forever, with no loop reported.
+- Should such a builder's restarts ever stop? For now they go on after the loop has been reported,
+  `patience` apart, since no limit was given.
 
 ## Rules that must always hold
 1. My command is never released while a builder is known to be building, stale, failed or dead.
@@ -26,6 +25,10 @@
     change. If the order can't be told, the build doesn't count.
 11. Unless changes were missed, a file that isn't a builder's source never makes it stale.
 12. If a changed source keeps me waiting, I'm told which builder and which file.
+13. A builder is never restarted without my asking, unless it has `restart_when_behind` and has been
+    behind for `patience`.
+14. My command isn't released until the restarted builder has succeeded and its consumers have
+    caught up.
 
 ## Other rules
 - A builder is launched once its inputs are current, and the launch counts as its first start. If it
@@ -56,6 +59,8 @@
   only matched by a part that does. `./` and doubled slashes are ignored, and a final slash means
   the files below. A config is refused if a pattern is blank, absolute or has a `..` part, or if a
   list is empty or only leaves out. The watcher's own `.settle.*` files are never sources.
+- Only a pattern with no wildcard is a plain folder, so `**/vendor` isn't one. `!vendor` means
+  `!vendor/**`, so it doesn't leave out a `vendor/.env` that another pattern names.
 - A link whose path matches is a source itself, so making, replacing or deleting it is a change.
   `watch` warns at its start of each pattern without `!` that matches no file, or only links.
 - A change makes its builder stale until it begins a later build, or is launched. It "is behind: it
@@ -71,11 +76,16 @@
   takes. A failure on inputs or sources that have since changed counts as being behind.
 - A nudge runs once for each change to the inputs or sources, after the builder has been behind for
   `quiet`. `patience` then starts over, and each change starts both times over. A change to a source
-  while any nudge runs earns no nudge. In a chain of builds, a nudge counts as its builder's build.
+  while any builder's nudge runs earns no nudge. In a chain of builds, a nudge counts as its
+  builder's build.
+- With `restart_when_behind`, being behind turns no command away. Once it would have, the watcher
+  prints "settle: restarting NAME, which is behind" and restarts the builder, whether or not a
+  command is waiting. A nudge that's due comes first, but one that's still running doesn't put the
+  restart off. The launch counts as a build in a chain.
 - A loop is reported once an unbroken chain of builds has come to the same builder 10 times. Who
-  set off whom is inferred from timing. Any restart breaks every chain, and so does a pause in which
-  waiting commands get their answer. So a loop that lets the site settle each time around, as one
-  through a follow-up does, looks like a user's edits and isn't reported.
+  set off whom is inferred from timing. `settle restart` breaks every chain, and so does a pause in
+  which waiting commands get their answer. So a loop that lets the site settle each time around, as
+  one through a follow-up does, looks like a user's edits and isn't reported.
 - A change to a source breaks no chain. If it comes during a build, or within `quiet` of one, the
   build that it sets off joins that chain, however late it starts. If sources of a loop's builders
   have changed since its first build began, its report names the last.
