@@ -13,6 +13,7 @@ pub data Builder {
   inputs: List<BuilderId>,
   sources: Sources?,
   nudge: Text?,  // A command that makes it rebuild.
+  restart_when_behind: Bool,
 }
 
 pub data FollowUp { name: Text, command: Text }
@@ -43,6 +44,7 @@ data BuilderEntry is Json {
   inputs: List<Text> = [],
   sources: List<Text>?,
   nudge: Nonblank?,
+  restart_when_behind: Bool = false,
 }
 
 data File is Json {
@@ -78,6 +80,7 @@ pub fn parse(source: [u8]) -> Config {
       inputs: Set.of(entry.inputs).map(input => ids[input]),
       sources: parse_sources(name, entry),
       nudge: entry.nudge,
+      restart_when_behind: entry.restart_when_behind,
     })
   }
 

@@ -44,6 +44,21 @@ test "any other value of one_line is refused" {
   expect problem(config_text([builder("a", [], "\"one_line\": {value},")])).contains("one_line")
 }
 
+test "restart_when_behind is true or false, and false by default" {
+  (setting, expected) = each(
+    ("", false),
+    (`"restart_when_behind": false,`, false),
+    (`"restart_when_behind": true,`, true),
+  )
+  expect parse(config_text([builder("a", [], setting)])).builders[0].restart_when_behind == expected
+}
+
+test "any other value of restart_when_behind is refused" {
+  value = each(`"yes"`, `"true"`, "1", "0", "null", "[]")
+  expect problem(config_text([builder("a", [], "\"restart_when_behind\": {value},")]))
+    .contains("restart_when_behind")
+}
+
 test "sources that name no file in the folder are refused" {
   (list, reason) = each(
     ("[]", "there has to be a pattern without !"),

@@ -926,6 +926,13 @@ test "a mistake in the sources starts no builder" {
   })
 }
 
+test "a restart_when_behind that's neither true nor false starts no builder" {
+  builders = [builder("a"), builder("b", ["a"], `"restart_when_behind": "yes",`)]
+  with_config(config_text(builders), () => {
+    expect run_command("watch").exit_code == 2 and start_count("a") == 0 and start_count("b") == 0
+  })
+}
+
 // Whether a success's or an error's line also has a start, and where.
 type ExtraStart = absent | in_front | at_end
 
