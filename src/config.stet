@@ -22,7 +22,7 @@ pub data Config {
   builders: List<Builder>,  // Each comes after its inputs.
   follow_ups: List<FollowUp>,
   quiet: Duration,     // How long a builder may take to react to a change.
-  patience: Duration,  // How long one may stay behind before waiting commands are told.
+  patience: Duration,  // How long one may stay behind before commands give up, or it's restarted.
 }
 
 pub data Invalid { message: Text }

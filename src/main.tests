@@ -933,6 +933,156 @@ test "a restart_when_behind that's neither true nor false starts no builder" {
   })
 }
 
+const restartable = `"restart_when_behind": true,`
+const restarting_b = "settle: restarting b, which is behind\n"
+
+fn quick_build(pause: Duration, last_line: Str = "built") -> List<ScriptStep> {
+  prints(pause, ["building"]) + prints(100ms, [last_line])
+}
+
+// b consumes a, and has these settings. Unless the scene says otherwise, each builder prints a
+// success 100 ms after each launch, and nothing else.
+fn with_lazy_b(settings: Str, others: List<Text>, scene: fn()) {
+  builders = [builder("a"), builder("b", ["a"], settings)] + others
+  with_sources(config_text(builders, reload + `"quiet": "200ms", "patience": "1s",`), () => {
+    for name in ["a", "b", "c"] { succeeds_then(name, []) }
+    scene()
+  })
+}
+
+// Applies to the builder's launches from now on.
+fn succeeds_then(name: Str, steps: List<ScriptStep>) {
+  keeps_running(name, prints(100ms, ["built"]) + steps)
+}
+
+// Starts the watcher, lets the site settle, and returns as a finishes another build.
+fn start_and_build_a() -> HostProcess {
+  succeeds_then("a", quick_build(1800ms))
+  watching = start_settled()
+  expect start_count("reload") == 1
+  scenarios.wait(1s)
+  watching
+}
+
+fn expect_restart_of_b(watching: HostProcess, delay: Duration) {
+  scenarios.wait(delay - 50ms)
+  expect start_count("b") == 1 and not watching.stdout().contains("restarting")
+  scenarios.wait(100ms)
+  expect start_count("b") == 2 and watching.stdout().count(restarting_b) == 1
+}
+
+test "a builder that stays behind is restarted on time, whether or not commands are waiting" {
+  with_lazy_b(restartable, [], () => {
+    watching = start_and_build_a()
+    waiting = List.filled_by(each(0, 3), _ => start_command("wait"))
+    expect_restart_of_b(watching, 1s)
+    scenarios.wait(200ms)
+    expect waiting.all(command => command.exit_code() is none) and start_count("reload") == 1
+    scenarios.wait(200ms)
+    expect waiting.all(command => command.exit_code() == 0)
+    scenarios.wait(2s)
+    expect run_command("status").exit_code == 0
+    expect start_count("a") == 1 and start_count("b") == 2 and start_count("reload") == 2
+  })
+}
+
+test "without restart_when_behind, a builder that stays behind turns commands away" {
+  with_lazy_b(each("", `"restart_when_behind": false,`), [], () => {
+    _ = start_and_build_a()
+    expect_turned_away(b_is_behind)
+    scenarios.wait(3s)
+    expect start_count("b") == 1
+  })
+}
+
+test "each change to a source puts off the restart, even if the last build failed" {
+  with_lazy_b(restartable + `"sources": ["src"],`, [], () => {
+    succeeds_then("b", each([], quick_build(1s, "error x")))
+    watching = start_settled()
+    succeeds_then("b", [])
+    for pause in [1300ms, 600ms, 600ms] {
+      scenarios.wait(pause)
+      write("src/p.html")
+    }
+
+    waiting = start_command("wait")
+    expect_restart_of_b(watching, 1s)
+    expect waiting.wait_for_exit(1s) == 0 and waiting.stderr().contains(behind("src/p.html", "b"))
+    scenarios.wait(3s)
+    expect start_count("b") == 2
+  })
+}
+
+test "a builder that catches up by itself isn't restarted" {
+  with_lazy_b(restartable, [], () => {
+    succeeds_then("b", quick_build(2300ms))
+    _ = start_and_build_a()
+    expect run_command("wait").exit_code == 0
+    scenarios.wait(3s)
+    expect start_count("b") == 1
+  })
+}
+
+test "a restart comes patience after the nudge, even if that hangs" {
+  with_lazy_b(restartable + `"nudge": "echo hi",`, [], () => {
+    Exec.register("sh", Script { steps: [:sleep(each(0s, 1h))] }, ["echo hi"])
+    watching = start_and_build_a()
+    waiting = start_command("wait")
+    expect_restart_of_b(watching, 1200ms)
+    expect waiting.wait_for_exit(1s) == 0 and start_count("echo hi") == 1
+  })
+}
+
+test "a builder that has failed, or is dead or building, isn't restarted" {
+  (steps, exit_code, reason): (List<ScriptStep>, Int, Str) = each(
+    (quick_build(1s, "error x") + [:read_to_end], 1, "b failed: error x"),
+    ([:sleep(1s)], 1, "b is dead: it exited with code 0"),
+    (prints(1s, ["building"]) + [:read_to_end], 124, "b is building"),
+  )
+  with_lazy_b(restartable, [], () => {
+    Exec.register("sh", Script { steps: prints(100ms, ["built"]) + steps }, ["b"])
+    _ = start_settled()
+    scenarios.wait(500ms)
+    result = run_command("wait --timeout 2s")
+    expect result.exit_code == exit_code and result.stderr.ends_with("  {reason}\n")
+    scenarios.wait(3s)
+    expect start_count("b") == 1
+  })
+}
+
+test "a restart that fails turns commands away, and isn't tried again" {
+  with_lazy_b(restartable, [], () => {
+    _ = start_and_build_a()
+    keeps_running("b", prints(100ms, ["error y"]))
+    expect_turned_away("b failed: error y")
+    scenarios.wait(3s)
+    expect start_count("b") == 2 and start_count("reload") == 1
+  })
+}
+
+test "a command's timeout runs out as usual, before a restart or during it" {
+  (timeout, reason): (Str, Str) = each(("500ms", b_is_behind), ("5s", "b is building"))
+  with_lazy_b(restartable, [], () => {
+    _ = start_and_build_a()
+    keeps_running("b", [])
+    result = run_command("wait --timeout {timeout}")
+    expect result.exit_code == 124 and result.stderr.ends_with("quiet\n  {reason}\n")
+  })
+}
+
+test "a restarted builder's consumer is restarted in turn, and commands wait for both" {
+  with_lazy_b(restartable, [builder("c", ["b"], restartable)], () => {
+    watching = start_and_build_a()
+    waiting = start_command("wait")
+    expect_restart_of_b(watching, 1s)
+    expect waiting.wait_for_exit(1s) is none and start_count("c") == 1
+    expect waiting.wait_for_exit(300ms) is none and start_count("c") == 2
+    expect start_count("reload") == 1 and waiting.wait_for_exit(200ms) == 0
+    scenarios.wait(3s)
+    expect start_count("b") == 2 and start_count("c") == 2 and start_count("reload") == 2
+  })
+}
+
 // Whether a success's or an error's line also has a start, and where.
 type ExtraStart = absent | in_front | at_end
 

@@ -220,6 +220,27 @@ fn Site.owes_nudge_for_source(self, id: BuilderId) -> Bool {
   @board.builders[id].has_missed_source() and @activities[id].is_owed_nudge
 }
 
+// Resets a builder that's due to be restarted for being behind, and returns it.
+pub fn Site.try_restart(edit self, now: MonotonicTime) -> BuilderId? {
+  id = try @awaiting_restart().first_where(each => @patience_left(each, now) <= 0s)
+  @reset(id, now)
+  id
+}
+
+// How long it is until a restart is due, if nothing happens meanwhile.
+pub fn Site.time_to_restart(self, now: MonotonicTime) -> Duration {
+  @awaiting_restart().map(id => @patience_left(id, now)).min() else forever
+}
+
+fn Site.awaiting_restart(self) -> List<BuilderId> {
+  var ids = List<BuilderId>()
+  for id, standing in @board.standings() {
+    if standing == :behind and @config.builders[id].restart_when_behind { ids.push(id) }
+  }
+
+  ids
+}
+
 // Whether `quiet` has passed since every message, and every change to a source.
 pub fn Site.is_quiet(self, now: MonotonicTime) -> Bool {
   @has_been_still_for(@config.quiet, now)
@@ -277,14 +298,16 @@ pub fn Site.verdict(self, asked_at: MonotonicTime, now: MonotonicTime) -> Verdic
     }
   }
 
-  // Nor for one that's behind, once nothing has happened for as long as `patience`.
+  // Nor for one that's behind and won't be restarted, once nothing has happened for `patience`.
   spec is_out_of_patience = every activity in @activities {
     now - max(activity.changed_at, activity.nudged_at) >= @config.patience
       and now - activity.source_changed_at >= @config.patience
   }
 
   claim if now - asked_at >= @config.quiet and is_out_of_patience {
-    if @board.standings().has(:behind) { result == :stuck }
+    every id, standing in @board.standings() {
+      if standing == :behind and not @config.builders[id].restart_when_behind { result == :stuck }
+    }
   }
 
   // Nobody is turned away unless there's a loop or a builder to blame.
@@ -292,7 +315,8 @@ pub fn Site.verdict(self, asked_at: MonotonicTime, now: MonotonicTime) -> Verdic
     @board.standings().any(standing => standing is :dead | :failed | :behind)
   }
 
-  // Nor before a failed builder has had `quiet` to recover, or a stale one `patience`.
+  // Nor before a failed builder has had `quiet` to recover, or a stale one `patience`. One that
+  // will be restarted turns nobody away for being behind.
   claim if result == :stuck and @retriggers.find_loop(now) is none {
     not every id, standing in @board.standings() {
       waited = now - @activities[id].changed_at
@@ -304,7 +328,7 @@ pub fn Site.verdict(self, asked_at: MonotonicTime, now: MonotonicTime) -> Verdic
         )
       standing != :dead
         and (standing != :failed or waited < @config.quiet)
-        and (standing != :behind or has_time_left)
+        and (standing != :behind or has_time_left or @config.builders[id].restart_when_behind)
     }
   }
 
@@ -333,9 +357,13 @@ fn Site.is_stuck(self, id: BuilderId, standing: Standing, now: MonotonicTime) ->
   match standing {
     :dead => true
     :failed => now - @activities[id].changed_at >= @config.quiet
-    :behind => now - @behind_since(id) >= @config.patience
+    :behind => not @config.builders[id].restart_when_behind and @patience_left(id, now) <= 0s
     :current | :building | :waiting | :ready => false
   }
+}
+
+fn Site.patience_left(self, id: BuilderId, now: MonotonicTime) -> Duration {
+  @config.patience - (now - @behind_since(id))
 }
 
 // When the builder last had a reason or a chance to catch up.

@@ -79,6 +79,7 @@ fn Watcher.watch(edit self) {
     @start_follow_ups(now)
     @launch_builders()
     @nudge_builders(now)
+    @restart_builders(now)  // After a stall, a nudge may be due too, and that has to come first.
     tasks.limit_waits(@time_to_wait(now), () => @wait_for_news())
   }
 }
@@ -123,7 +124,8 @@ spec fn has_just_swept(now: MonotonicTime) -> Bool {
 fn Watcher.time_to_wait(self, now: MonotonicTime) -> Duration {
   if @is_sweep_owed or not @unprinted.is_empty() { return 0s }
   if @processes.is_stopping() { return tick }
-  if @waiters.is_empty() and @site.is_quiet(now) { max(@socket_check_at - now, 0s) } else { tick }
+  if not @waiters.is_empty() or not @site.is_quiet(now) { return tick }
+  max(min(@socket_check_at - now, @site.time_to_restart(now)), 0s)
 }
 
 fn Watcher.check_socket(edit self, now: MonotonicTime) {
@@ -371,6 +373,10 @@ fn Watcher.nudge_builders(edit self, now: MonotonicTime) {
       @processes.start(:nudge(id), "nudge {@site.name(id)}", command)
     }
   }
+}
+
+fn Watcher.restart_builders(edit self, now: MonotonicTime) {
+  while @site.try_restart(now) is some(id) { @say("restarting {@site.name(id)}, which is behind") }
 }
 
 fn Watcher.start_follow_ups(edit self, now: MonotonicTime) {
