@@ -3,6 +3,8 @@ import json
 import tasks
 import unix
 
+pub const restartable = `"restart_when_behind": true,`
+
 // A builder whose command is its own name.
 pub fn builder(name: Str, inputs: List<Text> = [], more: Str = "") -> Text {
   messages = `"start": ["building"], "success": ["built"], "error": ["error"]`

@@ -1,4 +1,4 @@
-// Toy builders that react to each other and to nudges, wired up in any way.
+// Toy builders that react to each other, to nudges and to restarts, wired up in any way.
 import ./board { BuilderId, Message }
 import ./config
 import ./fixtures { builder, config_text }
@@ -15,6 +15,7 @@ data Habits {
   watches_output: [Bool; 3],  // Whose builds set it off.
   watches_nudge: [Bool; 3],   // Whose nudges set it off.
   has_nudge: Bool,
+  restarts: Bool,         // Whether it has `restart_when_behind`.
   abandons_builds: Bool,  // Otherwise it finishes one before it starts the next.
   delay: Delay,
   length: Length,
@@ -29,7 +30,8 @@ fn World.new(all_habits: [Habits]) -> World {
   var builders = List<Text>()
   for id, habits in all_habits {
     inputs = List.filled_by(id, input => input).filter(input => habits.consumes[input])
-    builders.push(builder("b{id}", inputs.map(input => "b{input}")))
+    setting = "\"restart_when_behind\": {habits.restarts},"
+    builders.push(builder("b{id}", inputs.map(input => "b{input}"), setting))
   }
 
   began_at = Clock.monotonic()
@@ -71,6 +73,8 @@ fn World.advance(edit self) {
       @set_off(habits => habits.watches_output[id])
     }
 
+    if @site.board.builders[id].phase == :unlaunched { continue }
+
     toy = @toys[id]
     is_free = toy.ends_at is none or toy.habits.abandons_builds
     if is_free and toy.starts_at is some(due) and due <= @steps {
@@ -81,28 +85,39 @@ fn World.advance(edit self) {
 
   @site.end_sweep()
   for id, standing in @site.board.standings() {
+    if standing == :ready { @launch(id) }
     if @toys[id].habits.has_nudge and @site.try_nudge(id, standing, @now()) {
       @set_off(habits => habits.watches_nudge[id])
     }
   }
+
+  while @site.try_restart(@now()) is some(id) { @toys[id].starts_at = none }
+}
+
+// It builds without printing a start.
+fn World.launch(edit self, id: BuilderId) {
+  @site.launch(id, @now())
+  habits = @toys[id].habits
+  @toys[id] = Toy { habits, ends_at: @steps + habits.length }
 }
 
 // A toy may take longer than `quiet` to notice a change to its sources, but not `patience`.
 type SlowDelay = Int where 2 <= it <= 30
 
-data Writer { delay: SlowDelay, length: Length, has_nudge: Bool }
+data Writer { delay: SlowDelay, length: Length, has_nudge: Bool, needs_restart: Bool }
 type Ring = List<Writer> where 1 <= it.size <= 3
 
 test "builders that each write the next one's sources are found to be in a loop" (ring: Ring) {
   var all_habits = List<Habits>()
   for id, writer in ring {
     var watches_output = [false; 3]
-    watches_output[(id + ring.size - 1) % ring.size] = true
+    watches_output[(id + ring.size - 1) % ring.size] = not writer.needs_restart
     all_habits.push(Habits {
       consumes: [false; 3],
       watches_output,
       watches_nudge: [false; 3],
       has_nudge: writer.has_nudge,
+      restarts: writer.needs_restart,
       abandons_builds: false,
       delay: 1,
       length: writer.length,
@@ -131,13 +146,40 @@ test "builders that each write the next one's sources are found to be in a loop"
   expect world.site.retriggers.find_loop(world.now())?.size == ring.size
 }
 
+// Sets off a toy, and returns once a waiting command would have its answer.
+fn World.save_and_wait(edit self, id: BuilderId) {
+  @toys[id].starts_at = 1
+  while @site.verdict(@began_at, @now()) == :pending {
+    expect @now() - @began_at < 10m
+    @advance()
+  }
+}
+
 test "after one save, a waiting command gets an answer, whatever sets off what" (
   all_habits: [Habits; 3],
 ) {
   var world = World(all_habits)
-  world.toys[each(0..3)].starts_at = 1
-  while world.site.verdict(world.began_at, world.now()) == :pending {
-    expect world.now() - world.began_at < 10m
-    world.advance()
+  world.save_and_wait(each(0..3))
+}
+
+test "a loop is followed through a builder that starts too soon to count, and is restarted" {
+  idle = Habits {
+    consumes: [false; 3],
+    watches_output: [false; 3],
+    watches_nudge: [false; 3],
+    has_nudge: false,
+    restarts: false,
+    abandons_builds: false,
+    delay: 1,
+    length: 1,
   }
+
+  first = [true, false, false]
+  var world = World([
+    Habits { ..idle, watches_nudge: [false, false, true] },
+    Habits { ..idle, consumes: first, watches_output: first, restarts: true },
+    Habits { ..idle, consumes: [false, true, false], has_nudge: true },
+  ])
+  world.save_and_wait(0)
+  expect world.site.retriggers.find_loop(world.now()) == [0, 1, 2]
 }

@@ -3,7 +3,7 @@ import exec { Script, ScriptStep }
 import io
 import system
 import server/scenarios { CommandResult, HostProcess, run_command, start_command }
-import ./fixtures { PromptWatch, builder, config_text }
+import ./fixtures { PromptWatch, builder, config_text, restartable }
 import ./model { History, Name, Step }
 
 with scenarios
@@ -933,7 +933,6 @@ test "a restart_when_behind that's neither true nor false starts no builder" {
   })
 }
 
-const restartable = `"restart_when_behind": true,`
 const restarting_b = "settle: restarting b, which is behind\n"
 
 fn quick_build(pause: Duration, last_line: Str = "built") -> List<ScriptStep> {
@@ -1080,6 +1079,42 @@ test "a restarted builder's consumer is restarted in turn, and commands wait for
     expect start_count("reload") == 1 and waiting.wait_for_exit(200ms) == 0
     scenarios.wait(3s)
     expect start_count("b") == 2 and start_count("c") == 2 and start_count("reload") == 2
+  })
+}
+
+test "a builder whose every launch writes its own source is reported as a loop" {
+  with_lazy_b(restartable + `"sources": ["src"],`, [], () => {
+    _ = start_settled()
+    keeps_running("b", prints(0s, [each("building", "noise")]) + prints(300ms, ["built"]))
+    write("src/p.html")
+    waiting = start_command("wait")
+    for restarts in 1..=10 {
+      expect waiting.exit_code() is none
+      scenarios.wait(if restarts == 1 { 1200ms } else { 1300ms })
+      expect start_count("b") == 1 + restarts
+      write("src/gen.html")
+    }
+
+    expect waiting.exit_code() == 1
+    expect waiting.stderr().contains(
+      "b seems to be endlessly retriggering itself: b -> b, for 10 builds in a row, "
+        + "and the last source to change was src/gen.html\n"
+    )
+
+    // The next launch writes nothing, which ends the loop.
+    scenarios.wait(2s)
+    expect run_command("wait").exit_code == 0 and start_count("b") == 12
+  })
+}
+
+test "saves that each need a restart aren't a loop" {
+  with_lazy_b(restartable + `"sources": ["src"],` + each("", `"nudge": "touch",`), [], () => {
+    Exec.register("sh", Script {}, ["touch"])
+    _ = start_settled()
+    for saves in 1..=12 {
+      write("src/p.html")
+      expect run_command("wait").exit_code == 0 and start_count("b") == 1 + saves
+    }
   })
 }
 

@@ -17,7 +17,8 @@ type Record {
   joined_at: Map<BuilderId, MonotonicTime> = Map(),  // When the chain first came to each builder.
   is_building: Bool = false,
   possible_start: Start? = none,  // This is only linked into a chain if it turns out to be a start.
-  is_nudged: Bool = false,        // It was nudged, and hasn't started since.
+  is_nudged: Bool = false,  // It was nudged, and hasn't started since.
+  is_restarting: Bool = false,  // It was stopped for being behind, and hasn't been launched since.
   started_at: MonotonicTime = MonotonicTime.distant_past(),
   finished_at: MonotonicTime = MonotonicTime.distant_past(),  // A nudge counts, but not a repeat.
   heard_at: MonotonicTime = MonotonicTime.distant_past(),
@@ -56,15 +57,19 @@ pub fn Retriggers.start(edit self, id: BuilderId, now: MonotonicTime) {
 
   start = @records[id].possible_start.take() else Start { at: now, cause: @likely_cause(id, now) }
   @link(id, start.cause, start.at)
+  @begin_build(id, start.at)
+  @note_speaker(id, now)
+}
+
+fn Retriggers.begin_build(edit self, id: BuilderId, at: MonotonicTime) {
   @records[id].is_building = true
   @records[id].is_nudged = false
-  @records[id].started_at = start.at
-  if @records[id].active_input is some(input) and @records[input].heard_at <= start.at {
+  @records[id].started_at = at
+  if @records[id].active_input is some(input) and @records[input].heard_at <= at {
     @records[id].active_input = none
   }
 
-  if @records[id].source_written_at < start.at { @records[id].source_writer = none }
-  @note_speaker(id, now)
+  if @records[id].source_written_at < at { @records[id].source_writer = none }
 }
 
 // The cause is judged now, since the builder may take longer than `quiet` to notice. The site can't
@@ -84,11 +89,34 @@ pub fn Retriggers.note_source_change(edit self, id: BuilderId, path: Text?, now:
 // A nudge may set off other builders, so it stands in for the build that it asks for.
 pub fn Retriggers.nudge(edit self, id: BuilderId, now: MonotonicTime) {
   // If it set itself off, its start will add to this chain, and the build mustn't count twice.
-  cause = @records[id].active_input else @records[id].source_writer
+  cause = @cause_of_staleness(id)
   if cause is not none and cause != id { @link(id, cause, now) }
   @records[id].is_nudged = true
   @records[id].finished_at = now
   @records[id].heard_at = now
+}
+
+// Call this when the builder is to be restarted for being behind. It may write files as it stops.
+pub fn Retriggers.restart(edit self, id: BuilderId, now: MonotonicTime) {
+  @records[id].is_restarting = true
+  @records[id].heard_at = now
+}
+
+// A launch that nobody asked for is a build like any other, even if it prints no start. It may put
+// its builder behind again, and such a loop would otherwise keep commands waiting forever.
+pub fn Retriggers.launch(edit self, id: BuilderId, now: MonotonicTime) {
+  if not replace(edit @records[id].is_restarting, false) { return }
+
+  // With no new cause, its last start may have come too soon to count. This takes that one's place.
+  cause = @cause_of_staleness(id)
+  if cause is not none or @records[id].chain.is_empty() { @link(id, cause, now) }
+  @begin_build(id, now)
+  @note_speaker(id, now)
+}
+
+// Returns the builder that has given this one a reason to build since its latest start.
+fn Retriggers.cause_of_staleness(self, id: BuilderId) -> BuilderId? {
+  @records[id].active_input else @records[id].source_writer
 }
 
 // Makes the builder's chain a continuation of its cause's.
@@ -129,6 +157,7 @@ pub fn Retriggers.break_chains(edit self) {
     record.joined_at.clear()
     record.source_writer = none
     record.is_nudged = false
+    record.is_restarting = false
   }
 }
 
@@ -156,10 +185,11 @@ fn Retriggers.likely_cause(self, id: BuilderId, now: MonotonicTime) -> BuilderId
   if @may_be_cause(id, now) { id } else { none }
 }
 
-// A nudge may take any time to work.
+// A nudge may take any time to work, and a builder longer than `quiet` to stop.
 fn Retriggers.may_be_cause(self, id: BuilderId, now: MonotonicTime) -> Bool {
   record = @records[id]
   record.is_nudged
+    or record.is_restarting
     or record.is_building
     or record.possible_start is not none
     or now - record.heard_at < @quiet

@@ -73,6 +73,7 @@ pub fn Site.launch(edit self, id: BuilderId, now: MonotonicTime) {
 
   @board.launch(id)
   @note_change(id, "", now)
+  @retriggers.launch(id, now)
 }
 
 pub fn Site.hear(edit self, id: BuilderId, message: Message, line: Str, now: MonotonicTime) {
@@ -142,6 +143,7 @@ pub fn Site.mark_dead(edit self, id: BuilderId, reason: Str, now: MonotonicTime)
   @retriggers.finish(id, now)
 }
 
+// Records a restart that the user asked for.
 pub fn Site.reset(edit self, id: BuilderId, now: MonotonicTime) {
   claim @board == after_reset(old @board, id) and not @board.is_consistent()
   claim @has_noted(old self, id, "", now)
@@ -223,7 +225,9 @@ fn Site.owes_nudge_for_source(self, id: BuilderId) -> Bool {
 // Resets a builder that's due to be restarted for being behind, and returns it.
 pub fn Site.try_restart(edit self, now: MonotonicTime) -> BuilderId? {
   id = try @awaiting_restart().first_where(each => @patience_left(each, now) <= 0s)
-  @reset(id, now)
+  @board.reset(id)
+  @note_change(id, "", now)
+  @retriggers.restart(id, now)
   id
 }
 

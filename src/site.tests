@@ -1,4 +1,4 @@
-import ./fixtures { builder, config_text }
+import ./fixtures { builder, config_text, restartable }
 import ./report
 
 const styles = 0
@@ -27,9 +27,10 @@ fn Site.save(
 }
 
 // Pages consumes styles, and both were built at 0s.
-fn built_site() -> Site {
-  source = config_text([builder("styles"), builder("pages", ["styles"])])
-  var site = Site(config.parse(source), at(0s))
+fn built_site() -> Site { built([builder("styles"), builder("pages", ["styles"])]) }
+
+fn built(builders: [Text; 2]) -> Site {
+  var site = Site(config.parse(config_text(builders)), at(0s))
   for id in 0..2 {
     site.launch(id, at(0s))
     site.say(0s, id, [:success])
@@ -283,4 +284,18 @@ test "repeated successes don't keep alive a loop that has ended" {
   }
 
   expect site.verdict(at(2s), at(3s)) == :pending
+}
+
+test "builders that change each other's sources as they're stopped are in a loop" {
+  var site = built([builder("a", [], restartable), builder("b", [], restartable)])
+  site.save(1s, 0)
+  for restart in 0..19 {
+    id = restart % 2
+    elapsed = 6s + 6s * restart
+    expect site.try_restart(at(elapsed)) == id
+    site.save(elapsed + 1s, 1 - id)
+    site.launch(id, at(elapsed + 2s))
+    site.say(elapsed + 3s, id, [:success])
+    expect site.verdict(at(0s), at(elapsed + 3s)) == if restart < 18 { :pending } else { :stuck }
+  }
 }
