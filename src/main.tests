@@ -1161,14 +1161,16 @@ fn script_for(name: Name, story: [Printed]) -> Script {
 }
 
 // Consumers are listed first, so that the config has to be put in order.
-fn config_for(history: History, one_liners: [Name], watched: [Name]) -> Text {
+fn config_for(history: History, one_liners: [Name], watched: [Name], restarters: [Name]) -> Text {
   builders = Name.all.reversed().map(each => {
     inputs = history.inputs(each).map(input => "{input.name}")
     sources = if watched.has(each) { "\"sources\": [\"{each.name}.src\"]," } else { "" }
-    builder(each.name, inputs, "\"one_line\": {one_liners.has(each)}, {sources}")
+    restart = if restarters.has(each) { restartable } else { "" }
+    builder(each.name, inputs, "\"one_line\": {one_liners.has(each)}, {sources} {restart}")
   })
 
-  config_text(builders, `"patience": "1h", "follow_ups": {"reload": "reload"},`)
+  // No story lasts as long as `patience`.
+  config_text(builders, `"patience": "20s", "follow_ups": {"reload": "reload"},`)
 }
 
 fn expect_explanation(stderr: Str, history: History) {
@@ -1182,11 +1184,16 @@ fn expect_explanation(stderr: Str, history: History) {
 }
 
 // Starts a waiting command just before each step, and compares what happens with the model.
-fn compare_with_model(edges: List<(Name, Name)>, story: [Printed], one_liners: [Name] = []) {
+fn compare_with_model(
+  edges: List<(Name, Name)>,
+  story: [Printed],
+  one_liners: [Name] = [],
+  restarters: [Name] = [],
+) {
   var history = History { edges }
   saves = story.filter(printed => printed.step.act == :save)
   watched = Name.all.filter(name => saves.any(printed => printed.step.builder == name))
-  with_sources(config_for(history, one_liners, watched), () => {
+  with_sources(config_for(history, one_liners, watched, restarters), () => {
     for each in Name.all { Exec.register("sh", script_for(each, story), [each.name]) }
     Exec.register("sh", Script {}, ["reload"])
     _ = start_command("watch")
@@ -1221,10 +1228,45 @@ fn compare_with_model(edges: List<(Name, Name)>, story: [Printed], one_liners: [
 
       expect start_count("reload") == states
     }
+
+    if not restarters.is_empty() { compare_restarts(edit history, restarters) }
   })
 }
 
+// Leaves the site alone until `patience` could have run out for every builder in turn.
+fn compare_restarts(edit history: History, restarters: [Name]) {
+  states = start_count("reload")
+  for each in Name.all {
+    expect start_count(each.name) == 1
+    succeeds_then(each.name, [])
+  }
+
+  scenarios.wait(21s * Name.all.size)
+  restarted = history.run_out_of_patience(restarters)
+  for each in Name.all {
+    expect start_count(each.name) == if restarted.has(each) { 2 } else { 1 }
+  }
+
+  result = run_command("wait --timeout 800ms")
+  if history.obstacles().is_empty() {
+    expect result.exit_code == 0
+    expect start_count("reload") == if restarted.is_empty() { states } else { states + 1 }
+  } else {
+    expect result.exit_code == 1 and start_count("reload") == states
+    expect_explanation(result.stderr, history)
+  }
+}
+
 const all_edges: List<(Name, Name)> = [(:styles, :icons), (:pages, :icons), (:pages, :styles)]
+
+fn chosen_edges(has_edge: [Bool; 3]) -> List<(Name, Name)> {
+  var edges = List<(Name, Name)>()
+  for at, edge in all_edges {
+    if has_edge[at] { edges.push(edge) }
+  }
+
+  edges
+}
 
 // Random steps seldom settle a site, so the tests end with these.
 const rebuild_in_order: List<Step> = Name.all.map(name => Step { builder: name, act: :whole_build })
@@ -1238,13 +1280,17 @@ test "releases, explanations and follow-ups agree with a plain model" (
   is_one_liner: [Bool; 3],
   story: Story,
 ) {
-  var edges = List<(Name, Name)>()
-  for at, edge in all_edges {
-    if has_edge[at] { edges.push(edge) }
-  }
-
   one_liners = Name.all.filter(name => is_one_liner[Int(name)])
-  compare_with_model(edges, story + plainly(rebuild_in_order), one_liners)
+  compare_with_model(chosen_edges(has_edge), story + plainly(rebuild_in_order), one_liners)
+}
+
+test "restarts agree with the model, whatever state a story leaves the builders in" (
+  has_edge: [Bool; 3],
+  has_setting: [Bool; 3],
+  story: Story,
+) {
+  restarters = Name.all.filter(name => has_setting[Int(name)])
+  compare_with_model(chosen_edges(has_edge), story, restarters: restarters)
 }
 
 test "a builder with two inputs has to begin after both have finished" {

@@ -50,3 +50,17 @@ pub fn History.exit_code(self) -> Int {
   if @obstacles().is_empty() { return 0 }
   if Name.all.any(name => @condition(name) is "is dead" | "failed") { 1 } else { 124 }
 }
+
+// Lets `patience` run out for each builder in turn, and returns those that are restarted. Every
+// launch succeeds.
+pub fn History.run_out_of_patience(edit self, with_setting: [Name]) -> List<Name> {
+  var restarted = List<Name>()
+  for name in Name.all {
+    if with_setting.has(name) and @condition(name).starts_with("is behind") {
+      @steps.push(Step { builder: name, act: :whole_build })
+      restarted.push(name)
+    }
+  }
+
+  restarted
+}
