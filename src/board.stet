@@ -71,6 +71,13 @@ pub type Board {
 
   claim every method except [launch, hear] { @builds_begun == old @builds_begun }
 
+  // Nothing but a restart makes a builder need another launch.
+  claim every method except [reset] {
+    every id, builder in @builders {
+      if builder.phase == :unlaunched { old @builders[id].phase == :unlaunched }
+    }
+  }
+
   // A change to a source is never forgotten.
   claim every method {
     @builders.size == old @builders.size and every id, builder in @builders {

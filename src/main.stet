@@ -4,6 +4,7 @@ import exec
 import io
 import net
 import sockets
+import ./board
 import ./callers
 import ./client
 import ./config
@@ -23,6 +24,16 @@ claim never uses callers.Callers.reply except [
 
 claim never uses site.Site.end_sweep except [watcher.Watcher.sweep]
 claim never uses processes.Processes.sweep except [watcher.Watcher.sweep]
+
+// A builder is only restarted at the user's request, or for being behind.
+claim never uses board.Board.reset except [site.Site.reset, site.Site.try_restart]
+claim never uses site.Site.reset except [watcher.Watcher.take_request]
+claim never uses site.Site.try_restart except [watcher.Watcher.restart_builders]
+
+claim never uses processes.Processes.stop except [
+  watcher.Watcher.stop_builders_to_restart,
+  processes.Processes.stop_all,
+]
 
 // The right to edit the folder is only used to lock it. The user's commands have their own rights.
 claim never uses files except [files.read, io.lock, exec.start, exec.replace]

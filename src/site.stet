@@ -222,9 +222,44 @@ fn Site.owes_nudge_for_source(self, id: BuilderId) -> Bool {
   @board.builders[id].has_missed_source() and @activities[id].is_owed_nudge
 }
 
+// Whether the builder has `restart_when_behind`, and has been behind for `patience`.
+pub spec fn Site.is_due_for_restart(self, id: BuilderId, now: MonotonicTime) -> Bool {
+  @config.builders[id].restart_when_behind
+    and @board.standings()[id] == :behind
+    and now - @activities[id].changed_at >= @config.patience
+    and now - @activities[id].nudged_at >= @config.patience
+    and now - @activities[id].source_changed_at >= @config.patience
+    and every input in @config.builders[id].inputs {
+      now - @activities[input].changed_at >= @config.patience
+    }
+}
+
 // Resets a builder that's due to be restarted for being behind, and returns it.
 pub fn Site.try_restart(edit self, now: MonotonicTime) -> BuilderId? {
-  id = try @awaiting_restart().first_where(each => @patience_left(each, now) <= 0s)
+  claim if result is some(id) {
+    (old self).is_due_for_restart(id, now)
+      and @board == after_reset(old @board, id)
+      and @has_noted(old self, id, "", now)
+  } else {
+    identical(self, old self)
+      and every id in 0..@config.builders.size { not @is_due_for_restart(id, now) }
+  }
+
+  // No build is cut short, no dead builder is revived, and nobody is released by a restart.
+  claim if result is some(id) {
+    not (old @board.builders[id]).may_be_building()
+      and old @board.builders[id].phase != :dead
+      and not @board.is_consistent()
+  }
+
+  // Nor is a build done again, or its error hidden, unless something has changed since it began.
+  claim if result is some(id) {
+    before = old @board.builders[id]
+    before.sources_changed_by > before.began_after
+      or before.inputs.any(input => old @board.builders[input].finished_by > before.began_after)
+  }
+
+  id = try @awaiting_restart().first_where(each => now - @behind_since(each) >= @config.patience)
   @board.reset(id)
   @note_change(id, "", now)
   @retriggers.restart(id, now)
@@ -233,10 +268,14 @@ pub fn Site.try_restart(edit self, now: MonotonicTime) -> BuilderId? {
 
 // How long it is until a restart is due, if nothing happens meanwhile.
 pub fn Site.time_to_restart(self, now: MonotonicTime) -> Duration {
-  @awaiting_restart().map(id => @patience_left(id, now)).min() else forever
+  @awaiting_restart().map(id => @config.patience - (now - @behind_since(id))).min() else forever
 }
 
 fn Site.awaiting_restart(self) -> List<BuilderId> {
+  claim every id, standing in @board.standings() {
+    result.has(id) == (standing == :behind and @config.builders[id].restart_when_behind)
+  }
+
   var ids = List<BuilderId>()
   for id, standing in @board.standings() {
     if standing == :behind and @config.builders[id].restart_when_behind { ids.push(id) }
@@ -361,13 +400,10 @@ fn Site.is_stuck(self, id: BuilderId, standing: Standing, now: MonotonicTime) ->
   match standing {
     :dead => true
     :failed => now - @activities[id].changed_at >= @config.quiet
-    :behind => not @config.builders[id].restart_when_behind and @patience_left(id, now) <= 0s
+    :behind =>
+      not @config.builders[id].restart_when_behind and now - @behind_since(id) >= @config.patience
     :current | :building | :waiting | :ready => false
   }
-}
-
-fn Site.patience_left(self, id: BuilderId, now: MonotonicTime) -> Duration {
-  @config.patience - (now - @behind_since(id))
 }
 
 // When the builder last had a reason or a chance to catch up.

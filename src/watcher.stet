@@ -62,6 +62,7 @@ fn Watcher.watch(edit self) {
   claim before Watcher.take_requests(_, at) { has_just_swept(at) }
   claim before Watcher.answer_waiters(_, at) { has_just_swept(at) }
   claim before Watcher.start_follow_ups(_, at) { has_just_swept(at) }
+  claim before Watcher.restart_builders(_, at) { has_just_swept(at) }
 
   @watch_sources()
   while not tasks.is_canceled() {
@@ -260,6 +261,9 @@ fn Watcher.take_request(edit self, caller: CallerId, request: Request, now: Mono
     @waiters.last() is some(added) and added.caller == caller and added.asked_at == now
   }
 
+  // Only the builder that the user named is restarted.
+  claim before Site.reset(state, id, _) { request is :restart(name) and state.name(id) == name }
+
   match request {
     :status => {
       outcome: Outcome = if @site.is_settled(now) { :settled } else { :unsettled }
@@ -350,6 +354,10 @@ fn Watcher.send_new_notices(edit self, now: MonotonicTime) {
 }
 
 fn Watcher.stop_builders_to_restart(edit self) {
+  claim before Processes.stop(_, job) {
+    job is :builder(id) and (old @site).board.builders[id].phase == :unlaunched
+  }
+
   for id, builder in @site.board.builders {
     if builder.phase == :unlaunched { @processes.stop(:builder(id)) }
   }
