@@ -35,7 +35,8 @@
   doesn't build at launch, declare its "watching" line as a success.
 - A builder is dead once it exits, even with 0, or closes its output. It's only started again on
   request.
-- A builder that doesn't rebuild after its input stays stale, even if that output didn't change.
+- A builder that doesn't rebuild after its input stays stale until it's restarted, even if that
+  output didn't change.
 - A line that matches several kinds is an error if it can be, or else a success. Before its line has
   ended, however long that is, an error counts, and a start holds commands back: the builder "is
   building". A carriage return ends a line. So does clearing the screen or moving the cursor back,

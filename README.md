@@ -45,13 +45,22 @@ rights, so trust it as you would a Makefile.
 | `builders.NAME.inputs` | The builders whose output it consumes, if any. |
 | `builders.NAME.sources` | Optional patterns for the files that it builds from, such as `["src/**/*.css", "!src/vendor"]`. |
 | `builders.NAME.nudge` | An optional command that makes it rebuild, such as `touch src/index.js`. |
+| `builders.NAME.restart_when_behind` | Whether to restart it once it has been behind for `patience`, instead of turning commands away. The default is `false`. |
 | `follow_ups.NAME` | An optional command to run when the site settles, at most once for each state. |
 | `quiet` | How long a builder may take to notice a change and say so. The default is `"500ms"`. |
-| `patience` | How long one may stay behind before waiting commands give up. The default is `"5s"`. |
+| `patience` | How long one may stay behind before waiting commands give up, or it's restarted. The default is `"5s"`. |
 
 Give a `nudge` to a builder that has inputs or sources. It may start a moment too early, or see no
 change to rebuild for, and then it's behind until it builds again. Use a nudge that only touches a
 file, with a plain `touch`. One that writes to a source makes its builder stale again.
+
+Set `restart_when_behind` to `true` for a builder that ignores a touched file. Once it has been
+behind an input or a source for `patience`, the watcher stops it and launches it again, whether or
+not a command is waiting. Commands wait for the new build, or until their timeouts. Any nudge is
+tried first, and `patience` starts over after it and after each change. A failed builder is only
+restarted if its inputs or sources have since changed, and one that's dead, building or waiting
+never is. If each launch puts it behind again, the tenth is reported as a loop, but the restarts go
+on.
 
 Set `one_line` to `true` for a builder that prints a build's start and its result on one line, as in
 "Compiling... finished", or that moves the cursor back to draw the result over the start. Leave it
@@ -119,11 +128,17 @@ socket or a command is started.
   follow-up is due exactly when the site is settled, the follow-up isn't running, and the number is
   higher than at its last run. So it's never due twice for one state.
 - The record calls a builder behind, failed or dead only if it is. A command is turned away once
-  `quiet` has passed if one is dead, or has stayed failed on current inputs, and if one is behind
-  once nothing has happened for `patience`. Before its timeout, it's only turned away if a builder
-  is dead, has been failed for `quiet` or behind for `patience`, or a loop was found.
+  `quiet` has passed if one is dead, or has stayed failed on current inputs, and if one without
+  `restart_when_behind` is behind once nothing has happened for `patience`. Before its timeout, it's
+  only turned away if a builder is dead or has been failed for `quiet`, one without that setting has
+  been behind for `patience`, or a loop was found.
+- A builder is only marked for a restart if a `restart` request names it, or it has
+  `restart_when_behind` and is behind, and `patience` has passed since its last message and nudge
+  and the last change to its inputs and sources. Whenever the watcher looks for such a builder and
+  there is one, it marks one. That it looks in time, and after any nudge, is only tested.
 - After the watcher has been held up by printing or by stopping a builder, or has waited for
-  requests, it sweeps the pipes and the sources again before it answers anyone or runs a follow-up.
+  requests, it sweeps the pipes and the sources again before it answers anyone, runs a follow-up or
+  decides on a restart.
 - A watcher only starts once it has locked the folder itself, and making its socket again changes
   neither its record nor its list of waiting commands. Apart from listening on a socket and running
   your commands, all that it does to change files is to lock the folder and `.settle.lock`. The
@@ -138,8 +153,8 @@ socket or a command is started.
   that the watcher wakes up in time to answer, and that the follow-up which is started is the one
   that was due.
 - **The rest:** the wording of explanations, naming a changed source or a builder that repeats its
-  success, finding loops, when nudges run, stopping builders, and that no process outlives the
-  watcher.
+  success, finding loops, when nudges run, stopping and launching builders, and that no process
+  outlives the watcher.
 
 The tests in src/ use simulated time and builders, and compare the whole program with a plain model
 on generated stories. Loops are tried on generated builders that set each other off. Patterns, and
