@@ -59,8 +59,8 @@ behind an input or a source for `patience`, the watcher stops it and launches it
 not a command is waiting. Commands wait for the new build, or until their timeouts. Any nudge is
 tried first, and `patience` starts over after it and after each change. A failed builder is only
 restarted if its inputs or sources have since changed, and one that's dead, building or waiting
-never is. If each launch puts it behind again, the tenth is reported as a loop, but the restarts go
-on.
+never is. If each launch puts it behind again, the restarts go on. They count as builds, so they're
+reported as any other loop is.
 
 Set `one_line` to `true` for a builder that prints a build's start and its result on one line, as in
 "Compiling... finished", or that moves the cursor back to draw the result over the start. Leave it
