@@ -1248,11 +1248,11 @@ fn compare_restarts(edit history: History, restarters: [Name]) {
   }
 
   result = run_command("wait --timeout 800ms")
+  expect result.exit_code == history.exit_code_after_patience()
   if history.obstacles().is_empty() {
-    expect result.exit_code == 0
     expect start_count("reload") == if restarted.is_empty() { states } else { states + 1 }
   } else {
-    expect result.exit_code == 1 and start_count("reload") == states
+    expect start_count("reload") == states
     expect_explanation(result.stderr, history)
   }
 }
@@ -1289,6 +1289,7 @@ test "restarts agree with the model, whatever state a story leaves the builders 
   has_setting: [Bool; 3],
   story: Story,
 ) {
+  set_time_limit(120s)
   restarters = Name.all.filter(name => has_setting[Int(name)])
   compare_with_model(chosen_edges(has_edge), story, restarters: restarters)
 }

@@ -64,3 +64,8 @@ pub fn History.run_out_of_patience(edit self, with_setting: [Name]) -> List<Name
 
   restarted
 }
+
+// How a wait with a timeout ends after that.
+pub fn History.exit_code_after_patience(self) -> Int {
+  if Name.all.any(name => @condition(name).starts_with("is behind")) { 1 } else { @exit_code() }
+}
