@@ -104,41 +104,49 @@ There are limits:
 ## What's proved
 The proofs are about the watcher's record of what it has heard. They start once a message has been
 found in a builder's output, or a change in its sources, and stop where a reply is handed to the
-socket or a command is started.
-- A waiting command's answer is "settled" exactly when the record shows that every builder's latest
-  build succeeded and began after its inputs' finished and its sources last changed, no start is
-  waiting for its line to end, and `quiet` has passed since the builders' last message. Unless every
-  builder has sources, it has to have passed since the question too. `wait` runs its command only
-  after that answer.
+socket or a command is started. The watcher finds those in sweeps, each of which reads every
+builder's output and the changes to sources. `quiet` and `patience` are measured by the times in the
+record. That those are the true times, and so that `patience` really starts over after a nudge or a
+change, is only tested.
+- `wait` runs its command only after the answer "settled". It gets that answer exactly when:
+  - every builder's latest build succeeded, and began after its inputs finished and its sources last
+    changed,
+  - no start is waiting for its line to end, and
+  - `quiet` has passed since the builders' last message. Unless every builder has sources, it has to
+    have passed since `wait` asked, too.
 - Recording a change to a source never leaves the site settled, and the change is never forgotten.
   Finding the changes, and whose they are, is only tested.
 - Recording a start, an error, a death, a restart, or the success of a builder that another consumes
   never leaves the site settled. A success doesn't clear an error or freshen a stale build, and no
-  message revives a dead builder. Nor does a nudge or a follow-up change which builds are current.
+  message revives a dead builder. Running a nudge or a follow-up doesn't itself change which builds
+  are current, though what it writes may.
 - Recording a message, a launch, a death or a restart changes just that builder, and begins a new
   quiet period. A message is only ignored if its builder is dead or not yet launched, or has failed
   and not started again.
 - Without `one_line`, a start on an unfinished line is recorded as a possible one. That holds commands
   back, but clears no error, freshens no build and makes no new state. If it turns out to be a start,
   it keeps the date when it was heard. Deciding what the line turns out to be is only tested.
-- The pipes are read in sweeps. A start that's read in the same sweep as an input's success or a
-  change to a source, or in the next, doesn't count as later.
-- Once a settled state has ended, the next one has a higher number. Only a start or a launch raises
-  it, so a repeated success, or a possible start that comes to nothing, makes no new state. A
-  follow-up is due exactly when the site is settled, the follow-up isn't running, and the number is
-  higher than at its last run. So it's never due twice for one state.
-- The record calls a builder behind, failed or dead only if it is. A command is turned away once
-  `quiet` has passed if one is dead, or has stayed failed on current inputs, and if one without
-  `restart_when_behind` is behind once nothing has happened for `patience`. Before its timeout, it's
-  only turned away if a builder is dead or has been failed for `quiet`, one without that setting has
-  been behind for `patience`, or a loop was found.
-- A builder is only marked for a restart if a `restart` request names it, or it has
-  `restart_when_behind` and is behind, and `patience` has passed since its last message and nudge
-  and the last change to its inputs and sources. Whenever the watcher looks for such a builder and
-  there is one, it marks one. That it looks in time, and after any nudge, is only tested.
+- A start that's read in the same sweep as an input's success or a change to a source, or in the
+  next sweep, doesn't count as having come after it.
+- A follow-up is never due twice for one settled state. It's due exactly when the site is settled,
+  it isn't running, and a builder has started a build or been launched since it last began. So a
+  repeated success doesn't make it due again.
+- The record calls a builder behind, failed or dead only if it is.
+- Once a command has waited for `quiet`, it's turned away if a builder:
+  - is dead,
+  - has been failed for `quiet`, on current inputs and sources, or
+  - is behind and doesn't have `restart_when_behind`, and nothing has happened for `patience`.
+- Before its timeout, a command is only turned away if a builder is dead, one has been failed for
+  `quiet`, one without that setting has been behind for `patience`, or a loop was found. Finding
+  loops is only tested. It goes by timing, so it can mistake your saves for a loop, or miss a real
+  one and leave a command waiting.
+- The watcher only decides to restart a builder if `settle restart` names it, or it's overdue. A
+  builder is overdue if it has `restart_when_behind` and is behind, and `patience` has passed since
+  its last message, its last nudge and the last change to its inputs or sources. Whenever the watcher
+  looks and a builder is overdue, it decides to restart one. That it looks in time, and tries the
+  nudge first, is only tested.
 - After the watcher has been held up by printing or by stopping a builder, or has waited for
-  requests, it sweeps the pipes and the sources again before it answers anyone, runs a follow-up or
-  decides on a restart.
+  requests, it sweeps again before it answers anyone, runs a follow-up or decides on a restart.
 - A watcher only starts once it has locked the folder itself, and making its socket again changes
   neither its record nor its list of waiting commands. Apart from listening on a socket and running
   your commands, all that it does to change files is to lock the folder and `.settle.lock`. The
