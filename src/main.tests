@@ -432,6 +432,45 @@ test "a start that's drawn over a success holds up a waiting command" {
   })
 }
 
+// The scene begins once a has settled, and has then printed these pieces a moment apart.
+fn after_printing(a: Text, success: Str, pieces: [Str], scene: fn()) {
+  with_config(config_text([a], reload + `"quiet": "200ms", "patience": "1s",`), () => {
+    output = pieces.flat_map(piece => [ScriptStep.stdout(piece), :sleep(10ms)])
+    keeps_running("a", prints(0s, [success]) + [:sleep(1100ms)] + output)
+    _ = start_settled()
+    scenarios.wait(200ms)
+    scene()
+  })
+}
+
+fn expect_a_building() {
+  result = run_command("wait --timeout 1s -- echo GO")
+  expect result.exit_code == 124 and result.stderr.ends_with("quiet\n  a is building\n")
+  expect start_count("GO") == 0 and start_count("reload") == 1
+}
+
+test "a failure that's set out in columns releases nobody, wherever it's split" {
+  code = each("[40G", "[40`", "[7G", "[J", "[0J")
+  output = "building\nbuilt \u{1b}{code}with errors\n"
+  cut = each(0..output.size)
+  a = builder("a").replace(`["error"]`, `["built*with errors"]`)
+  after_printing(a, "built", [output[..cut], output[cut..]], () => {
+    expect_turned_away("a failed: built with errors")
+    expect start_count("reload") == 1
+  })
+}
+
+test "a start that follows a move back to a column holds up a waiting command" {
+  line = each(
+    "built\u{1b}[1`building",
+    "built\u{1b}[1Gbuilding",
+    "built\u{1b}[5Gbuilding",
+    "built\u{1b}[2Jbuilding",
+    "[css] wait\u{1b}[7Gbuilt\u{1b}[7Gbuilding",
+  )
+  after_printing(builder("a"), "built", ["building\n{line}\n"], expect_a_building)
+}
+
 fn compiler(name: Str, inputs: List<Text> = [], one_line: Bool = false) -> Text {
   builder(name, inputs, if one_line { `"one_line": true,` } else { "" })
     .replace(`["building"]`, `["Compiling"]`)
