@@ -223,3 +223,152 @@ test "a start that's redrawn as a spinner counts once" (frames: u8, places: List
   pieces = List.filled(Int(frames) + 1, Piece.start) + [:newline]
   expect messages_when_redrawn(pieces, each(Redraw.all), places) == [:start]
 }
+
+// Moves are short, so that they often end near the cursor. A terminal reads a 0 as a 1.
+type Distance = Int where 0 <= it <= 30
+
+type Move =
+  | to_column(Distance)
+  | to_column_by_backtick(Distance)
+  | to_first_column
+  | to_position(Distance)
+  | right(Distance)
+  | left(Distance)
+  | backspace
+  | up
+  | next_line
+  | previous_line
+  | save(is_old_code: Bool)
+  | restore(is_old_code: Bool)
+  | erase_after(has_zero: Bool)
+  | erase_before
+  | erase_line
+  | clear
+  | reset
+  | color
+
+fn Move.output(self) -> Text {
+  match self {
+    :to_column(column) => "\u{1b}[{column}G"
+    :to_column_by_backtick(column) => "\u{1b}[{column}`"
+    :to_first_column => "\u{1b}[G"
+    :to_position(column) => "\u{1b}[9;{column}H"
+    :right(distance) => "\u{1b}[{distance}C"
+    :left(distance) => "\u{1b}[{distance}D"
+    :backspace => "\u{8}"
+    :up => "\u{1b}[2A"
+    :next_line => "\u{1b}[E"
+    :previous_line => "\u{1b}[2F"
+    :save(is_old_code) => if is_old_code { "\u{1b}7" } else { "\u{1b}[s" }
+    :restore(is_old_code) => if is_old_code { "\u{1b}8" } else { "\u{1b}[u" }
+    :erase_after(has_zero) => if has_zero { "\u{1b}[0J" } else { "\u{1b}[J" }
+    :erase_before => "\u{1b}[1J"
+    :erase_line => "\u{1b}[2K"
+    :clear => "\u{1b}[2J"
+    :reset => "\u{1b}c"
+    :color => "\u{1b}[1;32m"
+  }
+}
+
+// A plain model of a terminal, which is told each move and never reads a code.
+type Drawing { output: Text = "", column: Int = 1, saved_column: Int = 1 }
+
+fn Drawing.print(edit self, text: Str) {
+  @output.add(text)
+  for char in text.chars {
+    @column = if char is '\n' | '\r' { 1 } else { @column + 1 }
+  }
+}
+
+// Returns whether NOTES.md says that the move ends a success's line.
+fn Drawing.move(edit self, move: Move) -> Bool {
+  @output.add(move.output())
+  from = @column
+  match move {
+    :to_column(column) | :to_column_by_backtick(column) | :to_position(column) =>
+      @column = max(column, 1)
+    :to_first_column | :next_line | :previous_line => @column = 1
+    :right(distance) => @column += max(distance, 1)
+    :left(distance) => @column = max(from - max(distance, 1), 1)
+    :backspace => @column = max(from - 1, 1)
+    :save(_) => @saved_column = from
+    :restore(_) => @column = @saved_column
+    :reset => {
+      @column = 1
+      @saved_column = 1
+    }
+    :up | :erase_after(_) | :erase_before | :erase_line | :clear | :color => {}
+  }
+
+  match move {
+    :to_column(_) | :to_column_by_backtick(_) | :to_first_column => @column < from
+    :right(_) | :next_line | :save(_) | :erase_after(_) | :erase_line | :color => false
+    :to_position(_) | :left(_) | :backspace | :up | :previous_line | :restore(_) => true
+    :erase_before | :clear | :reset => true
+  }
+}
+
+table Filler      | text: Str {
+  label           | "[css] "
+  wide_chars      | "½…"
+  tab             | "\t"
+  success         | "built"
+  newline         | "\n"
+  carriage_return | "\r"
+}
+
+// Output that leaves the cursor anywhere.
+type Preamble = List<(Filler, Move)>
+
+fn Drawing.new(preamble: Preamble) -> Drawing {
+  var drawing = Drawing {}
+  for (filler, move) in preamble {
+    drawing.print(filler.text)
+    _ = drawing.move(move)
+  }
+
+  drawing
+}
+
+fn Drawing.messages(self, success: Str, places: [u16], one_line: Bool = false) -> List<Message> {
+  var reader = Reader(Patterns {
+    start: ["building"],
+    success: [success],
+    error: ["built*with errors"],
+    one_line,
+  })
+
+  chunks = cut_at(@output, places.map(place => Int(place) % (@output.size + 1)))
+  var items = List<Item>()
+  for chunk in chunks { items.append(reader.read(chunk)) }
+  messages_in(items)
+}
+
+type FewMoves = List<Move> where it.size <= 3
+
+test "a success's line goes on until it's drawn over, wherever the cursor has been" (
+  preamble: Preamble,
+  moves: FewMoves,
+  places: List<u16>,
+) {
+  var drawing = Drawing(preamble), is_drawn_over = false
+  drawing.print("built")
+  for move in moves {
+    if drawing.move(move) { is_drawn_over = true }
+  }
+
+  // The columns on either side of the cursor are the ones that a miscount would get wrong.
+  nearby = drawing.column + each(-1, 0, 1)
+  if each(false, true) and Distance.of(nearby) is some(column) {
+    if drawing.move(:to_column(column)) { is_drawn_over = true }
+  }
+
+  is_failure = each(false, true)
+  drawing.print(if is_failure { "with errors\n" } else { "building\n" })
+  heard = drawing.messages("built", places).last()
+  if is_failure {
+    expect heard == if is_drawn_over { :success } else { :error }
+  } else {
+    expect heard == if is_drawn_over { :start } else { :success }
+  }
+}
