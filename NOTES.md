@@ -29,6 +29,7 @@
     behind for `patience`.
 14. My command isn't released until the restarted builder has succeeded and its consumers have
     caught up.
+15. A success never counts if its line goes on to be an error.
 
 ## Other rules
 - A builder is launched once its inputs are current, and the launch counts as its first start. If it
@@ -41,6 +42,8 @@
   ended, however long that is, an error counts, and a start holds commands back: the builder "is
   building". A carriage return ends a line. So does clearing the screen or moving the cursor back,
   but only after a success, so such a spinner counts as one start.
+- A move to a column, by `\033[nG` or ``\033[n` ``, only goes back if that column is left of the
+  cursor. Erasing what's after the cursor, by `\033[J` or `\033[0J`, ends no line.
 - A config is refused if a message has a control character other than a tab, since it could never
   be found. So is one with a cycle of inputs, or a builder with no start, success or error message.
 - A success counts only once its line ends, since the line may go on to say "with errors".

@@ -78,6 +78,8 @@ buffers it needs `stdbuf -oL`, `PYTHONUNBUFFERED=1` or the like. There are other
 - Overlapping builds of one builder can release a command early, since the first success is taken
   for the latest build's.
 - A start message that spans over 4 KB may be heard late, when its line ends.
+- To tell whether a move to a column draws over a success, each character is taken as one column
+  wide. After a tab, a wide character or a combining one, a short move may be misjudged.
 
 ## Sources
 When a source is written, created, deleted or renamed, alone or with its folder, its builder is

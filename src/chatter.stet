@@ -1,10 +1,7 @@
 // Turns a child's output into lines, and finds the declared messages in them.
 import glob
 import ./board { Message }
-
-const bell: u8 = 7
-const backspace: u8 = 8
-const escape: u8 = 27
+import ./screen { Screen }
 
 // Each search of an unfinished line goes back this far, to find a message that was cut in two.
 // Going back to the line's beginning would take quadratic time.
@@ -28,29 +25,26 @@ pub type Item =
   | start_in_doubt  // The latest start is in a success's line, which may end an earlier build.
   | whole_error(line: Text)  // An error's line has ended. Its message may have had only a part.
 
-pub type Reader { patterns: Patterns, unfinished: Line = Line {} }
+pub type Reader { patterns: Patterns, screen: Screen, unfinished: Line = Line {} }
 
 type Line {
   visible: List<u8> = [],
-  escape_state: EscapeState = :plain,
   searched_bytes: Size = 0,
   overdrawn_bytes: Size = 0,  // How much of it there was when the cursor last went back.
   has_start: Bool = false,
   has_error: Bool = false,
 }
 
-pub fn Reader.new(take patterns: Patterns) -> Reader { Reader { patterns } }
+pub fn Reader.new(take patterns: Patterns) -> Reader { Reader { patterns, screen: Screen() } }
 
-// A carriage return ends a line too, since progress displays use it in place of a newline.
 pub fn Reader.read(edit self, chunk: [u8]) -> List<Item> {
   var items = List<Item>()
   for byte in chunk {
-    if byte is '\n' | '\r' {
-      items.append(@end_line())
-    } else if moves_back(@unfinished.escape_state, byte) {
-      items.append(@redraw())
-    } else {
-      @unfinished.add(byte)
+    match @screen.read(byte) {
+      :text => @unfinished.visible.push(byte)
+      :line_end => items.append(@end_line())
+      :redraw => items.append(@redraw())
+      :other => {}
     }
   }
 
@@ -64,7 +58,6 @@ fn Reader.redraw(edit self) -> List<Item> {
   edit line = @unfinished
   frame = line.visible[line.overdrawn_bytes..].utf8_lossy()
   line.overdrawn_bytes = line.visible.size
-  line.escape_state = :plain
   if has_match(@patterns.success, frame) { @end_line() } else { [] }
 }
 
@@ -119,33 +112,4 @@ pub fn Reader.end_line(edit self) -> List<Item> {
 
   items.insert(0, :line(line))
   items
-}
-
-type EscapeState = plain | after_escape | in_control_sequence | in_system_command
-
-// Leaves out colors, screen clearing, window titles and control characters other than tabs.
-fn Line.add(edit self, byte: u8) {
-  if @escape_state == :plain and is_printable(byte) { @visible.push(byte) }
-  @escape_state = if byte == escape { :after_escape } else { next_state(@escape_state, byte) }
-}
-
-// Messages are only looked for among these bytes.
-pub fn is_printable(byte: u8) -> Bool { byte == '\t' or (byte >= ' ' and byte != 127) }
-
-// Whether the byte completes a code that clears the screen, or can move the cursor back or up.
-table moves_back(state: EscapeState, byte: u8) -> Bool {
-  :plain               | chatter.backspace => true
-  :after_escape        | '8' or 'c'        => true
-  :in_control_sequence | 'A' or 'D' or 'F'..='H' or 'J' or 'f' or 'u' => true
-  _                    | _                 => false
-}
-
-table next_state(state: EscapeState, byte: u8) -> EscapeState {
-  :after_escape        | '['          => :in_control_sequence
-  :after_escape        | ']'          => :in_system_command
-  :after_escape        | ' '..='/'    => :after_escape
-  :in_control_sequence | ' '..='?'    => :in_control_sequence
-  :in_system_command   | chatter.bell => :plain
-  :in_system_command   | _            => :in_system_command
-  _                    | _            => :plain
 }

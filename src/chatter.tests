@@ -372,3 +372,15 @@ test "a success's line goes on until it's drawn over, wherever the cursor has be
     expect heard == if is_drawn_over { :start } else { :success }
   }
 }
+
+test "a column may be any number" {
+  far = each("9223372036854775807", "9".repeat(30))
+  moves = "\u{1b}[{far}G \u{1b}[{far}C"
+  expect messages(["done in 3ms{moves}with errors\n"]) == [:error]
+  expect messages(["done in 3ms{moves}\u{1b}[999GBuilding\n"]) == [:success, :start]
+}
+
+test "a code that only ends as a move does leaves the cursor where it is" {
+  code = each("\u{1b}[?u", "\u{1b}[>1u", "\u{1b}(E")
+  expect messages(["Building{code} done in 3ms\u{1b}[20GBuilding\n"]) == [:success, :start]
+}

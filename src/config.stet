@@ -4,6 +4,7 @@ import json { Json }
 import time
 import ./board { BuilderId }
 import ./chatter { Patterns }
+import ./screen
 import ./sources { Sources }
 
 pub data Builder {
@@ -30,7 +31,7 @@ pub data Invalid { message: Text }
 type Nonblank = Text where not it.is_blank(), "can't be blank"
 
 type Pattern = Nonblank
-  where it.bytes.all(chatter.is_printable),
+  where it.bytes.all(screen.is_printable),
     "can't have a line break, a color or another control character"
 
 type Messages = List<Pattern> where not it.is_empty(), "needs at least one message"
