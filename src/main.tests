@@ -471,6 +471,27 @@ test "a start that follows a move back to a column holds up a waiting command" {
   after_printing(builder("a"), "built", ["building\n{line}\n"], expect_a_building)
 }
 
+// In the output, X erases the line and returns to its first column.
+fn after_compiling(output: Str, one_line: Bool, scene: fn()) {
+  a = builder("a", [], "\"one_line\": {one_line},").replace(`["built"]`, `["Compiled * in *ms"]`)
+  after_printing(a, "Compiled all in 9ms", [output.replace("X", "\u{1b}[2K\u{1b}[G")], scene)
+}
+
+test "a success that was never on screen releases nobody" {
+  after_compiling("building\nCompiled a.jsXRead b.js in 3msXwarning\n", false, expect_a_building)
+}
+
+test "a success that was on screen releases a command, whatever was drawn over before" {
+  (output, one_line): (Str, Bool) = each(
+    ("building\nRead b.jsXCompiled a.js in 3ms\n", false),
+    ("building\nCompiled |\u{8}/\u{8}a.js in 3ms\n", false),
+    ("buildingXCompiled a.js in 3ms\n", true),
+  )
+  after_compiling(output, one_line, () => {
+    expect run_command("wait --timeout 1s").exit_code == 0 and start_count("reload") == 2
+  })
+}
+
 fn compiler(name: Str, inputs: List<Text> = [], one_line: Bool = false) -> Text {
   builder(name, inputs, if one_line { `"one_line": true,` } else { "" })
     .replace(`["building"]`, `["Compiling"]`)
