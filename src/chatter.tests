@@ -384,3 +384,41 @@ test "a code that only ends as a move does leaves the cursor where it is" {
   code = each("\u{1b}[?u", "\u{1b}[>1u", "\u{1b}(E")
   expect messages(["Building{code} done in 3ms\u{1b}[20GBuilding\n"]) == [:success, :start]
 }
+
+test "a success counts unless it spans a return to the first column or a clearing of the screen" (
+  preamble: Preamble,
+  inside: FewMoves,
+  later: FewMoves,
+  places: List<u16>,
+) {
+  var drawing = Drawing(preamble), is_whole = true
+  drawing.print("Compiled a.js")
+  for move in inside {
+    _ = drawing.move(move)
+    if drawing.column == 1 or move == :clear { is_whole = false }
+  }
+
+  drawing.print(" in 3ms")
+  for move in later {
+    _ = drawing.move(move)
+    drawing.print("warning")
+  }
+
+  // A start that replaces all of that is the last word, whether or not there was a success.
+  is_replaced = each(false, true)
+  if is_replaced {
+    _ = drawing.move(:to_first_column)
+    drawing.print("building")
+  }
+
+  drawing.print("\n")
+  var expected = List<Message>()
+  if is_whole { expected.push(:success) }
+  if is_replaced { expected.push(:start) }
+  expect drawing.messages("Compiled * in *ms", places, each(false, true)) == expected
+}
+
+test "a start or an error may span a return to the first column" {
+  code = each("\u{1b}[2K\u{1b}[G", "\u{1b}[2J")
+  expect messages(["Buil{code}ding\nwith {code}errors\n"]) == [:start, :error]
+}
