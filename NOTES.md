@@ -29,7 +29,8 @@
     behind for `patience`.
 14. My command isn't released until the restarted builder has succeeded and its consumers have
     caught up.
-15. A success never counts if its line goes on to be an error.
+15. A success never counts if it spans a return to the first column, or its line goes on to be an
+    error.
 
 ## Other rules
 - A builder is launched once its inputs are current, and the launch counts as its first start. If it
@@ -44,6 +45,8 @@
   but only after a success, so such a spinner counts as one start.
 - A move to a column, by `\033[nG` or ``\033[n` ``, only goes back if that column is left of the
   cursor. Erasing what's after the cursor, by `\033[J` or `\033[0J`, ends no line.
+- A success can't span a clearing of the whole screen, by `\033[2J` or `\033[3J`, or any code that
+  leaves the cursor in the first column, even a backspace. A start or an error can.
 - A config is refused if a message has a control character other than a tab, since it could never
   be found. So is one with a cycle of inputs, or a builder with no start, success or error message.
 - A success counts only once its line ends, since the line may go on to say "with errors".

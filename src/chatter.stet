@@ -30,7 +30,9 @@ pub type Reader { patterns: Patterns, screen: Screen, unfinished: Line = Line {}
 type Line {
   visible: List<u8> = [],
   searched_bytes: Size = 0,
-  overdrawn_bytes: Size = 0,  // How much of it there was when the cursor last went back.
+  overdrawn_bytes: Size = 0,    // How much of it there was when the cursor last went back.
+  stretch_begins_at: Size = 0,  // How much of it there was at the screen's last fresh start.
+  has_success: Bool = false,    // An earlier stretch had one.
   has_start: Bool = false,
   has_error: Bool = false,
 }
@@ -43,7 +45,10 @@ pub fn Reader.read(edit self, chunk: [u8]) -> List<Item> {
     match @screen.read(byte) {
       :text => @unfinished.visible.push(byte)
       :line_end => items.append(@end_line())
-      :redraw => items.append(@redraw())
+      :move(move) => {
+        if move.is_fresh_start { @unfinished.end_stretch(@patterns) }
+        if move.is_redraw { items.append(@redraw()) }
+      }
       :other => {}
     }
   }
@@ -52,13 +57,22 @@ pub fn Reader.read(edit self, chunk: [u8]) -> List<Item> {
   items
 }
 
+// A success has to lie within one stretch, since the text on either side of a fresh start may never
+// have been on screen together.
+fn Line.end_stretch(edit self, patterns: Patterns) {
+  stretch = @visible[@stretch_begins_at..].utf8_lossy()
+  if has_match(patterns.success, stretch) { @has_success = true }
+  @stretch_begins_at = @visible.size
+  @overdrawn_bytes = @visible.size
+}
+
 // A success ends its line if it's drawn over, or it would outrank the start that replaces it. Any
 // other line goes on, so that the frames of a spinner count as one start.
 fn Reader.redraw(edit self) -> List<Item> {
   edit line = @unfinished
   frame = line.visible[line.overdrawn_bytes..].utf8_lossy()
   line.overdrawn_bytes = line.visible.size
-  if has_match(@patterns.success, frame) { @end_line() } else { [] }
+  if line.has_success or has_match(@patterns.success, frame) { @end_line() } else { [] }
 }
 
 fn Reader.search_unfinished(edit self) -> List<Item> {
@@ -100,10 +114,11 @@ pub fn Reader.end_line(edit self) -> List<Item> {
   line = ended.visible.utf8_lossy()
   if line.is_blank() { return [] }
 
+  ended.end_stretch(@patterns)
   var items = ended.search(line, @patterns)
   if ended.has_error {
     items.push(:whole_error(line))
-  } else if has_match(@patterns.success, line) {
+  } else if ended.has_success {
     if ended.has_start and @patterns.one_line { items.push(:start_in_doubt) }
     items.push(:message(:success, line))
   } else if ended.has_start and not @patterns.one_line {

@@ -17,8 +17,13 @@ type State = plain | after_escape | in_control_sequence | in_system_command
 pub type Effect =
   | text
   | line_end
-  | redraw  // What's printed next may replace what's there.
-  | other   // Such as a color, a window title or a part of a code.
+  | move(Move)
+  | other  // Such as a color, a window title or a part of a code.
+
+pub data Move {
+  is_redraw: Bool,       // What's printed next may replace what's there.
+  is_fresh_start: Bool,  // It returned to the first column, or cleared the whole screen.
+}
 
 pub fn Screen.new() -> Screen { Screen {} }
 
@@ -36,7 +41,7 @@ pub fn Screen.read(edit self, byte: u8) -> Effect {
     return :line_end
   }
 
-  effect = if code_ending_in(@state, byte) is some(code) { @run(code) } else { :other }
+  effect = if code_ending_in(@state, byte) is some(code) { Effect.move(@run(code)) } else { :other }
   @state = if byte == escape { :after_escape } else { next_state(@state, byte) }
   if (@state is :after_escape | :in_control_sequence) and (byte is ' '..='?') {
     @parameters.push(byte)
@@ -94,10 +99,10 @@ table code_ending_in(state: State, byte: u8) -> Code? {
   _                    | _                => none
 }
 
-fn Screen.run(edit self, code: Code) -> Effect {
+fn Screen.run(edit self, code: Code) -> Move {
   // With a mark such as `?` among its numbers, it's some other code that ends the same way.
   if not @parameters.all(byte => byte is '0'..='9' | ';') {
-    return if code.may_redraw { :redraw } else { :other }
+    return Move { is_redraw: code.may_redraw, is_fresh_start: false }
   }
 
   from = @column
@@ -108,7 +113,8 @@ fn Screen.run(edit self, code: Code) -> Effect {
     else => code.may_redraw
   }
 
-  if is_redraw { :redraw } else { :other }
+  is_clearing = code == :erase and (@number(0) is 2 | 3)
+  Move { is_redraw, is_fresh_start: @column == 1 or is_clearing }
 }
 
 // In a move, a 0 means the same as a 1.
