@@ -1178,6 +1178,76 @@ test "saves that each need a restart aren't a loop" {
   })
 }
 
+const nudged_11_times = "  b keeps falling behind: it has been nudged 11 times\n"
+const restarted_11_times = "  b keeps falling behind: it has been restarted 11 times\n"
+const src_and_nudge = `"sources": ["src"], "nudge": "touch",`
+
+// Writes src/cache a while after each start of the command, until the wait ends.
+fn write_after_each(command: Str, delay: Duration, waiting: HostProcess) {
+  var starts = start_count(command)
+  while waiting.wait_for_exit(20ms) is none {
+    if start_count(command) == starts { continue }
+    starts = start_count(command)
+    if waiting.wait_for_exit(delay) is none { write("src/cache") }
+  }
+}
+
+test "a builder that answers each nudge by writing a source turns a command away" {
+  with_lazy_b(src_and_nudge + each("", restartable), [], () => {
+    Exec.register("sh", Script {}, ["touch"])
+    _ = start_settled()
+    write("src/page")
+    waiting = start_command("wait --timeout 30s -- echo GO")
+    write_after_each("touch", 100ms, waiting)
+    expect waiting.exit_code() == 1 and start_count("touch") == 11
+    expect waiting.stderr().ends_with("settling\n{nudged_11_times}  {behind("src/cache", "b")}\n")
+    expect run_command("status").stdout
+      == "not settled\n  a is current\n  {behind("src/cache", "b")}\n"
+
+    // The nudges go on.
+    write("src/cache")
+    scenarios.wait(300ms)
+    expect start_count("touch") == 12
+  })
+}
+
+test "a builder that writes a source a while after each success turns a command away" {
+  with_lazy_b(restartable + `"sources": ["src"],`, [builder("c", ["b"], restartable)], () => {
+    _ = start_settled()
+    write("src/cache")
+    waiting = start_command("wait --timeout 30s -- echo GO")
+    write_after_each("b", 600ms, waiting)
+    expect waiting.exit_code() == 1
+    expect waiting.stderr()
+      .ends_with("settling\n{restarted_11_times}  b is starting\n  c is waiting for b\n")
+
+    // The restarts go on.
+    scenarios.wait(600ms)
+    write("src/cache")
+    scenarios.wait(1100ms)
+    expect start_count("b") == 13
+  })
+}
+
+test "ten nudges and a restart release a command, but eleven nudges only release a later one" {
+  writes = each(10, 11)
+  with_lazy_b(src_and_nudge + restartable, [], () => {
+    Exec.register("sh", Script {}, ["touch"])
+    _ = start_settled()
+    write("src/page")
+    first = start_command("wait --timeout 30s")
+    for _ in 1..writes {
+      scenarios.wait(600ms)
+      write("src/page")
+    }
+
+    second = start_command("wait --timeout 30s")
+    expect second.wait_for_exit(2s) == 0 and start_count("touch") == writes
+    expect start_count("b") == 2 and first.wait_for_exit(10ms) == if writes == 10 { 0 } else { 1 }
+    expect first.stderr().contains(nudged_11_times) == (writes == 11)
+  })
+}
+
 // Whether a success's or an error's line also has a start, and where.
 type ExtraStart = absent | in_front | at_end
 

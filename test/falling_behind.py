@@ -1,0 +1,27 @@
+#!/usr/bin/env python3
+"""Real loops that timing can't tell from saves, so that it's a count that ends the wait."""
+import time
+from harness import Project, expect_end
+
+TIMES = {"quiet": "200ms", "patience": "1s"}
+WAIT = ["wait", "--timeout", "45s"]
+
+# The watcher's own log is among the sources.
+logged = {"run": "echo built; cat", "sources": ["."], "nudge": "touch page",
+          "restart_when_behind": True}
+project = Project({"b": logged}, **TIMES)
+open(project.path("page"), "w").close()
+with project:
+    project.expect(WAIT, 1, "b keeps falling behind: it has been nudged 11 times")
+
+# Each launch writes a source a while after its success, or makes its input repeat a success.
+late_writer = {"run": "echo built; sleep .5; date > gen; cat", "sources": ["gen"],
+               "restart_when_behind": True}
+consumer = {"run": "echo built; cat", "inputs": ["b"], "restart_when_behind": True}
+repeater = {"run": "echo built > a; sleep .1; echo built; cat", "inputs": ["a"],
+            "restart_when_behind": True}
+with Project({"b": late_writer, "c": consumer}, **TIMES) as first:
+    with Project({"a": {}, "b": repeater}, **TIMES) as second:
+        time.sleep(1)
+        for process in [first.start(*WAIT), second.start(*WAIT)]:
+            expect_end(process, 1, "b keeps falling behind: it has been restarted 11 times")
