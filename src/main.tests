@@ -1248,6 +1248,75 @@ test "ten nudges and a restart release a command, but eleven nudges only release
   })
 }
 
+type Lazy = b | c
+type Saves = Int where 1 <= it <= 3
+
+// Each save earns a nudge, if the builder has one. The builder is restarted after the last.
+type Setback = saves(Lazy, Saves) | manual_restart(Lazy)
+type Setbacks = List<Setback> where 1 <= it.size <= 5
+
+// Returns the line for a command that has waited through these, or none if it's still waiting.
+fn first_count_reached(setbacks: [Setback], has_nudge: [Bool; 2]) -> Text? {
+  var nudges = [0; 2], restarts = [0; 2]
+  for setback in setbacks {
+    :saves(lazy, saves) = setback else continue
+    if has_nudge[Int(lazy)] { nudges[Int(lazy)] += saves }
+    restarts[Int(lazy)] += 1
+    line = "  {lazy.name} keeps falling behind: it has been"
+    if nudges[Int(lazy)] >= 11 { return "{line} nudged 11 times" }
+    if restarts[Int(lazy)] >= 11 { return "{line} restarted 11 times" }
+  }
+
+  none
+}
+
+fn suffer(setback: Setback) {
+  match setback {
+    :saves(lazy, saves) => for _ in 0..saves {
+      write("{lazy.name}.src")
+      scenarios.wait(500ms)
+    }
+    :manual_restart(lazy) => expect run_command("restart {lazy.name}").exit_code == 0
+  }
+
+  scenarios.wait(1100ms)
+}
+
+test "each command is turned away just when a builder's nudges or restarts in its wait reach 11" (
+  pattern: Setbacks,
+  has_nudge: [Bool; 2],
+) {
+  set_time_limit(120s)
+  setbacks = List.filled_by(24, at => pattern[at % pattern.size])
+  builders = Lazy.all.map(lazy => {
+    nudge = if has_nudge[Int(lazy)] { `"nudge": "touch",` } else { "" }
+    builder(lazy.name, [], "{restartable} {nudge} \"sources\": [\"{lazy.name}.src\"],")
+  })
+
+  // a never finishes, so nobody is released.
+  with_sources(
+    config_text(builders + [builder("a")], `"quiet": "200ms", "patience": "1s",`),
+    () => {
+      keeps_running("a", [])
+      for lazy in Lazy.all { succeeds_then(lazy.name, []) }
+      Exec.register("sh", Script {}, ["touch"])
+      _ = start_command("watch")
+      scenarios.wait(1s)
+
+      var waiting = List<(Int, HostProcess)>()
+      for at, setback in setbacks {
+        if at % 4 == 0 { waiting.push((at, start_command("wait"))) }
+        suffer(setback)
+        for (asked_at, command) in waiting {
+          line = first_count_reached(setbacks[asked_at..at + 1], has_nudge)
+          expect command.exit_code() == line.map(_ => 1)
+          expect command.stderr().lines().first_where(each => each.contains("falling")) == line
+        }
+      }
+    },
+  )
+}
+
 // Whether a success's or an error's line also has a start, and where.
 type ExtraStart = absent | in_front | at_end
 
