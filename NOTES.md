@@ -1,11 +1,7 @@
 # Notes
 
 ## Open questions about the spec
-- Should an automatic restart break chains of builds, as `settle restart` does? For now it doesn't,
-  because of rule 5: a builder whose every launch puts it behind again would keep commands waiting
-  forever, with no loop reported.
-- Should such a builder's restarts ever stop? For now they go on after the loop has been reported,
-  `patience` apart, since no limit was given.
+None.
 
 ## Rules that must always hold
 1. My command is never released while a builder is known to be building, stale, failed or dead.
@@ -31,6 +27,8 @@
     caught up.
 15. A success never counts if it spans a return to the first column, or its line goes on to be an
     error.
+16. No command goes on waiting once one builder has been nudged 11 times, or automatically restarted
+    11 times, during its wait.
 
 ## Other rules
 - A builder is launched once its inputs are current, and the launch counts as its first start. If it
@@ -88,7 +86,10 @@
 - With `restart_when_behind`, being behind turns no command away. Once it would have, the watcher
   prints "settle: restarting NAME, which is behind" and restarts the builder, whether or not a
   command is waiting. A nudge that's due comes first, but one that's still running doesn't put the
-  restart off. The launch counts as a build in a chain.
+  restart off. The restart breaks no chain, and the launch counts as a build in one.
+- A nudge counts towards a command's 11 as it's started, and a restart as it's announced. The 11th
+  turns the command away at once, even before it has waited for `quiet`. Nudges and restarts go on
+  after commands have been turned away.
 - A loop is reported once an unbroken chain of builds has come to the same builder 10 times. Who
   set off whom is inferred from timing. `settle restart` breaks every chain, and so does a pause in
   which waiting commands get their answer. So a loop that lets the site settle each time around, as

@@ -59,8 +59,14 @@ behind an input or a source for `patience`, the watcher stops it and launches it
 not a command is waiting. Commands wait for the new build, or until their timeouts. Any nudge is
 tried first, and `patience` starts over after it and after each change. A failed builder is only
 restarted if its inputs or sources have since changed, and one that's dead, building or waiting
-never is. If each launch puts it behind again, the restarts go on. They count as builds, so they're
-reported as any other loop is.
+never is. If each launch puts it behind again, the restarts go on. They count as builds, so they may
+be reported as a loop.
+
+Timing can't always tell a loop from your saves, so there's a plain count too. Once one builder has
+been nudged 11 times, or automatically restarted 11 times, since a command began waiting, that
+command is turned away with 1. It's told "NAME keeps falling behind: it has been nudged 11 times", or
+"restarted 11 times". Each command has its own counts, and `settle restart` doesn't count. Your own
+saves during one wait can reach the count, and then you only need to wait again.
 
 Set `one_line` to `true` for a builder that prints a build's start and its result on one line, as in
 "Compiling... finished", or that moves the cursor back to draw the result over the start. Leave it

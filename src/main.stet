@@ -30,6 +30,9 @@ claim never uses board.Board.reset except [site.Site.reset, site.Site.try_restar
 claim never uses site.Site.reset except [watcher.Watcher.take_request]
 claim never uses site.Site.try_restart except [watcher.Watcher.restart_builders]
 
+// A nudge is only counted where it's run.
+claim never uses site.Site.try_nudge except [watcher.Watcher.nudge_builders]
+
 claim never uses processes.Processes.stop except [
   watcher.Watcher.stop_builders_to_restart,
   processes.Processes.stop_all,

@@ -2,7 +2,7 @@
 import printf
 import ./board { BuilderId, Standing }
 import ./retriggers
-import ./site { Site }
+import ./site { Site, Tally }
 
 // An error may quote a whole minified file. The watcher's own output has all of it.
 const max_detail_bytes = 300
@@ -15,9 +15,14 @@ pub fn obstacles(state: Site, now: MonotonicTime) -> List<Text> {
   lines(state, now, (id, standing) => standing != :current or state.is_repeating(id, now))
 }
 
-// Returns the reasons for turning a command away, which a repeated success never is.
-pub fn problems(state: Site, now: MonotonicTime) -> List<Text> {
-  lines(state, now, (_, standing) => standing != :current)
+// Returns the reasons for turning a command away, which a repeated success never is. `earlier` has
+// the tallies from when it began waiting.
+pub fn problems(state: Site, earlier: [Tally], now: MonotonicTime) -> List<Text> {
+  spent = state.spent_remedies(earlier).map(((id, remedy)) => {
+    "{state.name(id)} keeps falling behind: it has been {remedy.name} {site.remedy_limit} times"
+  })
+
+  spent + lines(state, now, (_, standing) => standing != :current)
 }
 
 // Something that a command is told of once, even if it's already waiting.

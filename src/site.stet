@@ -3,6 +3,15 @@ import ./board { Board, BuilderId, Message, Standing }
 import ./config { Config }
 import ./retriggers { Retriggers }
 
+// Timing can't always tell a loop from saves, so a command only waits through this many of one
+// builder's nudges, or of its automatic restarts.
+pub const remedy_limit = 11
+
+pub type Remedy = nudged | restarted
+
+// How often a builder has had each, since the watcher started.
+pub data Tally { nudges: Int = 0, restarts: Int = 0 }
+
 pub data Activity {
   changed_at: MonotonicTime,
   detail: Text = "",              // The line that last changed the builder's phase, or how it died.
@@ -18,6 +27,7 @@ pub type Site {
   pub readonly config: Config,
   pub readonly board: Board,
   pub readonly activities: List<Activity>,
+  pub readonly tallies: List<Tally>,
   pub readonly retriggers: Retriggers,
 }
   // The board has every builder that the config declares, with the same inputs.
@@ -25,6 +35,10 @@ pub type Site {
     and @activities.size == @config.builders.size
     and every id, builder in @board.builders { builder.inputs == @config.builders[id].inputs }
   claim every method { identical(@config, old @config) }
+
+  // Nothing else counts, not even `settle restart`, and nothing takes a count back.
+  claim @tallies.size == @config.builders.size
+  claim every method except [try_nudge, try_restart] { @tallies == old @tallies }
 
 pub type Verdict = settled | pending | stuck
 
@@ -37,6 +51,7 @@ pub fn Site.new(take setup: Config, now: MonotonicTime) -> Site {
     board: Board(inputs),
     retriggers: Retriggers(inputs, setup.quiet),
     activities: List.filled(setup.builders.size, Activity { changed_at: now }),
+    tallies: List.filled(setup.builders.size, Tally {}),
     config: setup,
   }
 }
@@ -201,12 +216,19 @@ pub fn Site.try_nudge(edit self, id: BuilderId, standing: Standing, now: Monoton
     activity.changed_at == old @activities[other].changed_at
   }
 
+  claim every other, tally in @tallies {
+    before = old @tallies[other]
+    tally.nudges == before.nudges + (if result and other == id { 1 } else { 0 })
+      and tally.restarts == before.restarts
+  }
+
   is_due = standing == :behind
     and (@owes_nudge_for_input(id) or @owes_nudge_for_source(id))
     and now - @behind_since(id) >= @config.quiet
   if is_due {
     @activities[id].nudged_at = now
     @activities[id].is_owed_nudge = false
+    @tallies[id].nudges += 1
     @retriggers.nudge(id, now)
   }
 
@@ -259,11 +281,41 @@ pub fn Site.try_restart(edit self, now: MonotonicTime) -> BuilderId? {
       or before.inputs.any(input => old @board.builders[input].finished_by > before.began_after)
   }
 
+  claim every id, tally in @tallies {
+    before = old @tallies[id]
+    tally.restarts == before.restarts + (if result == id { 1 } else { 0 })
+      and tally.nudges == before.nudges
+  }
+
   id = try @awaiting_restart().first_where(each => now - @behind_since(each) >= @config.patience)
   @board.reset(id)
   @note_change(id, "", now)
+  @tallies[id].restarts += 1
   @retriggers.restart(id, now)
   id
+}
+
+// Whether a builder has been nudged 11 times, or restarted 11 times, since the tallies were
+// `earlier`.
+pub spec fn Site.keeps_falling_behind(self, earlier: [Tally]) -> Bool {
+  not every id, before in earlier {
+    if id < @tallies.size {
+      @tallies[id].nudges - before.nudges < 11 and @tallies[id].restarts - before.restarts < 11
+    }
+  }
+}
+
+// Returns the remedies that have reached their limit since the tallies were `earlier`.
+pub fn Site.spent_remedies(self, earlier: [Tally]) -> List<(BuilderId, Remedy)> {
+  claim result.is_empty() == not @keeps_falling_behind(earlier)
+
+  var spent = List<(BuilderId, Remedy)>()
+  for id, before in earlier {
+    if @tallies[id].nudges - before.nudges >= remedy_limit { spent.push((id, :nudged)) }
+    if @tallies[id].restarts - before.restarts >= remedy_limit { spent.push((id, :restarted)) }
+  }
+
+  spent
 }
 
 // How long it is until a restart is due, if nothing happens meanwhile.

@@ -9,7 +9,7 @@ import ./follow_up { FollowUp }
 import ./processes { Event, Job, Processes }
 import ./protocol { Outcome, Reply, Request }
 import ./report { Topic }
-import ./site { Site }
+import ./site { Site, Tally }
 import ./source_watch { SourceWatch }
 import ./sources { Sources }
 
@@ -23,6 +23,7 @@ data Waiter {
   caller: CallerId,
   asked_at: MonotonicTime,
   timeout: Duration,
+  tallies: List<Tally>,      // The site's, when it asked.
   told: Set<Topic> = Set(),  // What the notices that it has had were about.
 }
 
@@ -258,7 +259,10 @@ fn Watcher.take_request(edit self, caller: CallerId, request: Request, now: Mono
   }
 
   claim if request is :wait(_) {
-    @waiters.last() is some(added) and added.caller == caller and added.asked_at == now
+    @waiters.last() is some(added)
+      and added.caller == caller
+      and added.asked_at == now
+      and added.tallies == @site.tallies
   }
 
   // Only the builder that the user named is restarted.
@@ -271,7 +275,7 @@ fn Watcher.take_request(edit self, caller: CallerId, request: Request, now: Mono
     }
     :wait(timeout_ms) => {
       timeout = timeout_ms.map(ms => Duration.from_ms(ms)) else forever
-      var waiter = Waiter { caller, asked_at: now, timeout }
+      var waiter = Waiter { caller, asked_at: now, timeout, tallies: @site.tallies }
       lines = waiter.make_notice(@site, now)
       @waiters.push(waiter)
       if not lines.is_empty() { @callers.reply(caller, Reply { outcome: :waiting, lines }) }
@@ -303,6 +307,9 @@ fn Watcher.answer_waiters(edit self, now: MonotonicTime) {
     after Waiter.answer returned some(_) { Callers.reply called }
   }
 
+  // However a builder keeps falling behind, nobody waits through it for good.
+  claim every waiter in @waiters { not @site.keeps_falling_behind(waiter.tallies) }
+
   for waiter in replace(edit @waiters, []) {
     match waiter.answer(@site, now) {
       some(reply) => @callers.reply(waiter.caller, reply)
@@ -313,19 +320,26 @@ fn Watcher.answer_waiters(edit self, now: MonotonicTime) {
 
 // Returns none if the command has to go on waiting.
 fn Waiter.answer(self, state: Site, now: MonotonicTime) -> Reply? {
-  claim (result?.outcome == :settled) == (state.verdict(@asked_at, now) == :settled)
-  claim (result?.outcome == :unsettled) == (state.verdict(@asked_at, now) == :stuck)
-  claim (result is none)
-    == (state.verdict(@asked_at, now) == :pending and now - @asked_at < @timeout)
+  spec verdict = state.verdict(@asked_at, now)
+  spec is_endless = state.keeps_falling_behind(@tallies)
+  claim (result?.outcome == :settled) == (verdict == :settled)
+  claim (result?.outcome == :unsettled)
+    == (verdict == :stuck or (verdict == :pending and is_endless))
+  claim (result is none) == (verdict == :pending and not is_endless and now - @asked_at < @timeout)
 
   outcome: Outcome = match state.verdict(@asked_at, now) {
     :settled => :settled
-    :stuck => return Reply { outcome: :unsettled, lines: report.problems(state, now) }
+    :stuck => return @refusal(state, now)
+    :pending if not state.spent_remedies(@tallies).is_empty() => return @refusal(state, now)
     :pending if now - @asked_at >= @timeout => :timed_out
     :pending => return none
   }
 
   Reply { outcome, lines: report.obstacles(state, now) }
+}
+
+fn Waiter.refusal(self, state: Site, now: MonotonicTime) -> Reply {
+  Reply { outcome: :unsettled, lines: report.problems(state, @tallies, now) }
 }
 
 // Returns the lines of a notice of waiting, and remembers that the command has had them.
@@ -374,6 +388,11 @@ fn Watcher.launch_builders(edit self) {
 }
 
 fn Watcher.nudge_builders(edit self, now: MonotonicTime) {
+  // Every nudge that's run has been counted.
+  claim before Processes.start(_, job) {
+    last Site.try_nudge(_, id) returned true and job == :nudge(id)
+  }
+
   for id, standing in @site.board.standings() {
     command = @site.config.builders[id].nudge else continue
     if not @processes.has(:nudge(id)) and @site.try_nudge(id, standing, now) {
