@@ -1178,6 +1178,35 @@ test "saves that each need a restart aren't a loop" {
   })
 }
 
+test "ten saves aren't a loop, though a consumer ignores its nudge after each" {
+  has_sources = each(true, false)
+  restarts = each(true, false)
+  builders = [
+    builder("a", [], if has_sources { `"sources": ["s"],` } else { "" }),
+    builder("b", ["a"], `"nudge": "touch",` + if restarts { restartable } else { "" }),
+  ]
+  with_sources(config_text(builders, `"quiet": "200ms", "patience": "1s",`), () => {
+    rebuilds = List.filled(9, quick_build(900ms)).flat_map(steps => steps)
+    succeeds_then("a", quick_build(1950ms) + rebuilds)
+    succeeds_then("b", [])
+    Exec.register("sh", Script {}, ["touch"])
+    _ = start_settled()
+    for _ in 0..10 {
+      scenarios.wait(1s)
+      write("s")
+    }
+
+    scenarios.wait(200ms)
+    result = run_command("wait --timeout 30s")
+    expect not result.stderr.contains("retriggering") and start_count("touch") == 10
+    if restarts {
+      expect result.exit_code == 0 and start_count("b") == 2
+    } else {
+      expect result.exit_code == 1 and result.stderr.ends_with("settling\n  {b_is_behind}\n")
+    }
+  })
+}
+
 const nudged_11_times = "  b keeps falling behind: it has been nudged 11 times\n"
 const restarted_11_times = "  b keeps falling behind: it has been restarted 11 times\n"
 const src_and_nudge = `"sources": ["src"], "nudge": "touch",`
