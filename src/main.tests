@@ -1207,6 +1207,42 @@ test "ten saves aren't a loop, though a consumer ignores its nudge after each" {
   })
 }
 
+// What follows each nudge of b: a build of a, with or without a change to its source before it.
+type Sequel = build | save_and_build
+
+// In tenths of a second. A nudge may outlast `quiet`, but has ended when the next is due.
+type NudgeLength = Int where 0 <= it <= 6
+type Lag = Int where 0 <= it <= 20
+
+test "a nudge is blamed for just what comes while it runs, or within quiet of its end" (
+  length: NudgeLength,
+  lag: Lag,
+  sequel: Sequel,
+) {
+  set_time_limit(120s)
+  builders = [builder("a", [], `"sources": ["s"],`), builder("b", ["a"], `"nudge": "touch",`)]
+  with_sources(config_text(builders), () => {
+    // a builds for 100 ms, and b is nudged 500 ms after that. The lag is from there to the sequel.
+    delay = 50ms + 100ms * lag
+    notice_time = if sequel == :save_and_build { 800ms } else { 0s }
+    rebuild = quick_build(500ms + delay + notice_time)
+    succeeds_then("a", quick_build(1900ms) + List.filled(9, rebuild).flat_map(steps => steps))
+    succeeds_then("b", [])
+    Exec.register("sh", Script { steps: [:sleep(100ms * length)] }, ["touch"])
+    _ = start_settled()
+    scenarios.wait(1s)
+    waiting = start_command("wait")
+    for _ in 0..9 {
+      scenarios.wait(600ms + delay)
+      if sequel == :save_and_build { write("s") }
+      scenarios.wait(notice_time)
+    }
+
+    expect waiting.wait_for_exit(10s) == 1
+    expect waiting.stderr().contains("retriggering") == (delay < 100ms * length + 500ms)
+  })
+}
+
 const nudged_11_times = "  b keeps falling behind: it has been nudged 11 times\n"
 const restarted_11_times = "  b keeps falling behind: it has been restarted 11 times\n"
 const src_and_nudge = `"sources": ["src"], "nudge": "touch",`
