@@ -1,7 +1,11 @@
 # Notes
 
 ## Open questions about the spec
-None.
+- Should a nudge for one of my own saves begin a new chain of builds? For now the build that answers
+  it carries on its builder's last chain, since only a nudge's effect on other builders and on
+  sources was given a limit. So ten saves are still called a loop, "a -> a", if a only builds when
+  it's nudged and a consumer stays behind throughout. With a new chain, a real loop of that shape
+  would be told "keeps falling behind" a build later.
 
 ## Rules that must always hold
 1. My command is never released while a builder is known to be building, stale, failed or dead.
@@ -83,6 +87,8 @@ None.
   `quiet`. `patience` then starts over, and each change starts both times over. A change to a source
   while any builder's nudge runs earns no nudge. In a chain of builds, a nudge counts as its
   builder's build.
+- A nudge only counts as the cause of another builder's build, or of a change to a source, that comes
+  while it runs or within `quiet` of its end. Its own builder may take any time to answer it.
 - With `restart_when_behind`, being behind turns no command away. Once it would have, the watcher
   prints "settle: restarting NAME, which is behind" and restarts the builder, whether or not a
   command is waiting. A nudge that's due comes first, but one that's still running doesn't put the

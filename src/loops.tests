@@ -87,6 +87,7 @@ fn World.advance(edit self) {
   for id, standing in @site.board.standings() {
     if standing == :ready { @launch(id) }
     if @toys[id].habits.has_nudge and @site.try_nudge(id, standing, @now()) {
+      @site.end_nudge(id, @now())
       @set_off(habits => habits.watches_nudge[id])
     }
   }

@@ -18,6 +18,7 @@ type Record {
   is_building: Bool = false,
   possible_start: Start? = none,  // This is only linked into a chain if it turns out to be a start.
   is_nudged: Bool = false,  // It was nudged, and hasn't started since.
+  nudge_ended_at: MonotonicTime? = none,  // This is none while its nudge runs.
   is_restarting: Bool = false,  // It was stopped for being behind, and hasn't been launched since.
   started_at: MonotonicTime = MonotonicTime.distant_past(),
   finished_at: MonotonicTime = MonotonicTime.distant_past(),  // A nudge counts, but not a repeat.
@@ -43,7 +44,7 @@ pub fn Retriggers.new(take inputs: List<List<BuilderId>>, quiet: Duration) -> Re
 pub fn Retriggers.note_possible_start(edit self, id: BuilderId, now: MonotonicTime) {
   if @records[id].is_building { return }
 
-  @records[id].possible_start = Start { at: now, cause: @likely_cause(id, now) }
+  @records[id].possible_start = @start_at(id, now)
   @note_speaker(id, now)
 }
 
@@ -55,10 +56,16 @@ pub fn Retriggers.start(edit self, id: BuilderId, now: MonotonicTime) {
   // Some builders repeat their start message as a progress display.
   if @records[id].is_building { return }
 
-  start = @records[id].possible_start.take() else Start { at: now, cause: @likely_cause(id, now) }
+  start = @records[id].possible_start.take() else @start_at(id, now)
   @link(id, start.cause, start.at)
   @begin_build(id, start.at)
   @note_speaker(id, now)
+}
+
+// A builder may take any time to answer its own nudge.
+fn Retriggers.start_at(self, id: BuilderId, now: MonotonicTime) -> Start {
+  nudged: BuilderId? = if @records[id].is_nudged { id } else { none }
+  Start { at: now, cause: @likely_cause(id, now) else nudged }
 }
 
 fn Retriggers.begin_build(edit self, id: BuilderId, at: MonotonicTime) {
@@ -92,8 +99,13 @@ pub fn Retriggers.nudge(edit self, id: BuilderId, now: MonotonicTime) {
   cause = @cause_of_staleness(id)
   if cause is not none and cause != id { @link(id, cause, now) }
   @records[id].is_nudged = true
+  @records[id].nudge_ended_at = none
   @records[id].finished_at = now
   @records[id].heard_at = now
+}
+
+pub fn Retriggers.end_nudge(edit self, id: BuilderId, now: MonotonicTime) {
+  @records[id].nudge_ended_at = now
 }
 
 // Call this when the builder is to be restarted for being behind. It may write files as it stops.
@@ -185,10 +197,11 @@ fn Retriggers.likely_cause(self, id: BuilderId, now: MonotonicTime) -> BuilderId
   if @may_be_cause(id, now) { id } else { none }
 }
 
-// A nudge may take any time to work, and a builder longer than `quiet` to stop.
+// A nudge may run for longer than `quiet`, and a builder take longer than that to stop.
 fn Retriggers.may_be_cause(self, id: BuilderId, now: MonotonicTime) -> Bool {
   record = @records[id]
-  record.is_nudged
+  is_nudge_over = record.nudge_ended_at is some(ended_at) and now - ended_at >= @quiet
+  (record.is_nudged and not is_nudge_over)
     or record.is_restarting
     or record.is_building
     or record.possible_start is not none

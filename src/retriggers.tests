@@ -1,6 +1,6 @@
 // Plays a story at 10 ms a letter, and returns the loop at its end. A capital is a builder's start,
-// a small letter its finish, a dot a second's pause, and a plus a nudge of B. B consumes A's
-// output, and C is by itself.
+// a small letter its finish, a dot a second's pause, a plus a nudge of B, and a minus that nudge's
+// end. B consumes A's output, and C is by itself.
 fn loop_after(story: Str) -> Text {
   var retriggers = Retriggers([[], [0], []], 500ms), now = Clock.monotonic()
   for letter in story.bytes {
@@ -8,6 +8,7 @@ fn loop_after(story: Str) -> Text {
     if "ABC".find(letter) is some(id) { retriggers.start(id, now) }
     if "abc".find(letter) is some(id) { retriggers.finish(id, now) }
     if letter == '+' { retriggers.nudge(1, now) }
+    if letter == '-' { retriggers.end_nudge(1, now) }
   }
 
   ids = retriggers.find_loop(now) else return "none"
@@ -38,4 +39,10 @@ test "a user's saves aren't a loop, and nor is a progress display" {
 test "a loop through a slow nudge is found, but only while it goes on" {
   expect loop_after("ABab.+.".repeat(9) + "A") == "AB"
   expect loop_after("ABab.+.".repeat(20)) == "none"
+}
+
+test "a nudge that's long over may have set off its own builder, but no other" {
+  expect loop_after("Aa.+.-".repeat(9) + "A") == "AB"
+  expect loop_after("Aa.+-.".repeat(30) + "A") == "none"
+  expect loop_after("+-.Bb".repeat(10)) == "B"
 }

@@ -235,6 +235,12 @@ pub fn Site.try_nudge(edit self, id: BuilderId, standing: Standing, now: Monoton
   is_due
 }
 
+pub fn Site.end_nudge(edit self, id: BuilderId, now: MonotonicTime) {
+  claim @board == old @board and @activities == old @activities
+
+  @retriggers.end_nudge(id, now)
+}
+
 fn Site.owes_nudge_for_input(self, id: BuilderId) -> Bool {
   @board.has_missed_input(@board.builders[id])
     and @activities[id].nudged_at <= @inputs_changed_at(id)

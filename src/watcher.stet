@@ -216,6 +216,10 @@ fn Watcher.handle(edit self, job: Job, event: Event, now: MonotonicTime) {
     (:builder(_), :whole_error(_)) => @site.board == old @site.board
     (:builder(id), :closed_output | :ended(_)) =>
       @site.board == site.after_death(old @site.board, id)
+    (:nudge(_), :ended(_)) => @site.board == old @site.board
+      and @site.activities == old @site.activities
+      and @site.tallies == old @site.tallies
+      and identical(@site.config, old @site.config)
     (:nudge(_) | :follow_up(_), _) => identical(@site, old @site)
   }
 
@@ -234,7 +238,10 @@ fn Watcher.handle(edit self, job: Job, event: Event, now: MonotonicTime) {
       @follow_ups[index].end()
       @say("the follow-up {@site.config.follow_ups[index].name} {ending.describe()}")
     }
-    (:nudge(id), :ended(ending)) => @say("the nudge for {@site.name(id)} {ending.describe()}")
+    (:nudge(id), :ended(ending)) => {
+      @site.end_nudge(id, now)
+      @say("the nudge for {@site.name(id)} {ending.describe()}")
+    }
     (
       :nudge(_) | :follow_up(_),
       :said(_, _) | :possible_start | :start_in_doubt | :whole_error(_) | :closed_output,
