@@ -70,9 +70,12 @@ fn Line.end_stretch(edit self, patterns: Patterns) {
 // other line goes on, so that the frames of a spinner count as one start.
 fn Reader.redraw(edit self) -> List<Item> {
   edit line = @unfinished
+  if line.has_success { return @end_line() }
+  if line.overdrawn_bytes == line.visible.size { return [] }
+
   frame = line.visible[line.overdrawn_bytes..].utf8_lossy()
   line.overdrawn_bytes = line.visible.size
-  if line.has_success or has_match(@patterns.success, frame) { @end_line() } else { [] }
+  if has_match(@patterns.success, frame) { @end_line() } else { [] }
 }
 
 fn Reader.search_unfinished(edit self) -> List<Item> {
@@ -111,10 +114,10 @@ fn Line.search(edit self, text: Str, patterns: Patterns) -> List<Item> {
 // A success only counts here, since its line may go on to say "with errors".
 pub fn Reader.end_line(edit self) -> List<Item> {
   var ended = replace(edit @unfinished, Line {})
+  ended.end_stretch(@patterns)
   line = ended.visible.utf8_lossy()
   if line.is_blank() { return [] }
 
-  ended.end_stretch(@patterns)
   var items = ended.search(line, @patterns)
   if ended.has_error {
     items.push(:whole_error(line))
