@@ -25,3 +25,10 @@ with Project({"b": late_writer, "c": consumer}, **TIMES) as first:
         time.sleep(1)
         for process in [first.start(*WAIT), second.start(*WAIT)]:
             expect_end(process, 1, "b keeps falling behind: it has been restarted 11 times")
+
+# A loop that timing does show is named before any count is reached.
+writer = {"run": "date > gen; sleep .1; echo built; cat", "sources": ["gen"],
+          "restart_when_behind": True}
+with Project({"b": writer}, **TIMES) as project:
+    project.expect(WAIT, 1, "settling\n  b seems to be endlessly retriggering itself: b -> b, "
+                   "for 10 builds in a row, and the last source to change was gen")
