@@ -75,7 +75,8 @@ new builds.
 
 Choose a `start` message that's printed once for each build, and isn't in a progress line. Otherwise
 a stale or failed build may pass for a new one. Choose a `success` message that can't turn up in
-other lines, as in a file's name, and whose line gets ended.
+other lines, as in a file's name, and whose line gets ended. It isn't found if the cursor returns to
+the first column, or the screen is cleared, in the middle of it.
 
 `settle` only knows of builds from what the builders say. Their output is a pipe, so one that
 buffers it needs `stdbuf -oL`, `PYTHONUNBUFFERED=1` or the like. There are other limits:
@@ -145,9 +146,14 @@ change, is only tested.
   - has been failed for `quiet`, on current inputs and sources, or
   - is behind and doesn't have `restart_when_behind`, and nothing has happened for `patience`.
 - Before its timeout, a command is only turned away if a builder is dead, one has been failed for
-  `quiet`, one without that setting has been behind for `patience`, or a loop was found. Finding
-  loops is only tested. It goes by timing, so it can mistake your saves for a loop, or miss a real
-  one and leave a command waiting.
+  `quiet`, one without that setting has been behind for `patience`, one's count of nudges or of
+  restarts has risen by 11, or a loop was found. Finding loops is only tested. It goes by timing, so
+  it can mistake your saves for a loop, or miss a real one. If that needs no nudges or restarts, it
+  leaves a command waiting.
+- Each decision to nudge a builder, or to restart it for being behind, adds one to that count of that
+  builder's, and nothing else changes a count. A command is given the counts when it asks. Whenever
+  the watcher answers, it leaves no command waiting for which one of them has risen by 11. That a
+  command keeps its counts meanwhile, and is told which one it was, is only tested.
 - The watcher only decides to restart a builder if `settle restart` names it, or it's overdue. A
   builder is overdue if it has `restart_when_behind` and is behind, and `patience` has passed since
   its last message, its last nudge and the last change to its inputs or sources. Whenever the watcher
@@ -161,10 +167,10 @@ change, is only tested.
   program connects to nothing but `.settle.socket`.
 
 ## What's only tested
-- **What feeds the record:** reading the config, finding messages however the output is split, that
-  a sweep empties every pipe, and that events and requests are passed on in order, with their times.
-  Also matching source patterns, and that a sweep finds every earlier change to a source, and none to
-  another file.
+- **What feeds the record:** reading the config, finding messages however the output is split or
+  drawn over, that a sweep empties every pipe, and that events and requests are passed on in order,
+  with their times. Also matching source patterns, and that a sweep finds every earlier change to a
+  source, and none to another file.
 - **What acts on it:** the socket, that it comes back and the lock holds when `.settle.*` is deleted,
   that the watcher wakes up in time to answer, and that the follow-up which is started is the one
   that was due.
@@ -173,9 +179,9 @@ change, is only tested.
   outlives the watcher.
 
 The tests in src/ use simulated time and builders, and compare the whole program with a plain model
-on generated stories. Loops are tried on generated builders that set each other off. Patterns, and
-the changes found on a simulated disk, are compared with plain models too. The scripts in test/ use
-real processes and files.
+on generated stories. Loops are tried on generated builders that set each other off. Patterns, moves
+of the cursor, counts of nudges and restarts, and the changes found on a simulated disk are compared
+with plain models too. The scripts in test/ use real processes and files.
 
 That builders come after their inputs, and that indexes and counts are in range, is checked at run
 time. A failed check would stop the watcher, and release nobody.
