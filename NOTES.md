@@ -87,8 +87,8 @@
   `quiet`. `patience` then starts over, and each change starts both times over. A change to a source
   while any builder's nudge runs earns no nudge. In a chain of builds, a nudge counts as its
   builder's build.
-- A nudge only counts as the cause of another builder's build, or of a change to a source, that comes
-  while it runs or within `quiet` of its end. Its own builder may take any time to answer it.
+- A nudge only counts as the cause of another builder's build, or of a change to a source, that
+  comes while it runs or within `quiet` of its end. Its own builder may answer at any time.
 - With `restart_when_behind`, being behind turns no command away. Once it would have, the watcher
   prints "settle: restarting NAME, which is behind" and restarts the builder, whether or not a
   command is waiting. A nudge that's due comes first, but one that's still running doesn't put the

@@ -64,9 +64,9 @@ be reported as a loop.
 
 Timing can't always tell a loop from your saves, so there's a plain count too. Once one builder has
 been nudged 11 times, or automatically restarted 11 times, since a command began waiting, that
-command is turned away with 1. It's told "NAME keeps falling behind: it has been nudged 11 times", or
-"restarted 11 times". Each command has its own counts, and `settle restart` doesn't count. Your own
-saves during one wait can reach the count, and then you only need to wait again.
+command is turned away with 1. It's told "NAME keeps falling behind: it has been nudged 11 times",
+or "restarted 11 times". Each command has its own counts, and `settle restart` doesn't count. Your
+own saves during one wait can reach the count, and then you only need to wait again.
 
 Set `one_line` to `true` for a builder that prints a build's start and its result on one line, as in
 "Compiling... finished", or that moves the cursor back to draw the result over the start. Leave it
@@ -150,9 +150,9 @@ change, is only tested.
   restarts has risen by 11, or a loop was found. Finding loops is only tested. It goes by timing, so
   it can mistake your saves for a loop, or miss a real one. If that needs no nudges or restarts, it
   leaves a command waiting.
-- Each decision to nudge a builder, or to restart it for being behind, adds one to that count of that
-  builder's, and nothing else changes a count. A command is given the counts when it asks. Whenever
-  the watcher answers, it leaves no command waiting for which one of them has risen by 11. That a
+- Each decision to nudge a builder, or to restart it for being behind, adds one to its count of
+  those, and nothing else changes a count. A command is given the counts when it asks. Whenever the
+  watcher answers, it leaves no command waiting for which one of them has risen by 11. That a
   command keeps its counts meanwhile, and is told which one it was, is only tested.
 - The watcher only decides to restart a builder if `settle restart` names it, or it's overdue. A
   builder is overdue if it has `restart_when_behind` and is behind, and `patience` has passed since
