@@ -78,15 +78,8 @@ a stale or failed build may pass for a new one. Choose a `success` message that 
 other lines, as in a file's name, and whose line gets ended. It isn't found if the cursor returns to
 the first column, or the screen is cleared, in the middle of it.
 
-`settle` only knows of builds from what the builders say. Their output is a pipe, so one that
-buffers it needs `stdbuf -oL`, `PYTHONUNBUFFERED=1` or the like. There are other limits:
-- A one-line build that's printed only at its end can't be seen while it runs. It's also dated late,
-  so it may pass for current though it began before its input finished or a source changed.
-- Overlapping builds of one builder can release a command early, since the first success is taken
-  for the latest build's.
-- A start message that spans over 4 KB may be heard late, when its line ends.
-- To tell whether a move to a column draws over a success, each character is taken as one column
-  wide. After a tab, a wide character or a combining one, a short move may be misjudged.
+If a builder doesn't build when it's launched, declare its "watching" line as a success, and don't
+give it `restart_when_behind`.
 
 ## Sources
 When a source is written, created, deleted or renamed, alone or with its folder, its builder is
@@ -103,12 +96,46 @@ Patterns match whole paths, relative to the watcher's folder. They can't be abso
 - A pattern that begins with `!` leaves its matches out, wherever it's listed. To leave out a folder
   at any depth, write `!**/node_modules/**`.
 
-There are limits:
+## Limits
+**If a "watching" line is declared as a success, `restart_when_behind` releases commands on old
+output.** The restarted builder prints that line, and so passes for current without having built.
+
+`settle` only knows of builds from what the builders print.
+- Their output is a pipe, so one that buffers it needs `stdbuf -oL`, `PYTHONUNBUFFERED=1` or the like.
+- Overlapping builds of one builder can release a command early, since the first success is taken
+  for the latest build's.
+- A one-line build that's printed only at its end can't be seen while it runs. It's also dated late,
+  so it may pass for current though it began before its input finished or a source changed.
+- With `one_line`, a spinner whose frames hold the start message loses an error that's logged
+  between them.
+- A start is lost if only `\033[E` or `\033E` parts it from a success, or if it partly draws over a
+  success that had a backspace inside. A command can then be released early.
+- To tell whether a move to a column draws over a success, each character is taken as one column
+  wide. After a tab, a wide character or a combining one, a short move may be misjudged.
+- A start message that spans over 4 KB may be heard late, when its line ends.
+- An error whose line isn't ended stands, though the builder clears the screen, starts and succeeds.
+- A question on an unfinished line, such as "Ok to proceed? (y)", isn't printed, and its builder
+  "is building" for good.
+
+It can't see every change to a file.
 - An unlisted source gets no protection. Nor does a file behind a link, as links aren't followed.
-- A builder that ignores a change, or starts in the same instant, stays behind until it builds again.
-- A run of quick saves can look like a loop.
 - Linux doesn't report a write through a memory mapping, through a hard link in another folder, or
   from another machine. It reports `touch -m` as a write.
+- A builder that ignores a change, or starts in the same instant, stays behind until it builds again.
+
+It finds loops by their timing, which can mislead it.
+- A run of quick saves can look like a loop.
+- Ten saves, even slow ones, can be called a loop if their builder only builds when it's nudged and
+  a consumer stays behind.
+- A loop that lets the site settle each time around, as one through a follow-up does, looks like
+  your own edits and isn't reported.
+- If it misses any other loop, and that needs no nudges or restarts, a command is left waiting.
+
+A watcher belongs to one folder, and serves 512 commands at once.
+- After `cp -al` of a running project, the original's watcher answers in the copy.
+- A project that's deleted and made again leaves its old watcher running.
+- While 512 commands wait, any more have to wait for a place. So `status` and `restart` exit with 2,
+  and that restart is still carried out later.
 
 ## What's proved
 The proofs are about the watcher's record of what it has heard. They start once a message has been
