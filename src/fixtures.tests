@@ -3,11 +3,29 @@ import json
 import tasks
 import unix
 
+// Settings of a builder.
 pub const restartable = `"restart_when_behind": true,`
+pub const nudged_by_touch = `"nudge": "touch",`
+
+// Settings of a site.
+pub const reload = `"follow_ups": {"reload": "reload"},`
+pub const short_times = `"quiet": "200ms", "patience": "1s",`
+
+pub data Wording {
+  start: List<Text> = ["building"],
+  success: List<Text> = ["built"],
+  error: List<Text> = ["error"],
+}
 
 // A builder whose command is its own name.
-pub fn builder(name: Str, inputs: List<Text> = [], more: Str = "") -> Text {
-  messages = `"start": ["building"], "success": ["built"], "error": ["error"]`
+pub fn builder(
+  name: Str,
+  inputs: List<Text> = [],
+  more: Str = "",
+  wording: Wording = Wording {},
+) -> Text {
+  messages = "\"start\": {json.encode(wording.start)}, "
+    + "\"success\": {json.encode(wording.success)}, \"error\": {json.encode(wording.error)}"
   "\"{name}\": \{\"run\": \"{name}\", {messages}, {more} \"inputs\": {json.encode(inputs)}}"
 }
 

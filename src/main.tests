@@ -3,7 +3,9 @@ import exec { Script, ScriptStep }
 import io
 import system
 import server/scenarios { CommandResult, HostProcess, run_command, start_command }
-import ./fixtures { PromptWatch, builder, config_text, restartable }
+import ./fixtures {
+  PromptWatch, Wording, builder, config_text, nudged_by_touch, reload, restartable, short_times,
+}
 import ./model { History, Name, Step }
 
 with scenarios
@@ -20,9 +22,28 @@ fn with_one_line_pages() -> Text {
   config_text([builder("pages", ["styles"], `"one_line": true,`), builder("styles")])
 }
 
-// After a pause, a build that takes a second.
-fn build(pause: Duration = 0s, last_line: Str = "built") -> List<ScriptStep> {
-  [:sleep(pause), :stdout("building\n"), :sleep(1s), :stderr("{last_line}\n")]
+// After a pause, a start, and `length` later a result. The result goes to standard error.
+fn build(
+  pause: Duration = 0s,
+  length: Duration = 1s,
+  last_line: Str = "built",
+) -> List<ScriptStep> {
+  prints(pause, ["building"]) + [:sleep(length), :stderr("{last_line}\n")]
+}
+
+// After a pause, these lines.
+fn prints(pause: Duration, lines: [Text]) -> List<ScriptStep> {
+  [ScriptStep.sleep(pause)] + lines.map(line => ScriptStep.stdout("{line}\n"))
+}
+
+fn repeated(times: Size, steps: List<ScriptStep>) -> List<ScriptStep> {
+  List.filled(times, steps).flat_map(each => each)
+}
+
+// Scripts a nudge or a follow-up, which succeeds without a word.
+fn exits(command: Str, after: Duration? = none) {
+  steps: List<ScriptStep> = if after is some(length) { [:sleep(length)] } else { [] }
+  Exec.register("sh", Script { steps }, [command])
 }
 
 fn keeps_running(command: Str, steps: List<ScriptStep>) {
@@ -170,8 +191,10 @@ const follow_ups = `"follow_ups": {"reload": "reload", "slow": "slow"},`
 
 test "each settled state runs a follow-up once, even if it fails or the success is repeated" {
   with_config(config_text([builder("styles")], follow_ups), () => {
-    repeated: List<ScriptStep> = [:sleep(3s), :stdout("built\n")]
-    keeps_running("styles", build() + repeated + build(3s, "error") + build(3s))
+    keeps_running(
+      "styles",
+      build() + prints(3s, ["built"]) + build(3s, last_line: "error") + build(3s),
+    )
     Exec.register("sh", Script { code: 1 })
     watching = start_command("watch")
     expect run_command("wait").exit_code == 0 and run_command("wait").exit_code == 0
@@ -187,8 +210,8 @@ test "each settled state runs a follow-up once, even if it fails or the success 
 test "a slow follow-up catches up with just the latest state, and holds up nothing else" {
   with_config(config_text([builder("styles")], follow_ups), () => {
     keeps_running("styles", build() + build(1s) + build(1s))
-    Exec.register("sh", Script {}, ["reload"])
-    Exec.register("sh", Script { steps: [:sleep(8s)] }, ["slow"])
+    exits("reload")
+    exits("slow", after: 8s)
     _ = start_command("watch")
     scenarios.wait(7s)
     expect run_command("wait").exit_code == 0
@@ -200,8 +223,8 @@ test "a slow follow-up catches up with just the latest state, and holds up nothi
 
 test "a waiting command is told who is retriggering whom, until they stop" {
   with_config(two_builders(), () => {
-    keeps_running("styles", build() + List.filled(14, build(1200ms)).flat_map(steps => steps))
-    keeps_running("pages", build(100ms) + List.filled(14, build(1200ms)).flat_map(steps => steps))
+    keeps_running("styles", build() + repeated(14, build(1200ms)))
+    keeps_running("pages", build(100ms) + repeated(14, build(1200ms)))
     _ = start_command("watch")
     result = run_command("wait")
     expect result.exit_code == 1
@@ -226,14 +249,14 @@ test "restarting a builder again and again isn't a loop" {
 }
 
 fn with_nudge() -> Text {
-  config_text([builder("pages", ["styles"], `"nudge": "touch",`), builder("styles")])
+  config_text([builder("pages", ["styles"], nudged_by_touch), builder("styles")])
 }
 
 test "a builder that began too early is nudged, and its next build counts" {
   with_config(with_nudge(), () => {
     keeps_running("styles", build() + build(4s))
     keeps_running("pages", build() + build(3500ms) + build(600ms))
-    Exec.register("sh", Script {}, ["touch"])
+    exits("touch")
     _ = start_command("watch")
     scenarios.wait(6900ms)
     waiting = start_command("wait")
@@ -247,7 +270,7 @@ test "a nudge that does nothing is tried once for each change, and freshens noth
   with_config(with_nudge(), () => {
     keeps_running("styles", build() + build(4s) + build(20s))
     keeps_running("pages", build())
-    Exec.register("sh", Script {}, ["touch"])
+    exits("touch")
     _ = start_command("watch")
     scenarios.wait(6s)
     result = run_command("wait")
@@ -261,10 +284,10 @@ test "a nudge that does nothing is tried once for each change, and freshens noth
 test "a loop that's kept going by a nudge is reported" {
   with_config(with_nudge(), () => {
     // Both watch the file that the nudge touches, so pages begins too early each time.
-    rebuilds = List.filled(14, build(700ms)).flat_map(steps => steps)
+    rebuilds = repeated(14, build(700ms))
     keeps_running("styles", build() + build(4s) + rebuilds)
     keeps_running("pages", build() + build(3100ms) + rebuilds)
-    Exec.register("sh", Script {}, ["touch"])
+    exits("touch")
     _ = start_command("watch")
     scenarios.wait(5s)
     result = run_command("wait --timeout 24s")
@@ -416,7 +439,7 @@ test "a builder that prints each build on one line can catch up, and recover fro
       :stdout(" built\n"),
     ]
     keeps_running("styles", build() + build(2s))
-    keeps_running("pages", build(0s, each("built", "error")) + one_line)
+    keeps_running("pages", build(0s, last_line: each("built", "error")) + one_line)
     _ = start_command("watch")
     scenarios.wait(3500ms)
     expect run_command("wait").exit_code == 0
@@ -434,7 +457,7 @@ test "a start that's drawn over a success holds up a waiting command" {
 
 // The scene begins once a has settled, and has then printed these pieces a moment apart.
 fn after_printing(a: Text, success: Str, pieces: [Str], scene: fn()) {
-  with_config(config_text([a], reload + `"quiet": "200ms", "patience": "1s",`), () => {
+  with_config(config_text([a], reload + short_times), () => {
     output = pieces.flat_map(piece => [ScriptStep.stdout(piece), :sleep(10ms)])
     keeps_running("a", prints(0s, [success]) + [:sleep(1100ms)] + output)
     _ = start_settled()
@@ -453,7 +476,7 @@ test "a failure that's set out in columns releases nobody, wherever it's split" 
   code = each("[40G", "[40`", "[7G", "[J", "[0J")
   output = "building\nbuilt \u{1b}{code}with errors\n"
   cut = each(0..output.size)
-  a = builder("a").replace(`["error"]`, `["built*with errors"]`)
+  a = builder("a", wording: Wording { error: ["built*with errors"] })
   after_printing(a, "built", [output[..cut], output[cut..]], () => {
     expect_turned_away("a failed: built with errors")
     expect start_count("reload") == 1
@@ -473,7 +496,7 @@ test "a start that follows a move back to a column holds up a waiting command" {
 
 // In the output, X erases the line and returns to its first column.
 fn after_compiling(output: Str, one_line: Bool, scene: fn()) {
-  a = builder("a", [], "\"one_line\": {one_line},").replace(`["built"]`, `["Compiled * in *ms"]`)
+  a = builder("a", [], "\"one_line\": {one_line},", Wording { success: ["Compiled * in *ms"] })
   after_printing(a, "Compiled all in 9ms", [output.replace("X", "\u{1b}[2K\u{1b}[G")], scene)
 }
 
@@ -493,15 +516,15 @@ test "a success that was on screen releases a command, whatever was drawn over b
 }
 
 fn compiler(name: Str, inputs: List<Text> = [], one_line: Bool = false) -> Text {
-  builder(name, inputs, if one_line { `"one_line": true,` } else { "" })
-    .replace(`["building"]`, `["Compiling"]`)
-    .replace(`["built"]`, `["finished"]`)
-    .replace(`["error"]`, `["ERROR"]`)
+  wording = Wording { start: ["Compiling"], success: ["finished"], error: ["ERROR"] }
+  builder(name, inputs, if one_line { `"one_line": true,` } else { "" }, wording)
 }
 
-// Prints the lines after a delay, each in one write or else with a pause after "Compiling".
-fn prints(delay: Duration, lines: [Str], is_split: Bool = false) -> List<ScriptStep> {
-  var steps: List<ScriptStep> = [:sleep(delay)]
+const whole_build: List<Text> = ["Compiling", "finished"]
+
+// Like `prints`, but if `is_split`, there's a pause after each "Compiling" that begins a line.
+fn prints_split(pause: Duration, lines: [Text], is_split: Bool) -> List<ScriptStep> {
+  var steps: List<ScriptStep> = [:sleep(pause)]
   for line in lines {
     if is_split and line.strip_prefix("Compiling") is some(rest) {
       steps.append([:stdout("Compiling"), :sleep(100ms), :stdout("{rest}\n")])
@@ -513,10 +536,6 @@ fn prints(delay: Duration, lines: [Str], is_split: Bool = false) -> List<ScriptS
   steps
 }
 
-fn compiles(delay: Duration, is_split: Bool = false) -> List<ScriptStep> {
-  prints(delay, ["Compiling", "finished"], is_split)
-}
-
 fn expect_turned_away(reason: Str) {
   result = run_command("wait -- echo GO")
   expect result.exit_code == 1 and start_count("GO") == 0
@@ -524,7 +543,6 @@ fn expect_turned_away(reason: Str) {
 }
 
 const b_is_behind = "b is behind: it hasn't begun a build since a finished"
-const reload = `"follow_ups": {"reload": "reload"},`
 
 test "a one_line that's neither true nor false starts no builder" {
   with_config(config_text([builder("a", [], `"one_line": "yes",`)]), () => {
@@ -534,8 +552,8 @@ test "a one_line that's neither true nor false starts no builder" {
 
 test "without one_line, a start in a success's or an error's line leaves an earlier error standing" {
   with_config(config_text([compiler("a")]), () => {
-    lines: List<Str> = ["Compiling", "ERROR x", "Compiling ERROR y", "Compiling finished"]
-    keeps_running("a", prints(0s, lines, each(false, true)))
+    lines: List<Text> = ["Compiling", "ERROR x", "Compiling ERROR y", "Compiling finished"]
+    keeps_running("a", prints_split(0s, lines, each(false, true)))
     _ = start_command("watch")
     expect_turned_away("a failed: ERROR x")
   })
@@ -544,8 +562,8 @@ test "without one_line, a start in a success's or an error's line leaves an earl
 test "without one_line, a start in a success's line leaves a stale builder stale" {
   is_split = each(false, true)
   with_config(config_text([compiler("a"), compiler("b", ["a"])]), () => {
-    keeps_running("a", compiles(0s) + compiles(2s, is_split))
-    keeps_running("b", compiles(0s) + prints(3s, ["Compiling finished"], is_split))
+    keeps_running("a", prints(0s, whole_build) + prints_split(2s, whole_build, is_split))
+    keeps_running("b", prints(0s, whole_build) + prints_split(3s, ["Compiling finished"], is_split))
     _ = start_command("watch")
     scenarios.wait(3s)
     expect_turned_away(b_is_behind)
@@ -555,11 +573,11 @@ test "without one_line, a start in a success's line leaves a stale builder stale
 test "a start on a line that hasn't ended holds commands back, until the builder is restarted" {
   with_config(config_text([compiler("a", [], each(false, true))]), () => {
     unfinished = each("Compiling", "Compiling finished", "finished Compiling")
-    keeps_running("a", compiles(0s) + [:stdout(unfinished)])
+    keeps_running("a", prints(0s, whole_build) + [:stdout(unfinished)])
     _ = start_command("watch")
     result = run_command("wait --timeout 9s")
     expect result.exit_code == 124 and result.stderr.ends_with("  a is building\n")
-    keeps_running("a", compiles(0s))
+    keeps_running("a", prints(0s, whole_build))
     expect run_command("restart a").exit_code == 0 and run_command("wait").exit_code == 0
   })
 }
@@ -567,8 +585,8 @@ test "a start on a line that hasn't ended holds commands back, until the builder
 test "a one-line build replaces an error, or clears it" {
   is_split = each(false, true)
   with_config(config_text([compiler("a", one_line: true)]), () => {
-    failures = prints(0s, ["Compiling", "ERROR x", "Compiling ERROR y"], is_split)
-    keeps_running("a", failures + prints(2s, ["Compiling finished"], is_split))
+    failures = prints_split(0s, ["Compiling", "ERROR x", "Compiling ERROR y"], is_split)
+    keeps_running("a", failures + prints_split(2s, ["Compiling finished"], is_split))
     _ = start_command("watch")
     expect_turned_away("a failed: Compiling ERROR y")
     scenarios.wait(2s)
@@ -580,9 +598,12 @@ test "a one-line build freshens a stale builder, unless a build was already unde
   is_split = each(false, true)
   is_under_way = each(false, true)
   with_config(config_text([compiler("a"), compiler("b", ["a"], one_line: true)]), () => {
-    early = prints(1s, [if is_under_way { "Compiling" } else { "noise" }], is_split)
-    keeps_running("a", compiles(0s) + compiles(2s, is_split))
-    keeps_running("b", compiles(0s) + early + prints(2s, ["Compiling finished"], is_split))
+    early = prints_split(1s, [if is_under_way { "Compiling" } else { "noise" }], is_split)
+    keeps_running("a", prints(0s, whole_build) + prints_split(2s, whole_build, is_split))
+    keeps_running(
+      "b",
+      prints(0s, whole_build) + early + prints_split(2s, ["Compiling finished"], is_split),
+    )
     _ = start_command("watch")
     scenarios.wait(4s)
     if is_under_way { return expect_turned_away(b_is_behind) }
@@ -594,8 +615,8 @@ test "a start is dated when it's heard, and not when its line ends" {
   (one_line, ending) = each((true, " finished\n"), (true, "\nfinished\n"), (false, "\nfinished\n"))
   with_config(config_text([compiler("a"), compiler("b", ["a"], one_line)]), () => {
     slow_build: List<ScriptStep> = [:sleep(1s), :stdout("Compiling"), :sleep(2s), :stdout(ending)]
-    keeps_running("a", compiles(0s) + compiles(2s))
-    keeps_running("b", compiles(0s) + slow_build)
+    keeps_running("a", prints(0s, whole_build) + prints(2s, whole_build))
+    keeps_running("b", prints(0s, whole_build) + slow_build)
     _ = start_command("watch")
     scenarios.wait(1s)
     expect_turned_away(b_is_behind)
@@ -605,8 +626,11 @@ test "a start is dated when it's heard, and not when its line ends" {
 test "a start in a success's line runs a follow-up again only with one_line" {
   one_line = each(false, true)
   with_config(config_text([compiler("a", [], one_line)], reload), () => {
-    keeps_running("a", compiles(0s) + prints(2s, ["Compiling finished"], each(false, true)))
-    Exec.register("sh", Script {}, ["reload"])
+    keeps_running(
+      "a",
+      prints(0s, whole_build) + prints_split(2s, ["Compiling finished"], each(false, true)),
+    )
+    exits("reload")
     _ = start_command("watch")
     scenarios.wait(1900ms)
     expect start_count("reload") == 1
@@ -616,16 +640,14 @@ test "a start in a success's line runs a follow-up again only with one_line" {
 }
 
 // Prints a success every 100 ms, for five seconds.
-fn repeats_success() -> List<ScriptStep> {
-  List.filled(50, prints(100ms, ["finished"])).flat_map(steps => steps)
-}
+fn repeats_success() -> List<ScriptStep> { repeated(50, prints(100ms, ["built"])) }
 
 const a_repeated = "  a repeated its success without starting a build\n"
 
 test "a builder that keeps repeating its success is named, until it stops" {
-  with_config(config_text([compiler("a"), compiler("b")]), () => {
-    keeps_running("a", compiles(0s) + [:sleep(1s)] + repeats_success())
-    keeps_running("b", compiles(0s))
+  with_config(config_text([builder("a"), builder("b")]), () => {
+    keeps_running("a", build(0s, 0s) + [:sleep(1s)] + repeats_success())
+    keeps_running("b", build(0s, 0s))
     _ = start_command("watch")
     scenarios.wait(1500ms)
     expect run_command("status")
@@ -649,12 +671,12 @@ test "a command that repeated successes keep waiting is told whose they are, whe
 ) {
   // a builds from 1s to 2s, which leaves b behind. Then one of them repeats its success.
   repeater = each("a", "b")
-  with_config(config_text([compiler("a"), compiler("b", ["a"])]), () => {
-    a_builds = compiles(0s) + prints(1s, ["Compiling"]) + prints(1s, ["finished"])
+  with_config(config_text([builder("a"), builder("b", ["a"])]), () => {
+    a_builds = build(0s, 0s) + build(1s, 1s)
     keeps_running("a", a_builds + if repeater == "a" { repeats_success() } else { [] })
     keeps_running(
       "b",
-      compiles(0s) + [:sleep(2s)] + if repeater == "b" { repeats_success() } else { [] },
+      build(0s, 0s) + [:sleep(2s)] + if repeater == "b" { repeats_success() } else { [] },
     )
     _ = start_command("watch")
     scenarios.wait(600ms + 10ms * Int(delay))
@@ -668,9 +690,7 @@ test "a command that repeated successes keep waiting is told whose they are, whe
 }
 
 // Unlike `scenarios.remove_file`, this removes a socket too.
-fn delete(name: Str) {
-  scenarios.main_host().run_function(() => io.remove("./{name}") catch e { panic("{e}") })
-}
+fn delete(path: Str) { on_disk(() => io.remove(system.any_path(path))) }
 
 fn delete_watcher_files() {
   for name in [".settle.lock", ".settle.socket"] { delete(name) }
@@ -682,9 +702,9 @@ fn expect_watcher_refused(watching: HostProcess) {
 }
 
 test "a watcher whose files are deleted carries on, and is still the only one" {
-  with_config(config_text([compiler("a")], reload), () => {
-    keeps_running("a", compiles(0s) + prints(1s, ["Compiling"]) + prints(4s, ["finished"]))
-    Exec.register("sh", Script {}, ["reload"])
+  with_config(config_text([builder("a")], reload), () => {
+    keeps_running("a", build(0s, 0s) + build(1s, 4s))
+    exits("reload")
     _ = start_command("watch")
     scenarios.wait(1500ms)
     waiting = start_command("wait")
@@ -710,9 +730,9 @@ test "there's one watcher and it can be reached, whichever of its files are dele
   deletions: Deletions,
 ) {
   set_time_limit(120s)
-  with_config(config_text([compiler("a")], reload), () => {
-    keeps_running("a", compiles(0s) + prints(1s, ["Compiling"]) + prints(30s, ["finished"]))
-    Exec.register("sh", Script {}, ["reload"])
+  with_config(config_text([builder("a")], reload), () => {
+    keeps_running("a", build(0s, 0s) + build(1s, 30s))
+    exits("reload")
     _ = start_command("watch")
     scenarios.wait(1500ms)
     waiting = List.filled_by(each(0, 2), _ => start_command("wait"))
@@ -747,7 +767,7 @@ fn with_sources(source: Str, scene: fn()) {
 
 // Starts the watcher, and returns a second later, when the site has settled.
 fn start_settled() -> HostProcess {
-  Exec.register("sh", Script {}, ["reload"])
+  exits("reload")
   watching = start_command("watch")
   scenarios.wait(1s)
   expect run_command("status").exit_code == 0
@@ -802,7 +822,7 @@ test "a build that began before a source changed doesn't count, but a restart do
 
 test "a failure on sources that have since changed turns nobody away" {
   with_sources(config_text([builder("a", [], css)]), () => {
-    keeps_running("a", build(0s, "error x") + build(3s))
+    keeps_running("a", build(0s, last_line: "error x") + build(3s))
     _ = start_command("watch")
     scenarios.wait(2s)
     write("src/a.css")
@@ -830,7 +850,7 @@ test "a source changes when it's replaced, deleted, made or moved, alone or with
         expect_unsettled([behind()])
       }
       :delete => {
-        on_disk(() => io.remove("src/a.css"))
+        delete("src/a.css")
         expect_unsettled([behind()])
       }
       :add_folder => {
@@ -886,9 +906,9 @@ test "a watcher that can't watch the sources says why and exits, later or at its
 }
 
 test "a builder that's behind a source is nudged once, after quiet" {
-  with_sources(config_text([builder("a", [], css + `"nudge": "touch",`)]), () => {
+  with_sources(config_text([builder("a", [], css + nudged_by_touch)]), () => {
     keeps_running("a", prints(0s, ["built"]) + build(3s))
-    Exec.register("sh", Script {}, ["touch"])
+    exits("touch")
     _ = start_settled()
     scenarios.wait(each(0s, 250ms))
     write("src/parts/p.css")
@@ -902,7 +922,7 @@ test "a builder that's behind a source is nudged once, after quiet" {
 
 test "a nudge that writes to a source isn't run again" {
   with_idle_builder(css + `"nudge": "echo",`, _ => {
-    Exec.register("sh", Script { steps: [:sleep(200ms)] }, ["echo"])
+    exits("echo", after: 200ms)
     write("src/parts/p.css")
     scenarios.wait(600ms)
     write("src/a.css")
@@ -960,7 +980,7 @@ test "a settled site releases a command at once, but only if every builder has s
 test "a builder that keeps writing its own source is in a loop, however slowly it notices" {
   pause = each(50ms, 1s)
   with_sources(config_text([builder("a", [], css)]), () => {
-    rebuilds = List.filled(14, build(pause)).flat_map(steps => steps)
+    rebuilds = repeated(14, build(pause))
     keeps_running("a", build() + rebuilds)
     _ = start_command("watch")
     waiting = start_command("wait")
@@ -995,15 +1015,11 @@ test "a restart_when_behind that's neither true nor false starts no builder" {
 
 const restarting_b = "settle: restarting b, which is behind\n"
 
-fn quick_build(pause: Duration, last_line: Str = "built") -> List<ScriptStep> {
-  prints(pause, ["building"]) + prints(100ms, [last_line])
-}
-
 // b consumes a, and has these settings. Unless the scene says otherwise, each builder prints a
 // success 100 ms after each launch, and nothing else.
 fn with_lazy_b(settings: Str, others: List<Text>, scene: fn()) {
   builders = [builder("a"), builder("b", ["a"], settings)] + others
-  with_sources(config_text(builders, reload + `"quiet": "200ms", "patience": "1s",`), () => {
+  with_sources(config_text(builders, reload + short_times), () => {
     for name in ["a", "b", "c"] { succeeds_then(name, []) }
     scene()
   })
@@ -1016,7 +1032,7 @@ fn succeeds_then(name: Str, steps: List<ScriptStep>) {
 
 // Starts the watcher, lets the site settle, and returns as a finishes another build.
 fn start_and_build_a() -> HostProcess {
-  succeeds_then("a", quick_build(1800ms))
+  succeeds_then("a", build(1800ms, 100ms))
   watching = start_settled()
   expect start_count("reload") == 1
   scenarios.wait(1s)
@@ -1056,7 +1072,7 @@ test "without restart_when_behind, a builder that stays behind turns commands aw
 
 test "each change to a source puts off the restart, even if the last build failed" {
   with_lazy_b(restartable + `"sources": ["src"],`, [], () => {
-    succeeds_then("b", each([], quick_build(1s, "error x")))
+    succeeds_then("b", each([], build(1s, 100ms, "error x")))
     watching = start_settled()
     succeeds_then("b", [])
     for pause in [1300ms, 600ms, 600ms] {
@@ -1074,7 +1090,7 @@ test "each change to a source puts off the restart, even if the last build faile
 
 test "a builder that catches up by itself isn't restarted" {
   with_lazy_b(restartable, [], () => {
-    succeeds_then("b", quick_build(2300ms))
+    succeeds_then("b", build(2300ms, 100ms))
     _ = start_and_build_a()
     expect run_command("wait").exit_code == 0
     scenarios.wait(3s)
@@ -1084,7 +1100,7 @@ test "a builder that catches up by itself isn't restarted" {
 
 test "a restart comes patience after the nudge, even if that hangs" {
   with_lazy_b(restartable + `"nudge": "echo hi",`, [], () => {
-    Exec.register("sh", Script { steps: [:sleep(each(0s, 1h))] }, ["echo hi"])
+    exits("echo hi", after: each(0s, 1h))
     watching = start_and_build_a()
     waiting = start_command("wait")
     expect_restart_of_b(watching, 1200ms)
@@ -1094,7 +1110,7 @@ test "a restart comes patience after the nudge, even if that hangs" {
 
 test "a builder that has failed, or is dead or building, isn't restarted" {
   (steps, exit_code, reason): (List<ScriptStep>, Int, Str) = each(
-    (quick_build(1s, "error x") + [:read_to_end], 1, "b failed: error x"),
+    (build(1s, 100ms, "error x") + [:read_to_end], 1, "b failed: error x"),
     ([:sleep(1s)], 1, "b is dead: it exited with code 0"),
     (prints(1s, ["building"]) + [:read_to_end], 124, "b is building"),
   )
@@ -1168,8 +1184,8 @@ test "a builder whose every launch writes its own source is reported as a loop" 
 }
 
 test "saves that each need a restart aren't a loop" {
-  with_lazy_b(restartable + `"sources": ["src"],` + each("", `"nudge": "touch",`), [], () => {
-    Exec.register("sh", Script {}, ["touch"])
+  with_lazy_b(restartable + `"sources": ["src"],` + each("", nudged_by_touch), [], () => {
+    exits("touch")
     _ = start_settled()
     for saves in 1..=12 {
       write("src/p.html")
@@ -1183,13 +1199,13 @@ test "ten saves aren't a loop, though a consumer ignores its nudge after each" {
   restarts = each(true, false)
   builders = [
     builder("a", [], if has_sources { `"sources": ["s"],` } else { "" }),
-    builder("b", ["a"], `"nudge": "touch",` + if restarts { restartable } else { "" }),
+    builder("b", ["a"], nudged_by_touch + if restarts { restartable } else { "" }),
   ]
-  with_sources(config_text(builders, `"quiet": "200ms", "patience": "1s",`), () => {
-    rebuilds = List.filled(9, quick_build(900ms)).flat_map(steps => steps)
-    succeeds_then("a", quick_build(1950ms) + rebuilds)
+  with_sources(config_text(builders, short_times), () => {
+    rebuilds = repeated(9, build(900ms, 100ms))
+    succeeds_then("a", build(1950ms, 100ms) + rebuilds)
     succeeds_then("b", [])
-    Exec.register("sh", Script {}, ["touch"])
+    exits("touch")
     _ = start_settled()
     for _ in 0..10 {
       scenarios.wait(1s)
@@ -1220,15 +1236,15 @@ test "a nudge is blamed for just what comes while it runs, or within quiet of it
   sequel: Sequel,
 ) {
   set_time_limit(120s)
-  builders = [builder("a", [], `"sources": ["s"],`), builder("b", ["a"], `"nudge": "touch",`)]
+  builders = [builder("a", [], `"sources": ["s"],`), builder("b", ["a"], nudged_by_touch)]
   with_sources(config_text(builders), () => {
     // a builds for 100 ms, and b is nudged 500 ms after that. The lag is from there to the sequel.
     delay = 50ms + 100ms * lag
     notice_time = if sequel == :save_and_build { 800ms } else { 0s }
-    rebuild = quick_build(500ms + delay + notice_time)
-    succeeds_then("a", quick_build(1900ms) + List.filled(9, rebuild).flat_map(steps => steps))
+    rebuild = build(500ms + delay + notice_time, 100ms)
+    succeeds_then("a", build(1900ms, 100ms) + repeated(9, rebuild))
     succeeds_then("b", [])
-    Exec.register("sh", Script { steps: [:sleep(100ms * length)] }, ["touch"])
+    exits("touch", after: 100ms * length)
     _ = start_settled()
     scenarios.wait(1s)
     waiting = start_command("wait")
@@ -1259,7 +1275,7 @@ fn write_after_each(command: Str, delay: Duration, waiting: HostProcess) {
 
 test "a builder that answers each nudge by writing a source turns a command away" {
   with_lazy_b(src_and_nudge + each("", restartable), [], () => {
-    Exec.register("sh", Script {}, ["touch"])
+    exits("touch")
     _ = start_settled()
     write("src/page")
     waiting = start_command("wait --timeout 30s -- echo GO")
@@ -1297,7 +1313,7 @@ test "a builder that writes a source a while after each success turns a command 
 test "ten nudges and a restart release a command, but eleven nudges only release a later one" {
   writes = each(10, 11)
   with_lazy_b(src_and_nudge + restartable, [], () => {
-    Exec.register("sh", Script {}, ["touch"])
+    exits("touch")
     _ = start_settled()
     write("src/page")
     first = start_command("wait --timeout 30s")
@@ -1354,32 +1370,29 @@ test "each command is turned away just when a builder's nudges or restarts in it
   set_time_limit(120s)
   setbacks = List.filled_by(24, at => pattern[at % pattern.size])
   builders = Lazy.all.map(lazy => {
-    nudge = if has_nudge[Int(lazy)] { `"nudge": "touch",` } else { "" }
+    nudge = if has_nudge[Int(lazy)] { nudged_by_touch } else { "" }
     builder(lazy.name, [], "{restartable} {nudge} \"sources\": [\"{lazy.name}.src\"],")
   })
 
   // a never finishes, so nobody is released.
-  with_sources(
-    config_text(builders + [builder("a")], `"quiet": "200ms", "patience": "1s",`),
-    () => {
-      keeps_running("a", [])
-      for lazy in Lazy.all { succeeds_then(lazy.name, []) }
-      Exec.register("sh", Script {}, ["touch"])
-      _ = start_command("watch")
-      scenarios.wait(1s)
+  with_sources(config_text(builders + [builder("a")], short_times), () => {
+    keeps_running("a", [])
+    for lazy in Lazy.all { succeeds_then(lazy.name, []) }
+    exits("touch")
+    _ = start_command("watch")
+    scenarios.wait(1s)
 
-      var waiting = List<(Int, HostProcess)>()
-      for at, setback in setbacks {
-        if at % 4 == 0 { waiting.push((at, start_command("wait"))) }
-        suffer(setback)
-        for (asked_at, command) in waiting {
-          line = first_count_reached(setbacks[asked_at..at + 1], has_nudge)
-          expect command.exit_code() == line.map(_ => 1)
-          expect command.stderr().lines().first_where(each => each.contains("falling")) == line
-        }
+    var waiting = List<(Int, HostProcess)>()
+    for at, setback in setbacks {
+      if at % 4 == 0 { waiting.push((at, start_command("wait"))) }
+      suffer(setback)
+      for (asked_at, command) in waiting {
+        line = first_count_reached(setbacks[asked_at..at + 1], has_nudge)
+        expect command.exit_code() == line.map(_ => 1)
+        expect command.stderr().lines().first_where(each => each.contains("falling")) == line
       }
-    },
-  )
+    }
+  })
 }
 
 // Whether a success's or an error's line also has a start, and where.
@@ -1459,7 +1472,7 @@ fn compare_with_model(
   watched = Name.all.filter(name => saves.any(printed => printed.step.builder == name))
   with_sources(config_for(history, one_liners, watched, restarters), () => {
     for each in Name.all { Exec.register("sh", script_for(each, story), [each.name]) }
-    Exec.register("sh", Script {}, ["reload"])
+    exits("reload")
     _ = start_command("watch")
     scenarios.wait(900ms)
 
