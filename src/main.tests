@@ -10,15 +10,31 @@ import ./model { History, Name, Step }
 
 with scenarios
 
-fn with_config(source: Str, scene: fn()) {
-  scenarios.run(main, autostart: false, files: [("settle.json", source.bytes)], scene)
+// Runs the scene in a folder that has this settle.json, and these empty files. Unless the scene
+// scripts them, builders named a, b or c print a success 100 ms after each launch, and nothing
+// else.
+fn with_project(setup: Str, files: [Text] = [], scene: fn()) {
+  var contents: List<(Str, [u8])> = [("settle.json", setup.bytes)]
+  for path in files { contents.push((path, [])) }
+  scenarios.run(
+    () => with Watch = PromptWatch {} { main() },
+    autostart: false,
+    files: contents,
+    () => {
+      for name in ["a", "b", "c"] { succeeds_then(name, []) }
+      scene()
+    },
+  )
 }
+
+// A config with short times, and the follow-up reload.
+fn quick_site(builders: [Text]) -> Text { config_text(builders, reload + short_times) }
 
 fn two_builders(more: Str = "") -> Text {
   config_text([builder("pages", ["styles"]), builder("styles")], more)
 }
 
-fn with_one_line_pages() -> Text {
+fn one_line_pages() -> Text {
   config_text([builder("pages", ["styles"], `"one_line": true,`), builder("styles")])
 }
 
@@ -53,7 +69,7 @@ fn keeps_running(command: Str, steps: List<ScriptStep>) {
 fn start_count(command: Str) -> Int { Exec.calls.count(words => words.last() == command) }
 
 test "a builder is launched once its inputs are current, and stopped with the watcher" {
-  with_config(two_builders(), () => {
+  with_project(two_builders(), () => {
     keeps_running("styles", build())
     keeps_running("pages", build())
     watching = start_command("watch")
@@ -74,7 +90,7 @@ test "a builder is launched once its inputs are current, and stopped with the wa
 }
 
 test "a builder's last words and its death are printed" {
-  with_config(two_builders(), () => {
+  with_project(two_builders(), () => {
     Exec.register("sh", Script { steps: [:stderr("not found")], code: 127 }, ["styles"])
     watching = start_command("watch")
     scenarios.wait(2s)
@@ -83,7 +99,7 @@ test "a builder's last words and its death are printed" {
 }
 
 test "a bad or missing config is refused" {
-  with_config(config_text([]), () => {
+  with_project(config_text([]), () => {
     expect run_command("watch")
       == CommandResult { exit_code: 2, stderr: "settle: settle.json: there are no builders\n" }
     scenarios.remove_file("settle.json")
@@ -93,7 +109,7 @@ test "a bad or missing config is refused" {
 }
 
 test "commands that wait together are released once the last consumer has caught up" {
-  with_config(two_builders(), () => {
+  with_project(two_builders(), () => {
     keeps_running("styles", build() + build(9s))
     keeps_running("pages", build() + build(12s))
     _ = start_command("watch")
@@ -117,7 +133,7 @@ test "commands that wait together are released once the last consumer has caught
 }
 
 test "a waiting command is told which builder failed, and isn't run" {
-  with_config(two_builders(), () => {
+  with_project(two_builders(), () => {
     keeps_running("styles", build(last_line: "error: no such color"))
     waiting = start_command("wait -- tests")
     _ = start_command("watch")
@@ -134,7 +150,7 @@ test "a waiting command is told which builder failed, and isn't run" {
 }
 
 test "an error that's written in pieces is reported whole" {
-  with_config(config_text([builder("styles")]), () => {
+  with_project(config_text([builder("styles")]), () => {
     keeps_running("styles", [:stderr("error"), :sleep(100ms), :stderr(": no such color\n")])
     _ = start_command("watch")
     expect run_command("wait").stderr.ends_with("  styles failed: error: no such color\n")
@@ -154,7 +170,7 @@ test "the explanation is the failed build's first error line, wherever the outpu
     }
   }
 
-  with_config(config_text([builder("styles")]), () => {
+  with_project(config_text([builder("styles")]), () => {
     keeps_running("styles", steps)
     _ = start_command("watch")
     expect run_command("wait").stderr.ends_with("  styles failed: error «½» in a.css\n")
@@ -162,7 +178,7 @@ test "the explanation is the failed build's first error line, wherever the outpu
 }
 
 test "a wait ends without a release at its timeout, or if the watcher goes away" {
-  with_config(two_builders(), () => {
+  with_project(two_builders(), () => {
     keeps_running("styles", [])
     watching = start_command("watch")
     waiting = start_command("wait")
@@ -176,7 +192,7 @@ test "a wait ends without a release at its timeout, or if the watcher goes away"
 }
 
 test "a folder has one watcher at a time" {
-  with_config(config_text([builder("styles")]), () => {
+  with_project(config_text([builder("styles")]), () => {
     keeps_running("styles", build())
     first = start_command("watch")
     expect run_command("wait").exit_code == 0
@@ -190,7 +206,7 @@ test "a folder has one watcher at a time" {
 const follow_ups = `"follow_ups": {"reload": "reload", "slow": "slow"},`
 
 test "each settled state runs a follow-up once, even if it fails or the success is repeated" {
-  with_config(config_text([builder("styles")], follow_ups), () => {
+  with_project(config_text([builder("styles")], follow_ups), () => {
     keeps_running(
       "styles",
       build() + prints(3s, ["built"]) + build(3s, last_line: "error") + build(3s),
@@ -208,7 +224,7 @@ test "each settled state runs a follow-up once, even if it fails or the success 
 }
 
 test "a slow follow-up catches up with just the latest state, and holds up nothing else" {
-  with_config(config_text([builder("styles")], follow_ups), () => {
+  with_project(config_text([builder("styles")], follow_ups), () => {
     keeps_running("styles", build() + build(1s) + build(1s))
     exits("reload")
     exits("slow", after: 8s)
@@ -222,7 +238,7 @@ test "a slow follow-up catches up with just the latest state, and holds up nothi
 }
 
 test "a waiting command is told who is retriggering whom, until they stop" {
-  with_config(two_builders(), () => {
+  with_project(two_builders(), () => {
     keeps_running("styles", build() + repeated(14, build(1200ms)))
     keeps_running("pages", build(100ms) + repeated(14, build(1200ms)))
     _ = start_command("watch")
@@ -237,7 +253,7 @@ test "a waiting command is told who is retriggering whom, until they stop" {
 }
 
 test "restarting a builder again and again isn't a loop" {
-  with_config(config_text([builder("styles")]), () => {
+  with_project(config_text([builder("styles")]), () => {
     keeps_running("styles", build())
     _ = start_command("watch")
     for _ in 0..12 {
@@ -248,12 +264,12 @@ test "restarting a builder again and again isn't a loop" {
   })
 }
 
-fn with_nudge() -> Text {
+fn nudged_pages() -> Text {
   config_text([builder("pages", ["styles"], nudged_by_touch), builder("styles")])
 }
 
 test "a builder that began too early is nudged, and its next build counts" {
-  with_config(with_nudge(), () => {
+  with_project(nudged_pages(), () => {
     keeps_running("styles", build() + build(4s))
     keeps_running("pages", build() + build(3500ms) + build(600ms))
     exits("touch")
@@ -267,7 +283,7 @@ test "a builder that began too early is nudged, and its next build counts" {
 }
 
 test "a nudge that does nothing is tried once for each change, and freshens nothing" {
-  with_config(with_nudge(), () => {
+  with_project(nudged_pages(), () => {
     keeps_running("styles", build() + build(4s) + build(20s))
     keeps_running("pages", build())
     exits("touch")
@@ -282,7 +298,7 @@ test "a nudge that does nothing is tried once for each change, and freshens noth
 }
 
 test "a loop that's kept going by a nudge is reported" {
-  with_config(with_nudge(), () => {
+  with_project(nudged_pages(), () => {
     // Both watch the file that the nudge touches, so pages begins too early each time.
     rebuilds = repeated(14, build(700ms))
     keeps_running("styles", build() + build(4s) + rebuilds)
@@ -297,7 +313,7 @@ test "a loop that's kept going by a nudge is reported" {
 }
 
 test "a dead builder stays dead until it's restarted" {
-  with_config(config_text([builder("styles")]), () => {
+  with_project(config_text([builder("styles")]), () => {
     Exec.register("sh", Script { steps: build() }, ["styles"])
     _ = start_command("watch")
     result = run_command("wait")
@@ -311,7 +327,7 @@ test "a dead builder stays dead until it's restarted" {
 }
 
 test "what a builder says while it's being stopped doesn't count for its replacement" {
-  with_config(config_text([builder("styles")]), () => {
+  with_project(config_text([builder("styles")]), () => {
     stubborn = Script { steps: build() + build(2s) + [:read_to_end], ignores_signals: true }
     Exec.register("sh", stubborn, ["styles"])
     _ = start_command("watch")
@@ -329,7 +345,7 @@ fn hangs(command: Str) {
 }
 
 test "the watcher goes on answering while several hung builders are restarted" {
-  with_config(config_text(Name.all.map(each => builder(each.name))), () => {
+  with_project(config_text(Name.all.map(each => builder(each.name))), () => {
     for each in Name.all { hangs(each.name) }
     _ = start_command("watch")
     expect run_command("wait").exit_code == 0
@@ -347,7 +363,7 @@ test "commands are answered on time, whichever builders are restarted and whenev
   is_hung: [Bool; 3],
   restarts: Restarts,
 ) {
-  with_config(config_text(Name.all.map(each => builder(each.name))), () => {
+  with_project(config_text(Name.all.map(each => builder(each.name))), () => {
     for at, each in Name.all {
       if is_hung[at] { hangs(each.name) } else { keeps_running(each.name, build()) }
     }
@@ -369,7 +385,7 @@ test "commands are answered on time, whichever builders are restarted and whenev
 }
 
 test "a builder that can't be started is dead, and a follow-up that can't isn't retried" {
-  with_config(config_text([builder("styles")], follow_ups), () => {
+  with_project(config_text([builder("styles")], follow_ups), () => {
     Exec.register("sh", Script { runnable: false })
     _ = start_command("watch")
     result = run_command("wait")
@@ -385,7 +401,7 @@ test "a builder that can't be started is dead, and a follow-up that can't isn't 
 }
 
 test "a restart holds up a waiting command, and makes the builder's consumers stale" {
-  with_config(two_builders(), () => {
+  with_project(two_builders(), () => {
     keeps_running("styles", build())
     keeps_running("pages", build())
     _ = start_command("watch")
@@ -399,7 +415,7 @@ test "a restart holds up a waiting command, and makes the builder's consumers st
 
 test "builds that happen while the watcher is stopping a builder aren't taken to be in order" {
   builders = [builder("styles"), builder("pages", ["styles"]), builder("icons")]
-  with_config(config_text(builders), () => {
+  with_project(config_text(builders), () => {
     Exec.register("sh", Script { steps: build() + [:read_to_end], ignores_signals: true }, [
       "icons",
     ])
@@ -416,7 +432,7 @@ test "builds that happen while the watcher is stopping a builder aren't taken to
 }
 
 test "a success line that's split after a start message doesn't freshen a stale build" {
-  with_config(each(two_builders(), with_one_line_pages()), () => {
+  with_project(each(two_builders(), one_line_pages()), () => {
     line = "building is built\n"
     cut = each(0..line.size)
     slow_build: List<ScriptStep> = [:sleep(1s), :stdout("building\n"), :sleep(3s)]
@@ -431,7 +447,7 @@ test "a success line that's split after a start message doesn't freshen a stale 
 }
 
 test "a builder that prints each build on one line can catch up, and recover from an error" {
-  with_config(with_one_line_pages(), () => {
+  with_project(one_line_pages(), () => {
     one_line: List<ScriptStep> = [
       :sleep(3s),
       :stdout("building..."),
@@ -447,7 +463,7 @@ test "a builder that prints each build on one line can catch up, and recover fro
 }
 
 test "a start that's drawn over a success holds up a waiting command" {
-  with_config(config_text([builder("styles")]), () => {
+  with_project(config_text([builder("styles")]), () => {
     redraw = each("\u{1b}c", "\u{1b}[2K\u{1b}[1G")
     keeps_running("styles", [:stdout("built"), :sleep(1s), :stdout("{redraw}building\n")])
     _ = start_command("watch")
@@ -455,15 +471,12 @@ test "a start that's drawn over a success holds up a waiting command" {
   })
 }
 
-// The scene begins once a has settled, and has then printed these pieces a moment apart.
-fn after_printing(a: Text, success: Str, pieces: [Str], scene: fn()) {
-  with_config(config_text([a], reload + short_times), () => {
-    output = pieces.flat_map(piece => [ScriptStep.stdout(piece), :sleep(10ms)])
-    keeps_running("a", prints(0s, [success]) + [:sleep(1100ms)] + output)
-    _ = start_settled()
-    scenarios.wait(200ms)
-    scene()
-  })
+// Returns once a has settled with this success, and has then printed these pieces a moment apart.
+fn settle_and_print(pieces: [Str], success: Str = "built") {
+  output = pieces.flat_map(piece => [ScriptStep.stdout(piece), :sleep(10ms)])
+  keeps_running("a", prints(0s, [success]) + [:sleep(1100ms)] + output)
+  _ = start_settled()
+  scenarios.wait(200ms)
 }
 
 fn expect_a_building() {
@@ -477,7 +490,8 @@ test "a failure that's set out in columns releases nobody, wherever it's split" 
   output = "building\nbuilt \u{1b}{code}with errors\n"
   cut = each(0..output.size)
   a = builder("a", wording: Wording { error: ["built*with errors"] })
-  after_printing(a, "built", [output[..cut], output[cut..]], () => {
+  with_project(quick_site([a]), () => {
+    settle_and_print([output[..cut], output[cut..]])
     expect_turned_away("a failed: built with errors")
     expect start_count("reload") == 1
   })
@@ -491,17 +505,26 @@ test "a start that follows a move back to a column holds up a waiting command" {
     "built\u{1b}[2Jbuilding",
     "[css] wait\u{1b}[7Gbuilt\u{1b}[7Gbuilding",
   )
-  after_printing(builder("a"), "built", ["building\n{line}\n"], expect_a_building)
+  with_project(quick_site([builder("a")]), () => {
+    settle_and_print(["building\n{line}\n"])
+    expect_a_building()
+  })
 }
 
 // In the output, X erases the line and returns to its first column.
-fn after_compiling(output: Str, one_line: Bool, scene: fn()) {
+fn redrawn(output: Str) -> Text { output.replace("X", "\u{1b}[2K\u{1b}[G") }
+
+fn wildcard_success(one_line: Bool) -> Text {
   a = builder("a", [], "\"one_line\": {one_line},", Wording { success: ["Compiled * in *ms"] })
-  after_printing(a, "Compiled all in 9ms", [output.replace("X", "\u{1b}[2K\u{1b}[G")], scene)
+  quick_site([a])
 }
 
 test "a success that was never on screen releases nobody" {
-  after_compiling("building\nCompiled a.jsXRead b.js in 3msXwarning\n", false, expect_a_building)
+  output = redrawn("building\nCompiled a.jsXRead b.js in 3msXwarning\n")
+  with_project(wildcard_success(one_line: false), () => {
+    settle_and_print([output], "Compiled all in 9ms")
+    expect_a_building()
+  })
 }
 
 test "a success that was on screen releases a command, whatever was drawn over before" {
@@ -510,7 +533,8 @@ test "a success that was on screen releases a command, whatever was drawn over b
     ("building\nCompiled |\u{8}/\u{8}a.js in 3ms\n", false),
     ("buildingXCompiled a.js in 3ms\n", true),
   )
-  after_compiling(output, one_line, () => {
+  with_project(wildcard_success(one_line), () => {
+    settle_and_print([redrawn(output)], "Compiled all in 9ms")
     expect run_command("wait --timeout 1s").exit_code == 0 and start_count("reload") == 2
   })
 }
@@ -545,13 +569,13 @@ fn expect_turned_away(reason: Str) {
 const b_is_behind = "b is behind: it hasn't begun a build since a finished"
 
 test "a one_line that's neither true nor false starts no builder" {
-  with_config(config_text([builder("a", [], `"one_line": "yes",`)]), () => {
+  with_project(config_text([builder("a", [], `"one_line": "yes",`)]), () => {
     expect run_command("watch").exit_code == 2 and start_count("a") == 0
   })
 }
 
 test "without one_line, a start in a success's or an error's line leaves an earlier error standing" {
-  with_config(config_text([compiler("a")]), () => {
+  with_project(config_text([compiler("a")]), () => {
     lines: List<Text> = ["Compiling", "ERROR x", "Compiling ERROR y", "Compiling finished"]
     keeps_running("a", prints_split(0s, lines, each(false, true)))
     _ = start_command("watch")
@@ -561,7 +585,7 @@ test "without one_line, a start in a success's or an error's line leaves an earl
 
 test "without one_line, a start in a success's line leaves a stale builder stale" {
   is_split = each(false, true)
-  with_config(config_text([compiler("a"), compiler("b", ["a"])]), () => {
+  with_project(config_text([compiler("a"), compiler("b", ["a"])]), () => {
     keeps_running("a", prints(0s, whole_build) + prints_split(2s, whole_build, is_split))
     keeps_running("b", prints(0s, whole_build) + prints_split(3s, ["Compiling finished"], is_split))
     _ = start_command("watch")
@@ -571,7 +595,7 @@ test "without one_line, a start in a success's line leaves a stale builder stale
 }
 
 test "a start on a line that hasn't ended holds commands back, until the builder is restarted" {
-  with_config(config_text([compiler("a", [], each(false, true))]), () => {
+  with_project(config_text([compiler("a", [], each(false, true))]), () => {
     unfinished = each("Compiling", "Compiling finished", "finished Compiling")
     keeps_running("a", prints(0s, whole_build) + [:stdout(unfinished)])
     _ = start_command("watch")
@@ -584,7 +608,7 @@ test "a start on a line that hasn't ended holds commands back, until the builder
 
 test "a one-line build replaces an error, or clears it" {
   is_split = each(false, true)
-  with_config(config_text([compiler("a", one_line: true)]), () => {
+  with_project(config_text([compiler("a", one_line: true)]), () => {
     failures = prints_split(0s, ["Compiling", "ERROR x", "Compiling ERROR y"], is_split)
     keeps_running("a", failures + prints_split(2s, ["Compiling finished"], is_split))
     _ = start_command("watch")
@@ -597,7 +621,7 @@ test "a one-line build replaces an error, or clears it" {
 test "a one-line build freshens a stale builder, unless a build was already under way" {
   is_split = each(false, true)
   is_under_way = each(false, true)
-  with_config(config_text([compiler("a"), compiler("b", ["a"], one_line: true)]), () => {
+  with_project(config_text([compiler("a"), compiler("b", ["a"], one_line: true)]), () => {
     early = prints_split(1s, [if is_under_way { "Compiling" } else { "noise" }], is_split)
     keeps_running("a", prints(0s, whole_build) + prints_split(2s, whole_build, is_split))
     keeps_running(
@@ -613,7 +637,7 @@ test "a one-line build freshens a stale builder, unless a build was already unde
 
 test "a start is dated when it's heard, and not when its line ends" {
   (one_line, ending) = each((true, " finished\n"), (true, "\nfinished\n"), (false, "\nfinished\n"))
-  with_config(config_text([compiler("a"), compiler("b", ["a"], one_line)]), () => {
+  with_project(config_text([compiler("a"), compiler("b", ["a"], one_line)]), () => {
     slow_build: List<ScriptStep> = [:sleep(1s), :stdout("Compiling"), :sleep(2s), :stdout(ending)]
     keeps_running("a", prints(0s, whole_build) + prints(2s, whole_build))
     keeps_running("b", prints(0s, whole_build) + slow_build)
@@ -625,7 +649,7 @@ test "a start is dated when it's heard, and not when its line ends" {
 
 test "a start in a success's line runs a follow-up again only with one_line" {
   one_line = each(false, true)
-  with_config(config_text([compiler("a", [], one_line)], reload), () => {
+  with_project(config_text([compiler("a", [], one_line)], reload), () => {
     keeps_running(
       "a",
       prints(0s, whole_build) + prints_split(2s, ["Compiling finished"], each(false, true)),
@@ -645,7 +669,7 @@ fn repeats_success() -> List<ScriptStep> { repeated(50, prints(100ms, ["built"])
 const a_repeated = "  a repeated its success without starting a build\n"
 
 test "a builder that keeps repeating its success is named, until it stops" {
-  with_config(config_text([builder("a"), builder("b")]), () => {
+  with_project(config_text([builder("a"), builder("b")]), () => {
     keeps_running("a", build(0s, 0s) + [:sleep(1s)] + repeats_success())
     keeps_running("b", build(0s, 0s))
     _ = start_command("watch")
@@ -671,7 +695,7 @@ test "a command that repeated successes keep waiting is told whose they are, whe
 ) {
   // a builds from 1s to 2s, which leaves b behind. Then one of them repeats its success.
   repeater = each("a", "b")
-  with_config(config_text([builder("a"), builder("b", ["a"])]), () => {
+  with_project(config_text([builder("a"), builder("b", ["a"])]), () => {
     a_builds = build(0s, 0s) + build(1s, 1s)
     keeps_running("a", a_builds + if repeater == "a" { repeats_success() } else { [] })
     keeps_running(
@@ -702,7 +726,7 @@ fn expect_watcher_refused(watching: HostProcess) {
 }
 
 test "a watcher whose files are deleted carries on, and is still the only one" {
-  with_config(config_text([builder("a")], reload), () => {
+  with_project(config_text([builder("a")], reload), () => {
     keeps_running("a", build(0s, 0s) + build(1s, 4s))
     exits("reload")
     _ = start_command("watch")
@@ -730,7 +754,7 @@ test "there's one watcher and it can be reached, whichever of its files are dele
   deletions: Deletions,
 ) {
   set_time_limit(120s)
-  with_config(config_text([builder("a")], reload), () => {
+  with_project(config_text([builder("a")], reload), () => {
     keeps_running("a", build(0s, 0s) + build(1s, 30s))
     exits("reload")
     _ = start_command("watch")
@@ -755,15 +779,7 @@ test "there's one watcher and it can be reached, whichever of its files are dele
 }
 
 const css = `"sources": ["src/**/*.css", "!src/vendor"],`
-
-fn with_sources(source: Str, scene: fn()) {
-  files: List<(Str, [u8])> = [
-    ("settle.json", source.bytes),
-    ("src/a.css", []),
-    ("src/parts/p.css", []),
-  ]
-  scenarios.run(() => with Watch = PromptWatch {} { main() }, autostart: false, files: files, scene)
-}
+const css_files: List<Text> = ["src/a.css", "src/parts/p.css"]
 
 // Starts the watcher, and returns a second later, when the site has settled.
 fn start_settled() -> HostProcess {
@@ -795,7 +811,7 @@ fn expect_unsettled(lines: [Text]) {
 }
 
 test "a changed source holds commands back until its builder and the consumers have built" {
-  with_sources(config_text([builder("a", [], css), builder("b", ["a"])], reload), () => {
+  with_project(config_text([builder("a", [], css), builder("b", ["a"])], reload), css_files, () => {
     keeps_running("a", prints(0s, ["built"]) + build(3s))
     keeps_running("b", prints(0s, ["built"]) + build(4200ms))
     _ = start_settled()
@@ -808,7 +824,7 @@ test "a changed source holds commands back until its builder and the consumers h
 }
 
 test "a build that began before a source changed doesn't count, but a restart does" {
-  with_sources(config_text([builder("a", [], css)], reload), () => {
+  with_project(config_text([builder("a", [], css)], reload), css_files, () => {
     keeps_running("a", prints(0s, ["built"]) + build(2s))
     _ = start_settled()
     scenarios.wait(1500ms)
@@ -821,7 +837,7 @@ test "a build that began before a source changed doesn't count, but a restart do
 }
 
 test "a failure on sources that have since changed turns nobody away" {
-  with_sources(config_text([builder("a", [], css)]), () => {
+  with_project(config_text([builder("a", [], css)]), css_files, () => {
     keeps_running("a", build(0s, last_line: "error x") + build(3s))
     _ = start_command("watch")
     scenarios.wait(2s)
@@ -831,18 +847,11 @@ test "a failure on sources that have since changed turns nobody away" {
   })
 }
 
-// The scene begins once a, which never builds again, has settled.
-fn with_idle_builder(settings: Str, scene: fn(HostProcess)) {
-  with_sources(config_text([builder("a", [], settings)]), () => {
-    keeps_running("a", prints(0s, ["built"]))
-    scene(start_settled())
-  })
-}
-
 type Alteration = replace | delete | add_folder | move_folder
 
 test "a source changes when it's replaced, deleted, made or moved, alone or with its folder" {
-  with_idle_builder(css, _ => {
+  with_project(config_text([builder("a", [], css)]), css_files, () => {
+    _ = start_settled()
     match each(Alteration.all) {
       :replace => {
         write("src/a.tmp")
@@ -866,28 +875,37 @@ test "a source changes when it's replaced, deleted, made or moved, alone or with
 }
 
 test "a pattern that matches no file gets a warning, and is watched all the same" {
-  with_idle_builder(`"sources": ["src", "lib/*.js"],`, watching => {
-    expect watching.stdout().lines().filter(line => line.contains("warning"))
-      == ["settle: warning: no file matches lib/*.js, for a"]
-    path = each("src/parts/p.css", "lib/m.js")
-    write(path)
-    expect_unsettled([behind(path)])
-  })
+  with_project(
+    config_text([builder("a", [], `"sources": ["src", "lib/*.js"],`)]),
+    css_files,
+    () => {
+      watching = start_settled()
+      expect watching.stdout().lines().filter(line => line.contains("warning"))
+        == ["settle: warning: no file matches lib/*.js, for a"]
+      path = each("src/parts/p.css", "lib/m.js")
+      write(path)
+      expect_unsettled([behind(path)])
+    },
+  )
 }
 
 test "other files make nobody stale, and the watcher's own never do" {
-  with_idle_builder(`"sources": ["src/**/*.css", "!src/vendor", ".*"],`, _ => {
-    for path in ["src/notes.txt", "src/.hidden.css", "src/vendor/v.css", "a.css"] { write(path) }
-    on_disk(() => io.make_folders("src/empty.css"))
-    delete_watcher_files()
-    expect run_command("status").exit_code == 0
-  })
+  with_project(
+    config_text([builder("a", [], `"sources": ["src/**/*.css", "!src/vendor", ".*"],`)]),
+    css_files,
+    () => {
+      _ = start_settled()
+      for path in ["src/notes.txt", "src/.hidden.css", "src/vendor/v.css", "a.css"] { write(path) }
+      on_disk(() => io.make_folders("src/empty.css"))
+      delete_watcher_files()
+      expect run_command("status").exit_code == 0
+    },
+  )
 }
 
 test "if changes were missed, just the builders that have sources are stale" {
   builders = [builder("a", [], css), builder("b", [], `"sources": ["lib"],`), builder("c")]
-  with_sources(config_text(builders), () => {
-    for name in ["a", "b", "c"] { keeps_running(name, prints(0s, ["built"])) }
+  with_project(config_text(builders), css_files, () => {
     _ = start_settled()
     Watch.emit(-1, :events_lost, false, 0, [])
     missed = "its sources may have"
@@ -896,7 +914,8 @@ test "if changes were missed, just the builders that have sources are stale" {
 }
 
 test "a watcher that can't watch the sources says why and exits, later or at its start" {
-  with_idle_builder(css, watching => {
+  with_project(config_text([builder("a", [], css)]), css_files, () => {
+    watching = start_settled()
     scenarios.main_host().edit_disk(disk => disk.max_watches = 3)
     write("src/x/n.css")
     stderr = "settle: can't watch the sources in ./src/x: fs.inotify.max_user_watches is too low\n"
@@ -906,7 +925,7 @@ test "a watcher that can't watch the sources says why and exits, later or at its
 }
 
 test "a builder that's behind a source is nudged once, after quiet" {
-  with_sources(config_text([builder("a", [], css + nudged_by_touch)]), () => {
+  with_project(config_text([builder("a", [], css + nudged_by_touch)]), css_files, () => {
     keeps_running("a", prints(0s, ["built"]) + build(3s))
     exits("touch")
     _ = start_settled()
@@ -921,7 +940,8 @@ test "a builder that's behind a source is nudged once, after quiet" {
 }
 
 test "a nudge that writes to a source isn't run again" {
-  with_idle_builder(css + `"nudge": "echo",`, _ => {
+  with_project(config_text([builder("a", [], css + `"nudge": "echo",`)]), css_files, () => {
+    _ = start_settled()
     exits("echo", after: 200ms)
     write("src/parts/p.css")
     scenarios.wait(600ms)
@@ -933,7 +953,7 @@ test "a nudge that writes to a source isn't run again" {
 
 test "waiting commands are told once of each builder that's behind a source" {
   builders = [builder("a", [], css), builder("b", [], `"sources": ["src/parts"],`)]
-  with_sources(config_text(builders), () => {
+  with_project(config_text(builders), css_files, () => {
     keeps_running("a", prints(0s, ["built"]) + build(2s))
     keeps_running("b", prints(0s, ["built"]) + build(1900ms))
     _ = start_settled()
@@ -963,8 +983,7 @@ test "a settled site releases a command at once, but only if every builder has s
   has_b = each(false, true)
   var builders: List<Text> = [builder("a", [], css)]
   if has_b { builders.push(builder("b")) }
-  with_sources(config_text(builders, `"quiet": "3s",`), () => {
-    for name in ["a", "b"] { keeps_running(name, prints(0s, ["built"])) }
+  with_project(config_text(builders, `"quiet": "3s",`), css_files, () => {
     _ = start_command("watch")
     expect run_command("wait --timeout 2s").exit_code == 124
     scenarios.wait(2s)
@@ -979,7 +998,7 @@ test "a settled site releases a command at once, but only if every builder has s
 
 test "a builder that keeps writing its own source is in a loop, however slowly it notices" {
   pause = each(50ms, 1s)
-  with_sources(config_text([builder("a", [], css)]), () => {
+  with_project(config_text([builder("a", [], css)]), css_files, () => {
     rebuilds = repeated(14, build(pause))
     keeps_running("a", build() + rebuilds)
     _ = start_command("watch")
@@ -1001,28 +1020,23 @@ test "a builder that keeps writing its own source is in a loop, however slowly i
 
 test "a mistake in the sources starts no builder" {
   list = each("[]", `["!src"]`, `["/src"]`, `["src/../../x"]`, `"src"`)
-  with_config(config_text([builder("a", [], "\"sources\": {list},")]), () => {
+  with_project(config_text([builder("a", [], "\"sources\": {list},")]), () => {
     expect run_command("watch").exit_code == 2 and start_count("a") == 0
   })
 }
 
 test "a restart_when_behind that's neither true nor false starts no builder" {
   builders = [builder("a"), builder("b", ["a"], `"restart_when_behind": "yes",`)]
-  with_config(config_text(builders), () => {
+  with_project(config_text(builders), () => {
     expect run_command("watch").exit_code == 2 and start_count("a") == 0 and start_count("b") == 0
   })
 }
 
 const restarting_b = "settle: restarting b, which is behind\n"
 
-// b consumes a, and has these settings. Unless the scene says otherwise, each builder prints a
-// success 100 ms after each launch, and nothing else.
-fn with_lazy_b(settings: Str, others: List<Text>, scene: fn()) {
-  builders = [builder("a"), builder("b", ["a"], settings)] + others
-  with_sources(config_text(builders, reload + short_times), () => {
-    for name in ["a", "b", "c"] { succeeds_then(name, []) }
-    scene()
-  })
+// b consumes a, and has these settings.
+fn lazy_b(settings: Str, others: List<Text> = []) -> Text {
+  quick_site([builder("a"), builder("b", ["a"], settings)] + others)
 }
 
 // Applies to the builder's launches from now on.
@@ -1047,7 +1061,7 @@ fn expect_restart_of_b(watching: HostProcess, delay: Duration) {
 }
 
 test "a builder that stays behind is restarted on time, whether or not commands are waiting" {
-  with_lazy_b(restartable, [], () => {
+  with_project(lazy_b(restartable), () => {
     watching = start_and_build_a()
     waiting = List.filled_by(each(0, 3), _ => start_command("wait"))
     expect_restart_of_b(watching, 1s)
@@ -1062,7 +1076,7 @@ test "a builder that stays behind is restarted on time, whether or not commands 
 }
 
 test "without restart_when_behind, a builder that stays behind turns commands away" {
-  with_lazy_b(each("", `"restart_when_behind": false,`), [], () => {
+  with_project(lazy_b(each("", `"restart_when_behind": false,`)), () => {
     _ = start_and_build_a()
     expect_turned_away(b_is_behind)
     scenarios.wait(3s)
@@ -1071,7 +1085,7 @@ test "without restart_when_behind, a builder that stays behind turns commands aw
 }
 
 test "each change to a source puts off the restart, even if the last build failed" {
-  with_lazy_b(restartable + `"sources": ["src"],`, [], () => {
+  with_project(lazy_b(restartable + `"sources": ["src"],`), css_files, () => {
     succeeds_then("b", each([], build(1s, 100ms, "error x")))
     watching = start_settled()
     succeeds_then("b", [])
@@ -1089,7 +1103,7 @@ test "each change to a source puts off the restart, even if the last build faile
 }
 
 test "a builder that catches up by itself isn't restarted" {
-  with_lazy_b(restartable, [], () => {
+  with_project(lazy_b(restartable), () => {
     succeeds_then("b", build(2300ms, 100ms))
     _ = start_and_build_a()
     expect run_command("wait").exit_code == 0
@@ -1099,7 +1113,7 @@ test "a builder that catches up by itself isn't restarted" {
 }
 
 test "a restart comes patience after the nudge, even if that hangs" {
-  with_lazy_b(restartable + `"nudge": "echo hi",`, [], () => {
+  with_project(lazy_b(restartable + `"nudge": "echo hi",`), () => {
     exits("echo hi", after: each(0s, 1h))
     watching = start_and_build_a()
     waiting = start_command("wait")
@@ -1114,7 +1128,7 @@ test "a builder that has failed, or is dead or building, isn't restarted" {
     ([:sleep(1s)], 1, "b is dead: it exited with code 0"),
     (prints(1s, ["building"]) + [:read_to_end], 124, "b is building"),
   )
-  with_lazy_b(restartable, [], () => {
+  with_project(lazy_b(restartable), () => {
     Exec.register("sh", Script { steps: prints(100ms, ["built"]) + steps }, ["b"])
     _ = start_settled()
     scenarios.wait(500ms)
@@ -1126,7 +1140,7 @@ test "a builder that has failed, or is dead or building, isn't restarted" {
 }
 
 test "a restart that fails turns commands away, and isn't tried again" {
-  with_lazy_b(restartable, [], () => {
+  with_project(lazy_b(restartable), () => {
     _ = start_and_build_a()
     keeps_running("b", prints(100ms, ["error y"]))
     expect_turned_away("b failed: error y")
@@ -1137,7 +1151,7 @@ test "a restart that fails turns commands away, and isn't tried again" {
 
 test "a command's timeout runs out as usual, before a restart or during it" {
   (timeout, reason): (Str, Str) = each(("500ms", b_is_behind), ("5s", "b is building"))
-  with_lazy_b(restartable, [], () => {
+  with_project(lazy_b(restartable), () => {
     _ = start_and_build_a()
     keeps_running("b", [])
     result = run_command("wait --timeout {timeout}")
@@ -1146,7 +1160,7 @@ test "a command's timeout runs out as usual, before a restart or during it" {
 }
 
 test "a restarted builder's consumer is restarted in turn, and commands wait for both" {
-  with_lazy_b(restartable, [builder("c", ["b"], restartable)], () => {
+  with_project(lazy_b(restartable, [builder("c", ["b"], restartable)]), () => {
     watching = start_and_build_a()
     waiting = start_command("wait")
     expect_restart_of_b(watching, 1s)
@@ -1159,7 +1173,7 @@ test "a restarted builder's consumer is restarted in turn, and commands wait for
 }
 
 test "a builder whose every launch writes its own source is reported as a loop" {
-  with_lazy_b(restartable + `"sources": ["src"],`, [], () => {
+  with_project(lazy_b(restartable + `"sources": ["src"],`), css_files, () => {
     _ = start_settled()
     keeps_running("b", prints(0s, [each("building", "noise")]) + prints(300ms, ["built"]))
     write("src/p.html")
@@ -1184,14 +1198,18 @@ test "a builder whose every launch writes its own source is reported as a loop" 
 }
 
 test "saves that each need a restart aren't a loop" {
-  with_lazy_b(restartable + `"sources": ["src"],` + each("", nudged_by_touch), [], () => {
-    exits("touch")
-    _ = start_settled()
-    for saves in 1..=12 {
-      write("src/p.html")
-      expect run_command("wait").exit_code == 0 and start_count("b") == 1 + saves
-    }
-  })
+  with_project(
+    lazy_b(restartable + `"sources": ["src"],` + each("", nudged_by_touch)),
+    css_files,
+    () => {
+      exits("touch")
+      _ = start_settled()
+      for saves in 1..=12 {
+        write("src/p.html")
+        expect run_command("wait").exit_code == 0 and start_count("b") == 1 + saves
+      }
+    },
+  )
 }
 
 test "ten saves aren't a loop, though a consumer ignores its nudge after each" {
@@ -1201,10 +1219,9 @@ test "ten saves aren't a loop, though a consumer ignores its nudge after each" {
     builder("a", [], if has_sources { `"sources": ["s"],` } else { "" }),
     builder("b", ["a"], nudged_by_touch + if restarts { restartable } else { "" }),
   ]
-  with_sources(config_text(builders, short_times), () => {
+  with_project(config_text(builders, short_times), () => {
     rebuilds = repeated(9, build(900ms, 100ms))
     succeeds_then("a", build(1950ms, 100ms) + rebuilds)
-    succeeds_then("b", [])
     exits("touch")
     _ = start_settled()
     for _ in 0..10 {
@@ -1237,13 +1254,12 @@ test "a nudge is blamed for just what comes while it runs, or within quiet of it
 ) {
   set_time_limit(120s)
   builders = [builder("a", [], `"sources": ["s"],`), builder("b", ["a"], nudged_by_touch)]
-  with_sources(config_text(builders), () => {
+  with_project(config_text(builders), () => {
     // a builds for 100 ms, and b is nudged 500 ms after that. The lag is from there to the sequel.
     delay = 50ms + 100ms * lag
     notice_time = if sequel == :save_and_build { 800ms } else { 0s }
     rebuild = build(500ms + delay + notice_time, 100ms)
     succeeds_then("a", build(1900ms, 100ms) + repeated(9, rebuild))
-    succeeds_then("b", [])
     exits("touch", after: 100ms * length)
     _ = start_settled()
     scenarios.wait(1s)
@@ -1274,7 +1290,7 @@ fn write_after_each(command: Str, delay: Duration, waiting: HostProcess) {
 }
 
 test "a builder that answers each nudge by writing a source turns a command away" {
-  with_lazy_b(src_and_nudge + each("", restartable), [], () => {
+  with_project(lazy_b(src_and_nudge + each("", restartable)), css_files, () => {
     exits("touch")
     _ = start_settled()
     write("src/page")
@@ -1293,26 +1309,30 @@ test "a builder that answers each nudge by writing a source turns a command away
 }
 
 test "a builder that writes a source a while after each success turns a command away" {
-  with_lazy_b(restartable + `"sources": ["src"],`, [builder("c", ["b"], restartable)], () => {
-    _ = start_settled()
-    write("src/cache")
-    waiting = start_command("wait --timeout 30s -- echo GO")
-    write_after_each("b", 600ms, waiting)
-    expect waiting.exit_code() == 1
-    expect waiting.stderr()
-      .ends_with("settling\n{restarted_11_times}  b is starting\n  c is waiting for b\n")
+  with_project(
+    lazy_b(restartable + `"sources": ["src"],`, [builder("c", ["b"], restartable)]),
+    css_files,
+    () => {
+      _ = start_settled()
+      write("src/cache")
+      waiting = start_command("wait --timeout 30s -- echo GO")
+      write_after_each("b", 600ms, waiting)
+      expect waiting.exit_code() == 1
+      expect waiting.stderr()
+        .ends_with("settling\n{restarted_11_times}  b is starting\n  c is waiting for b\n")
 
-    // The restarts go on.
-    scenarios.wait(600ms)
-    write("src/cache")
-    scenarios.wait(1100ms)
-    expect start_count("b") == 13
-  })
+      // The restarts go on.
+      scenarios.wait(600ms)
+      write("src/cache")
+      scenarios.wait(1100ms)
+      expect start_count("b") == 13
+    },
+  )
 }
 
 test "ten nudges and a restart release a command, but eleven nudges only release a later one" {
   writes = each(10, 11)
-  with_lazy_b(src_and_nudge + restartable, [], () => {
+  with_project(lazy_b(src_and_nudge + restartable), css_files, () => {
     exits("touch")
     _ = start_settled()
     write("src/page")
@@ -1375,9 +1395,8 @@ test "each command is turned away just when a builder's nudges or restarts in it
   })
 
   // a never finishes, so nobody is released.
-  with_sources(config_text(builders + [builder("a")], short_times), () => {
+  with_project(config_text(builders + [builder("a")], short_times), () => {
     keeps_running("a", [])
-    for lazy in Lazy.all { succeeds_then(lazy.name, []) }
     exits("touch")
     _ = start_command("watch")
     scenarios.wait(1s)
@@ -1470,7 +1489,7 @@ fn compare_with_model(
   var history = History { edges }
   saves = story.filter(printed => printed.step.act == :save)
   watched = Name.all.filter(name => saves.any(printed => printed.step.builder == name))
-  with_sources(config_for(history, one_liners, watched, restarters), () => {
+  with_project(config_for(history, one_liners, watched, restarters), () => {
     for each in Name.all { Exec.register("sh", script_for(each, story), [each.name]) }
     exits("reload")
     _ = start_command("watch")
