@@ -1,19 +1,24 @@
-// These tests run the real main on a simulated machine, with scripted builders.
+// Runs the real main on a simulated machine, with scripted builders. The tests here are of what it
+// refuses at the outset. The rest are in scenes/, by subject.
 import exec { Script, ScriptStep }
 import io
-import system
 import server/scenarios { CommandResult, HostProcess, run_command, start_command }
 import ./fixtures {
   PromptWatch, Wording, builder, config_text, nudged_by_touch, reload, restartable, short_times,
 }
 import ./model { History, Name, Step }
+import ./scenes/helpers {
+  b_is_behind, behind, build, css, css_files, delete, delete_watcher_files, exits,
+  expect_turned_away, expect_unsettled, keeps_running, lazy_b, on_disk, prints, quick_site,
+  repeated, start_count, start_settled, succeeds_then, two_builders, write,
+}
 
 with scenarios
 
 // Runs the scene in a folder that has this settle.json, and these empty files. Unless the scene
 // scripts them, builders named a, b or c print a success 100 ms after each launch, and nothing
 // else.
-fn with_project(setup: Str, files: [Text] = [], scene: fn()) {
+pub fn with_project(setup: Str, files: [Text] = [], scene: fn()) {
   var contents: List<(Str, [u8])> = [("settle.json", setup.bytes)]
   for path in files { contents.push((path, [])) }
   scenarios.run(
@@ -27,75 +32,8 @@ fn with_project(setup: Str, files: [Text] = [], scene: fn()) {
   )
 }
 
-// A config with short times, and the follow-up reload.
-fn quick_site(builders: [Text]) -> Text { config_text(builders, reload + short_times) }
-
-fn two_builders(more: Str = "") -> Text {
-  config_text([builder("pages", ["styles"]), builder("styles")], more)
-}
-
 fn one_line_pages() -> Text {
   config_text([builder("pages", ["styles"], `"one_line": true,`), builder("styles")])
-}
-
-// After a pause, a start, and `length` later a result. The result goes to standard error.
-fn build(
-  pause: Duration = 0s,
-  length: Duration = 1s,
-  last_line: Str = "built",
-) -> List<ScriptStep> {
-  prints(pause, ["building"]) + [:sleep(length), :stderr("{last_line}\n")]
-}
-
-// After a pause, these lines.
-fn prints(pause: Duration, lines: [Text]) -> List<ScriptStep> {
-  [ScriptStep.sleep(pause)] + lines.map(line => ScriptStep.stdout("{line}\n"))
-}
-
-fn repeated(times: Size, steps: List<ScriptStep>) -> List<ScriptStep> {
-  List.filled(times, steps).flat_map(each => each)
-}
-
-// Scripts a nudge or a follow-up, which succeeds without a word.
-fn exits(command: Str, after: Duration? = none) {
-  steps: List<ScriptStep> = if after is some(length) { [:sleep(length)] } else { [] }
-  Exec.register("sh", Script { steps }, [command])
-}
-
-fn keeps_running(command: Str, steps: List<ScriptStep>) {
-  Exec.register("sh", Script { steps: steps + [:read_to_end] }, [command])
-}
-
-fn start_count(command: Str) -> Int { Exec.calls.count(words => words.last() == command) }
-
-test "a builder is launched once its inputs are current, and stopped with the watcher" {
-  with_project(two_builders(), () => {
-    keeps_running("styles", build())
-    keeps_running("pages", build())
-    watching = start_command("watch")
-    scenarios.wait(900ms)
-    expect start_count("styles") == 1 and start_count("pages") == 0
-    scenarios.wait(2s)
-    expect watching.stdout().lines() == [
-      "[styles] building",
-      "[styles] built",
-      "[pages] building",
-      "[pages] built",
-      "settle: everything has settled",
-    ]
-    watching.signal(:term)
-    expect watching.wait_for_exit(1s) == 143
-    expect Exec.signals.count(signal => signal == :term) >= 2
-  })
-}
-
-test "a builder's last words and its death are printed" {
-  with_project(two_builders(), () => {
-    Exec.register("sh", Script { steps: [:stderr("not found")], code: 127 }, ["styles"])
-    watching = start_command("watch")
-    scenarios.wait(2s)
-    expect watching.stdout() == "[styles] not found\nsettle: styles exited with code 127\n"
-  })
 }
 
 test "a bad or missing config is refused" {
@@ -188,18 +126,6 @@ test "a wait ends without a release at its timeout, or if the watcher goes away"
     expect waiting.wait_for_exit(1s) == 2
     expect waiting.stderr().ends_with("settle: the watcher stopped without answering\n")
     expect run_command("wait").stderr.contains("is `settle watch` running in this folder?")
-  })
-}
-
-test "a folder has one watcher at a time" {
-  with_project(config_text([builder("styles")]), () => {
-    keeps_running("styles", build())
-    first = start_command("watch")
-    expect run_command("wait").exit_code == 0
-    expect run_command("watch").stderr == "settle: another watcher is running in this folder\n"
-    first.signal(:kill)
-    _ = start_command("watch")
-    expect run_command("wait").exit_code == 0 and start_count("styles") == 2
   })
 }
 
@@ -560,14 +486,6 @@ fn prints_split(pause: Duration, lines: [Text], is_split: Bool) -> List<ScriptSt
   steps
 }
 
-fn expect_turned_away(reason: Str) {
-  result = run_command("wait -- echo GO")
-  expect result.exit_code == 1 and start_count("GO") == 0
-  expect result.stderr.ends_with("the site isn't settling\n  {reason}\n")
-}
-
-const b_is_behind = "b is behind: it hasn't begun a build since a finished"
-
 test "a one_line that's neither true nor false starts no builder" {
   with_project(config_text([builder("a", [], `"one_line": "yes",`)]), () => {
     expect run_command("watch").exit_code == 2 and start_count("a") == 0
@@ -711,103 +629,6 @@ test "a command that repeated successes keep waiting is told whose they are, whe
       expect command.exit_code() is none and command.stderr().count(reason) == 1
     }
   })
-}
-
-// Unlike `scenarios.remove_file`, this removes a socket too.
-fn delete(path: Str) { on_disk(() => io.remove(system.any_path(path))) }
-
-fn delete_watcher_files() {
-  for name in [".settle.lock", ".settle.socket"] { delete(name) }
-}
-
-fn expect_watcher_refused(watching: HostProcess) {
-  expect watching.wait_for_exit(100ms) == 2
-  expect watching.stderr() == "settle: another watcher is running in this folder\n"
-}
-
-test "a watcher whose files are deleted carries on, and is still the only one" {
-  with_project(config_text([builder("a")], reload), () => {
-    keeps_running("a", build(0s, 0s) + build(1s, 4s))
-    exits("reload")
-    _ = start_command("watch")
-    scenarios.wait(1500ms)
-    waiting = start_command("wait")
-    scenarios.wait(500ms)
-    delete_watcher_files()
-    expect_watcher_refused(start_command("watch"))
-    scenarios.wait(2s)
-    expect run_command("status")
-      == CommandResult { exit_code: 1, stdout: "not settled\n  a is building\n" }
-    expect waiting.exit_code() is none and start_count("reload") == 1
-    expect waiting.wait_for_exit(2s) == 0 and start_count("reload") == 2
-    delete_watcher_files()
-    scenarios.wait(2s)
-    expect run_command("status").exit_code == 0
-    expect start_count("a") == 1 and start_count("reload") == 2
-  })
-}
-
-data Deletion { pause: u8, has_lock: Bool, has_socket: Bool }
-type Deletions = List<Deletion> where it.size <= 5
-
-test "there's one watcher and it can be reached, whichever of its files are deleted and whenever" (
-  deletions: Deletions,
-) {
-  set_time_limit(120s)
-  with_project(config_text([builder("a")], reload), () => {
-    keeps_running("a", build(0s, 0s) + build(1s, 30s))
-    exits("reload")
-    _ = start_command("watch")
-    scenarios.wait(1500ms)
-    waiting = List.filled_by(each(0, 2), _ => start_command("wait"))
-    for deletion in deletions {
-      scenarios.wait(10ms * Int(deletion.pause))
-      if deletion.has_lock { delete(".settle.lock") }
-      if deletion.has_socket { delete(".settle.socket") }
-      asking = start_command("status")
-      for rival in [start_command("watch"), start_command("watch")] {
-        expect_watcher_refused(rival)
-      }
-
-      expect asking.wait_for_exit(2s) == 1
-    }
-
-    expect waiting.all(command => command.wait_for_exit(1m) == 0)
-    scenarios.wait(1m)
-    expect start_count("a") == 1 and start_count("reload") == 2
-  })
-}
-
-const css = `"sources": ["src/**/*.css", "!src/vendor"],`
-const css_files: List<Text> = ["src/a.css", "src/parts/p.css"]
-
-// Starts the watcher, and returns a second later, when the site has settled.
-fn start_settled() -> HostProcess {
-  exits("reload")
-  watching = start_command("watch")
-  scenarios.wait(1s)
-  expect run_command("status").exit_code == 0
-  watching
-}
-
-fn on_disk(work: fn() fails io.Error) {
-  scenarios.main_host().run_function(() => work() catch e { panic("{e}") })
-}
-
-fn write(path: Str) {
-  on_disk(() => {
-    if path.find_last('/') is some(at) { io.make_folders(system.any_path(path[..at])) }
-    io.open_to_write(system.any_path(path)).add("x")
-  })
-}
-
-fn behind(path: Str = "src/a.css", name: Str = "a") -> Text {
-  "{name} is behind: it hasn't begun a build since {path} changed"
-}
-
-fn expect_unsettled(lines: [Text]) {
-  expect run_command("status")
-    == CommandResult { exit_code: 1, stdout: "not settled\n  {lines.join("\n  ")}\n" }
 }
 
 test "a changed source holds commands back until its builder and the consumers have built" {
@@ -1033,16 +854,6 @@ test "a restart_when_behind that's neither true nor false starts no builder" {
 }
 
 const restarting_b = "settle: restarting b, which is behind\n"
-
-// b consumes a, and has these settings.
-fn lazy_b(settings: Str, others: List<Text> = []) -> Text {
-  quick_site([builder("a"), builder("b", ["a"], settings)] + others)
-}
-
-// Applies to the builder's launches from now on.
-fn succeeds_then(name: Str, steps: List<ScriptStep>) {
-  keeps_running(name, prints(100ms, ["built"]) + steps)
-}
 
 // Starts the watcher, lets the site settle, and returns as a finishes another build.
 fn start_and_build_a() -> HostProcess {
