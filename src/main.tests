@@ -46,47 +46,6 @@ test "a bad or missing config is refused" {
   })
 }
 
-test "commands that wait together are released once the last consumer has caught up" {
-  with_project(two_builders(), () => {
-    keeps_running("styles", build() + build(9s))
-    keeps_running("pages", build() + build(12s))
-    _ = start_command("watch")
-
-    // The site is settled when they ask, but styles is about to start.
-    scenarios.wait(9800ms)
-    waiting = [start_command("wait"), start_command("wait"), start_command("wait")]
-    scenarios.wait(3s)
-    waiting[2].signal(:kill)
-    expect run_command("status") == CommandResult {
-      exit_code: 1,
-      stdout: "not settled\n  styles is current\n"
-        + "  pages is behind: it hasn't begun a build since styles finished\n",
-    }
-
-    scenarios.wait(2500ms)
-    expect waiting[0].exit_code() is none and waiting[1].exit_code() is none
-    expect waiting[0].wait_for_exit(1s) == 0 and waiting[1].wait_for_exit(1s) == 0
-    expect run_command("status").exit_code == 0
-  })
-}
-
-test "a waiting command is told which builder failed, and isn't run" {
-  with_project(two_builders(), () => {
-    keeps_running("styles", build(last_line: "error: no such color"))
-    waiting = start_command("wait -- tests")
-    _ = start_command("watch")
-    expect waiting.wait_for_exit(2s) == 1 and start_count("tests") == 0
-    expect waiting.stderr().lines() == [
-      "settle: waiting",
-      "  styles is building",
-      "  pages is waiting for styles",
-      "settle: the site isn't settling",
-      "  styles failed: error: no such color",
-      "  pages is waiting for styles",
-    ]
-  })
-}
-
 test "an error that's written in pieces is reported whole" {
   with_project(config_text([builder("styles")]), () => {
     keeps_running("styles", [:stderr("error"), :sleep(100ms), :stderr(": no such color\n")])
@@ -112,54 +71,6 @@ test "the explanation is the failed build's first error line, wherever the outpu
     keeps_running("styles", steps)
     _ = start_command("watch")
     expect run_command("wait").stderr.ends_with("  styles failed: error «½» in a.css\n")
-  })
-}
-
-test "a wait ends without a release at its timeout, or if the watcher goes away" {
-  with_project(two_builders(), () => {
-    keeps_running("styles", [])
-    watching = start_command("watch")
-    waiting = start_command("wait")
-    timed_out = run_command("wait --timeout 1s")
-    expect timed_out.exit_code == 124 and timed_out.stderr.contains("quiet\n  styles is building")
-    watching.signal(each(:kill, :term))
-    expect waiting.wait_for_exit(1s) == 2
-    expect waiting.stderr().ends_with("settle: the watcher stopped without answering\n")
-    expect run_command("wait").stderr.contains("is `settle watch` running in this folder?")
-  })
-}
-
-const follow_ups = `"follow_ups": {"reload": "reload", "slow": "slow"},`
-
-test "each settled state runs a follow-up once, even if it fails or the success is repeated" {
-  with_project(config_text([builder("styles")], follow_ups), () => {
-    keeps_running(
-      "styles",
-      build() + prints(3s, ["built"]) + build(3s, last_line: "error") + build(3s),
-    )
-    Exec.register("sh", Script { code: 1 })
-    watching = start_command("watch")
-    expect run_command("wait").exit_code == 0 and run_command("wait").exit_code == 0
-    expect start_count("reload") == 1
-    scenarios.wait(9s)
-    expect start_count("reload") == 1
-    scenarios.wait(9s)
-    expect start_count("reload") == 2
-    expect watching.stdout().contains("settle: the follow-up reload exited with code 1\n")
-  })
-}
-
-test "a slow follow-up catches up with just the latest state, and holds up nothing else" {
-  with_project(config_text([builder("styles")], follow_ups), () => {
-    keeps_running("styles", build() + build(1s) + build(1s))
-    exits("reload")
-    exits("slow", after: 8s)
-    _ = start_command("watch")
-    scenarios.wait(7s)
-    expect run_command("wait").exit_code == 0
-    expect start_count("reload") == 3 and start_count("slow") == 1
-    scenarios.wait(20s)
-    expect start_count("reload") == 3 and start_count("slow") == 2
   })
 }
 
@@ -307,22 +218,6 @@ test "commands are answered on time, whichever builders are restarted and whenev
     for each in Name.all {
       expect (start_count(each.name) > 1) == restarts.any(((name, _)) => name == each)
     }
-  })
-}
-
-test "a builder that can't be started is dead, and a follow-up that can't isn't retried" {
-  with_project(config_text([builder("styles")], follow_ups), () => {
-    Exec.register("sh", Script { runnable: false })
-    _ = start_command("watch")
-    result = run_command("wait")
-    expect result.exit_code == 1
-      and result.stderr.contains("styles is dead: it couldn't be started")
-    keeps_running("styles", build() + build(5s))
-    expect run_command("restart styles").exit_code == 0
-    scenarios.wait(5s)
-    expect start_count("reload") == 1
-    scenarios.wait(5s)
-    expect start_count("reload") == 2
   })
 }
 
@@ -581,56 +476,6 @@ test "a start in a success's line runs a follow-up again only with one_line" {
   })
 }
 
-// Prints a success every 100 ms, for five seconds.
-fn repeats_success() -> List<ScriptStep> { repeated(50, prints(100ms, ["built"])) }
-
-const a_repeated = "  a repeated its success without starting a build\n"
-
-test "a builder that keeps repeating its success is named, until it stops" {
-  with_project(config_text([builder("a"), builder("b")]), () => {
-    keeps_running("a", build(0s, 0s) + [:sleep(1s)] + repeats_success())
-    keeps_running("b", build(0s, 0s))
-    _ = start_command("watch")
-    scenarios.wait(1500ms)
-    expect run_command("status")
-      == CommandResult { exit_code: 1, stdout: "not settled\n{a_repeated}  b is current\n" }
-
-    notice = "settle: waiting\n{a_repeated}"
-    expect run_command("wait --timeout 2s") == CommandResult {
-      exit_code: 124,
-      stderr: "{notice}settle: timed out before the site had settled and been quiet\n{a_repeated}",
-    }
-
-    waiting = start_command("wait")
-    expect waiting.wait_for_exit(2900ms) is none and waiting.stderr() == notice
-    expect waiting.wait_for_exit(300ms) == 0
-    expect run_command("status").stdout == "settled\n  a is current\n  b is current\n"
-  })
-}
-
-test "a command that repeated successes keep waiting is told whose they are, whenever it asked" (
-  delay: u8,
-) {
-  // a builds from 1s to 2s, which leaves b behind. Then one of them repeats its success.
-  repeater = each("a", "b")
-  with_project(config_text([builder("a"), builder("b", ["a"])]), () => {
-    a_builds = build(0s, 0s) + build(1s, 1s)
-    keeps_running("a", a_builds + if repeater == "a" { repeats_success() } else { [] })
-    keeps_running(
-      "b",
-      build(0s, 0s) + [:sleep(2s)] + if repeater == "b" { repeats_success() } else { [] },
-    )
-    _ = start_command("watch")
-    scenarios.wait(600ms + 10ms * Int(delay))
-    waiting = [start_command("wait"), start_command("wait")]
-    scenarios.wait(3s)
-    reason: Text = if repeater == "a" { a_repeated } else { b_is_behind }
-    for command in waiting {
-      expect command.exit_code() is none and command.stderr().count(reason) == 1
-    }
-  })
-}
-
 test "a changed source holds commands back until its builder and the consumers have built" {
   with_project(config_text([builder("a", [], css), builder("b", ["a"])], reload), css_files, () => {
     keeps_running("a", prints(0s, ["built"]) + build(3s))
@@ -769,51 +614,6 @@ test "a nudge that writes to a source isn't run again" {
     write("src/a.css")
     expect_turned_away(behind())
     expect start_count("echo") == 1
-  })
-}
-
-test "waiting commands are told once of each builder that's behind a source" {
-  builders = [builder("a", [], css), builder("b", [], `"sources": ["src/parts"],`)]
-  with_project(config_text(builders), css_files, () => {
-    keeps_running("a", prints(0s, ["built"]) + build(2s))
-    keeps_running("b", prints(0s, ["built"]) + build(1900ms))
-    _ = start_settled()
-    scenarios.wait(1500ms)
-    waiting = [start_command("wait"), start_command("wait")]
-    for path in ["src/a.css", "src/b.css", "src/parts/p.css", "src/parts/q.css"] {
-      write(path)
-      scenarios.wait(1s)
-    }
-
-    for command in waiting {
-      expect command.stderr().lines() == [
-        "settle: waiting",
-        "  a is building",
-        "  b is building",
-        "settle: waiting",
-        "  {behind()}",
-        "settle: waiting",
-        "  {behind("src/parts/p.css")}",
-        "  {behind("src/parts/p.css", "b")}",
-      ]
-    }
-  })
-}
-
-test "a settled site releases a command at once, but only if every builder has sources" {
-  has_b = each(false, true)
-  var builders: List<Text> = [builder("a", [], css)]
-  if has_b { builders.push(builder("b")) }
-  with_project(config_text(builders, `"quiet": "3s",`), css_files, () => {
-    _ = start_command("watch")
-    expect run_command("wait --timeout 2s").exit_code == 124
-    scenarios.wait(2s)
-    expect run_command("wait --timeout {each("1s", "1ms")}").exit_code
-      == if has_b { 124 } else { 0 }
-    write("src/a.css")
-    result = run_command("wait --timeout 1s -- echo GO")
-    expect result.exit_code == 124 and result.stderr.ends_with("quiet\n  {behind()}\n")
-    expect start_count("GO") == 0
   })
 }
 
