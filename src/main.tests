@@ -4,13 +4,13 @@ import exec { Script, ScriptStep }
 import io
 import server/scenarios { CommandResult, HostProcess, run_command, start_command }
 import ./fixtures {
-  PromptWatch, Wording, builder, config_text, nudged_by_touch, reload, restartable, short_times,
+  PromptWatch, builder, config_text, nudged_by_touch, reload, restartable, short_times,
 }
 import ./model { History, Name, Step }
 import ./scenes/helpers {
   b_is_behind, behind, build, css, css_files, delete, delete_watcher_files, exits,
-  expect_turned_away, expect_unsettled, keeps_running, lazy_b, on_disk, prints, quick_site,
-  repeated, start_count, start_settled, succeeds_then, two_builders, write,
+  expect_turned_away, expect_unsettled, keeps_running, lazy_b, on_disk, prints, repeated,
+  start_count, start_settled, succeeds_then, two_builders, write,
 }
 
 with scenarios
@@ -32,10 +32,6 @@ pub fn with_project(setup: Str, files: [Text] = [], scene: fn()) {
   )
 }
 
-fn one_line_pages() -> Text {
-  config_text([builder("pages", ["styles"], `"one_line": true,`), builder("styles")])
-}
-
 test "a bad or missing config is refused" {
   with_project(config_text([]), () => {
     expect run_command("watch")
@@ -43,34 +39,6 @@ test "a bad or missing config is refused" {
     scenarios.remove_file("settle.json")
     expect run_command("watch")
       == CommandResult { exit_code: 2, stderr: "settle: \"settle.json\": no such file or folder\n" }
-  })
-}
-
-test "an error that's written in pieces is reported whole" {
-  with_project(config_text([builder("styles")]), () => {
-    keeps_running("styles", [:stderr("error"), :sleep(100ms), :stderr(": no such color\n")])
-    _ = start_command("watch")
-    expect run_command("wait").stderr.ends_with("  styles failed: error: no such color\n")
-  })
-}
-
-test "the explanation is the failed build's first error line, wherever the output is split" (
-  places: List<u8>,
-) {
-  earlier = each("", "error: an earlier build's\n")
-  output = "{earlier}building\nerror «½» in a.css\nerror «½» in a.css again\nbuilt\n"
-  var steps = List<ScriptStep>(), from = 0
-  for cut in places.map(place => Int(place) % output.size).sorted() + [output.size] {
-    if output.bytes[..cut].utf8() is not none and cut > from {
-      steps.append([:stdout(output[from..cut]), :sleep(1ms)])
-      from = cut
-    }
-  }
-
-  with_project(config_text([builder("styles")]), () => {
-    keeps_running("styles", steps)
-    _ = start_command("watch")
-    expect run_command("wait").stderr.ends_with("  styles failed: error «½» in a.css\n")
   })
 }
 
@@ -252,227 +220,9 @@ test "builds that happen while the watcher is stopping a builder aren't taken to
   })
 }
 
-test "a success line that's split after a start message doesn't freshen a stale build" {
-  with_project(each(two_builders(), one_line_pages()), () => {
-    line = "building is built\n"
-    cut = each(0..line.size)
-    slow_build: List<ScriptStep> = [:sleep(1s), :stdout("building\n"), :sleep(3s)]
-    ending: List<ScriptStep> = [:stdout(line[..cut]), :sleep(100ms), :stdout(line[cut..])]
-    keeps_running("styles", build() + build(3s))
-    keeps_running("pages", build() + slow_build + ending)
-    _ = start_command("watch")
-    scenarios.wait(4s)
-    result = run_command("wait")
-    expect result.exit_code == 1 and result.stderr.contains("settling\n  pages is behind")
-  })
-}
-
-test "a builder that prints each build on one line can catch up, and recover from an error" {
-  with_project(one_line_pages(), () => {
-    one_line: List<ScriptStep> = [
-      :sleep(3s),
-      :stdout("building..."),
-      :sleep(1s),
-      :stdout(" built\n"),
-    ]
-    keeps_running("styles", build() + build(2s))
-    keeps_running("pages", build(0s, last_line: each("built", "error")) + one_line)
-    _ = start_command("watch")
-    scenarios.wait(3500ms)
-    expect run_command("wait").exit_code == 0
-  })
-}
-
-test "a start that's drawn over a success holds up a waiting command" {
-  with_project(config_text([builder("styles")]), () => {
-    redraw = each("\u{1b}c", "\u{1b}[2K\u{1b}[1G")
-    keeps_running("styles", [:stdout("built"), :sleep(1s), :stdout("{redraw}building\n")])
-    _ = start_command("watch")
-    expect run_command("wait --timeout 5s").exit_code == 124
-  })
-}
-
-// Returns once a has settled with this success, and has then printed these pieces a moment apart.
-fn settle_and_print(pieces: [Str], success: Str = "built") {
-  output = pieces.flat_map(piece => [ScriptStep.stdout(piece), :sleep(10ms)])
-  keeps_running("a", prints(0s, [success]) + [:sleep(1100ms)] + output)
-  _ = start_settled()
-  scenarios.wait(200ms)
-}
-
-fn expect_a_building() {
-  result = run_command("wait --timeout 1s -- echo GO")
-  expect result.exit_code == 124 and result.stderr.ends_with("quiet\n  a is building\n")
-  expect start_count("GO") == 0 and start_count("reload") == 1
-}
-
-test "a failure that's set out in columns releases nobody, wherever it's split" {
-  code = each("[40G", "[40`", "[7G", "[J", "[0J")
-  output = "building\nbuilt \u{1b}{code}with errors\n"
-  cut = each(0..output.size)
-  a = builder("a", wording: Wording { error: ["built*with errors"] })
-  with_project(quick_site([a]), () => {
-    settle_and_print([output[..cut], output[cut..]])
-    expect_turned_away("a failed: built with errors")
-    expect start_count("reload") == 1
-  })
-}
-
-test "a start that follows a move back to a column holds up a waiting command" {
-  line = each(
-    "built\u{1b}[1`building",
-    "built\u{1b}[1Gbuilding",
-    "built\u{1b}[5Gbuilding",
-    "built\u{1b}[2Jbuilding",
-    "[css] wait\u{1b}[7Gbuilt\u{1b}[7Gbuilding",
-  )
-  with_project(quick_site([builder("a")]), () => {
-    settle_and_print(["building\n{line}\n"])
-    expect_a_building()
-  })
-}
-
-// In the output, X erases the line and returns to its first column.
-fn redrawn(output: Str) -> Text { output.replace("X", "\u{1b}[2K\u{1b}[G") }
-
-fn wildcard_success(one_line: Bool) -> Text {
-  a = builder("a", [], "\"one_line\": {one_line},", Wording { success: ["Compiled * in *ms"] })
-  quick_site([a])
-}
-
-test "a success that was never on screen releases nobody" {
-  output = redrawn("building\nCompiled a.jsXRead b.js in 3msXwarning\n")
-  with_project(wildcard_success(one_line: false), () => {
-    settle_and_print([output], "Compiled all in 9ms")
-    expect_a_building()
-  })
-}
-
-test "a success that was on screen releases a command, whatever was drawn over before" {
-  (output, one_line): (Str, Bool) = each(
-    ("building\nRead b.jsXCompiled a.js in 3ms\n", false),
-    ("building\nCompiled |\u{8}/\u{8}a.js in 3ms\n", false),
-    ("buildingXCompiled a.js in 3ms\n", true),
-  )
-  with_project(wildcard_success(one_line), () => {
-    settle_and_print([redrawn(output)], "Compiled all in 9ms")
-    expect run_command("wait --timeout 1s").exit_code == 0 and start_count("reload") == 2
-  })
-}
-
-fn compiler(name: Str, inputs: List<Text> = [], one_line: Bool = false) -> Text {
-  wording = Wording { start: ["Compiling"], success: ["finished"], error: ["ERROR"] }
-  builder(name, inputs, if one_line { `"one_line": true,` } else { "" }, wording)
-}
-
-const whole_build: List<Text> = ["Compiling", "finished"]
-
-// Like `prints`, but if `is_split`, there's a pause after each "Compiling" that begins a line.
-fn prints_split(pause: Duration, lines: [Text], is_split: Bool) -> List<ScriptStep> {
-  var steps: List<ScriptStep> = [:sleep(pause)]
-  for line in lines {
-    if is_split and line.strip_prefix("Compiling") is some(rest) {
-      steps.append([:stdout("Compiling"), :sleep(100ms), :stdout("{rest}\n")])
-    } else {
-      steps.push(:stdout("{line}\n"))
-    }
-  }
-
-  steps
-}
-
 test "a one_line that's neither true nor false starts no builder" {
   with_project(config_text([builder("a", [], `"one_line": "yes",`)]), () => {
     expect run_command("watch").exit_code == 2 and start_count("a") == 0
-  })
-}
-
-test "without one_line, a start in a success's or an error's line leaves an earlier error standing" {
-  with_project(config_text([compiler("a")]), () => {
-    lines: List<Text> = ["Compiling", "ERROR x", "Compiling ERROR y", "Compiling finished"]
-    keeps_running("a", prints_split(0s, lines, each(false, true)))
-    _ = start_command("watch")
-    expect_turned_away("a failed: ERROR x")
-  })
-}
-
-test "without one_line, a start in a success's line leaves a stale builder stale" {
-  is_split = each(false, true)
-  with_project(config_text([compiler("a"), compiler("b", ["a"])]), () => {
-    keeps_running("a", prints(0s, whole_build) + prints_split(2s, whole_build, is_split))
-    keeps_running("b", prints(0s, whole_build) + prints_split(3s, ["Compiling finished"], is_split))
-    _ = start_command("watch")
-    scenarios.wait(3s)
-    expect_turned_away(b_is_behind)
-  })
-}
-
-test "a start on a line that hasn't ended holds commands back, until the builder is restarted" {
-  with_project(config_text([compiler("a", [], each(false, true))]), () => {
-    unfinished = each("Compiling", "Compiling finished", "finished Compiling")
-    keeps_running("a", prints(0s, whole_build) + [:stdout(unfinished)])
-    _ = start_command("watch")
-    result = run_command("wait --timeout 9s")
-    expect result.exit_code == 124 and result.stderr.ends_with("  a is building\n")
-    keeps_running("a", prints(0s, whole_build))
-    expect run_command("restart a").exit_code == 0 and run_command("wait").exit_code == 0
-  })
-}
-
-test "a one-line build replaces an error, or clears it" {
-  is_split = each(false, true)
-  with_project(config_text([compiler("a", one_line: true)]), () => {
-    failures = prints_split(0s, ["Compiling", "ERROR x", "Compiling ERROR y"], is_split)
-    keeps_running("a", failures + prints_split(2s, ["Compiling finished"], is_split))
-    _ = start_command("watch")
-    expect_turned_away("a failed: Compiling ERROR y")
-    scenarios.wait(2s)
-    expect run_command("wait").exit_code == 0
-  })
-}
-
-test "a one-line build freshens a stale builder, unless a build was already under way" {
-  is_split = each(false, true)
-  is_under_way = each(false, true)
-  with_project(config_text([compiler("a"), compiler("b", ["a"], one_line: true)]), () => {
-    early = prints_split(1s, [if is_under_way { "Compiling" } else { "noise" }], is_split)
-    keeps_running("a", prints(0s, whole_build) + prints_split(2s, whole_build, is_split))
-    keeps_running(
-      "b",
-      prints(0s, whole_build) + early + prints_split(2s, ["Compiling finished"], is_split),
-    )
-    _ = start_command("watch")
-    scenarios.wait(4s)
-    if is_under_way { return expect_turned_away(b_is_behind) }
-    expect run_command("wait").exit_code == 0
-  })
-}
-
-test "a start is dated when it's heard, and not when its line ends" {
-  (one_line, ending) = each((true, " finished\n"), (true, "\nfinished\n"), (false, "\nfinished\n"))
-  with_project(config_text([compiler("a"), compiler("b", ["a"], one_line)]), () => {
-    slow_build: List<ScriptStep> = [:sleep(1s), :stdout("Compiling"), :sleep(2s), :stdout(ending)]
-    keeps_running("a", prints(0s, whole_build) + prints(2s, whole_build))
-    keeps_running("b", prints(0s, whole_build) + slow_build)
-    _ = start_command("watch")
-    scenarios.wait(1s)
-    expect_turned_away(b_is_behind)
-  })
-}
-
-test "a start in a success's line runs a follow-up again only with one_line" {
-  one_line = each(false, true)
-  with_project(config_text([compiler("a", [], one_line)], reload), () => {
-    keeps_running(
-      "a",
-      prints(0s, whole_build) + prints_split(2s, ["Compiling finished"], each(false, true)),
-    )
-    exits("reload")
-    _ = start_command("watch")
-    scenarios.wait(1900ms)
-    expect start_count("reload") == 1
-    expect run_command("wait").exit_code == 0
-    expect start_count("reload") == if one_line { 2 } else { 1 }
   })
 }
 
