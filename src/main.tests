@@ -1,15 +1,11 @@
 // Runs the real main on a simulated machine, with scripted builders. The tests here are of what it
 // refuses at the outset. The rest are in scenes/, by subject.
 import exec { Script, ScriptStep }
-import io
 import server/scenarios { CommandResult, HostProcess, run_command, start_command }
-import ./fixtures {
-  PromptWatch, builder, config_text, nudged_by_touch, reload, restartable, short_times,
-}
+import ./fixtures { PromptWatch, builder, config_text, nudged_by_touch, restartable, short_times }
 import ./model { History, Name, Step }
 import ./scenes/helpers {
-  b_is_behind, behind, build, css, css_files, delete, delete_watcher_files, exits,
-  expect_turned_away, expect_unsettled, keeps_running, lazy_b, on_disk, prints, repeated,
+  b_is_behind, behind, build, css_files, exits, expect_turned_away, keeps_running, lazy_b, prints,
   start_count, start_settled, succeeds_then, two_builders, write,
 }
 
@@ -39,81 +35,6 @@ test "a bad or missing config is refused" {
     scenarios.remove_file("settle.json")
     expect run_command("watch")
       == CommandResult { exit_code: 2, stderr: "settle: \"settle.json\": no such file or folder\n" }
-  })
-}
-
-test "a waiting command is told who is retriggering whom, until they stop" {
-  with_project(two_builders(), () => {
-    keeps_running("styles", build() + repeated(14, build(1200ms)))
-    keeps_running("pages", build(100ms) + repeated(14, build(1200ms)))
-    _ = start_command("watch")
-    result = run_command("wait")
-    expect result.exit_code == 1
-    expect result.stderr.contains(
-      "styles seems to be endlessly retriggering pages: styles -> pages -> styles"
-    )
-    scenarios.wait(20s)
-    expect run_command("wait") == CommandResult {}
-  })
-}
-
-test "restarting a builder again and again isn't a loop" {
-  with_project(config_text([builder("styles")]), () => {
-    keeps_running("styles", build())
-    _ = start_command("watch")
-    for _ in 0..12 {
-      expect run_command("restart styles").exit_code == 0
-      expect run_command("wait").exit_code == 0
-      scenarios.wait(1m)
-    }
-  })
-}
-
-fn nudged_pages() -> Text {
-  config_text([builder("pages", ["styles"], nudged_by_touch), builder("styles")])
-}
-
-test "a builder that began too early is nudged, and its next build counts" {
-  with_project(nudged_pages(), () => {
-    keeps_running("styles", build() + build(4s))
-    keeps_running("pages", build() + build(3500ms) + build(600ms))
-    exits("touch")
-    _ = start_command("watch")
-    scenarios.wait(6900ms)
-    waiting = start_command("wait")
-    expect start_count("touch") == 0
-    expect waiting.wait_for_exit(1600ms) is none and start_count("touch") == 1
-    expect waiting.wait_for_exit(200ms) == 0
-  })
-}
-
-test "a nudge that does nothing is tried once for each change, and freshens nothing" {
-  with_project(nudged_pages(), () => {
-    keeps_running("styles", build() + build(4s) + build(20s))
-    keeps_running("pages", build())
-    exits("touch")
-    _ = start_command("watch")
-    scenarios.wait(6s)
-    result = run_command("wait")
-    expect result.exit_code == 1 and result.stderr.contains("settling\n  pages is behind")
-    expect start_count("touch") == 1
-    scenarios.wait(20s)
-    expect start_count("touch") == 2
-  })
-}
-
-test "a loop that's kept going by a nudge is reported" {
-  with_project(nudged_pages(), () => {
-    // Both watch the file that the nudge touches, so pages begins too early each time.
-    rebuilds = repeated(14, build(700ms))
-    keeps_running("styles", build() + build(4s) + rebuilds)
-    keeps_running("pages", build() + build(3100ms) + rebuilds)
-    exits("touch")
-    _ = start_command("watch")
-    scenarios.wait(5s)
-    result = run_command("wait --timeout 24s")
-    expect result.exit_code == 1
-    expect result.stderr.contains("styles seems to be endlessly retriggering pages")
   })
 }
 
@@ -223,169 +144,6 @@ test "builds that happen while the watcher is stopping a builder aren't taken to
 test "a one_line that's neither true nor false starts no builder" {
   with_project(config_text([builder("a", [], `"one_line": "yes",`)]), () => {
     expect run_command("watch").exit_code == 2 and start_count("a") == 0
-  })
-}
-
-test "a changed source holds commands back until its builder and the consumers have built" {
-  with_project(config_text([builder("a", [], css), builder("b", ["a"])], reload), css_files, () => {
-    keeps_running("a", prints(0s, ["built"]) + build(3s))
-    keeps_running("b", prints(0s, ["built"]) + build(4200ms))
-    _ = start_settled()
-    write("src/a.css")
-    expect_unsettled([behind(), "b is waiting for a"])
-    waiting = start_command("wait")
-    expect waiting.wait_for_exit(4400ms) is none and start_count("reload") == 1
-    expect waiting.wait_for_exit(1s) == 0 and start_count("reload") == 2
-  })
-}
-
-test "a build that began before a source changed doesn't count, but a restart does" {
-  with_project(config_text([builder("a", [], css)], reload), css_files, () => {
-    keeps_running("a", prints(0s, ["built"]) + build(2s))
-    _ = start_settled()
-    scenarios.wait(1500ms)
-    write("src/a.css")
-    waiting = start_command("wait")
-    expect waiting.wait_for_exit(5s) is none and waiting.wait_for_exit(1s) == 1
-    expect waiting.stderr().ends_with("settling\n  {behind()}\n") and start_count("reload") == 1
-    expect run_command("restart a").exit_code == 0 and run_command("wait").exit_code == 0
-  })
-}
-
-test "a failure on sources that have since changed turns nobody away" {
-  with_project(config_text([builder("a", [], css)]), css_files, () => {
-    keeps_running("a", build(0s, last_line: "error x") + build(3s))
-    _ = start_command("watch")
-    scenarios.wait(2s)
-    write("src/a.css")
-    expect_unsettled(["{behind()}, and its last build failed: error x"])
-    expect run_command("wait").exit_code == 0
-  })
-}
-
-type Alteration = replace | delete | add_folder | move_folder
-
-test "a source changes when it's replaced, deleted, made or moved, alone or with its folder" {
-  with_project(config_text([builder("a", [], css)]), css_files, () => {
-    _ = start_settled()
-    match each(Alteration.all) {
-      :replace => {
-        write("src/a.tmp")
-        on_disk(() => io.rename("src/a.tmp", "src/a.css"))
-        expect_unsettled([behind()])
-      }
-      :delete => {
-        delete("src/a.css")
-        expect_unsettled([behind()])
-      }
-      :add_folder => {
-        write("src/x/y/n.css")
-        expect_unsettled([behind("src/x/y/n.css")])
-      }
-      :move_folder => {
-        on_disk(() => io.rename("src/parts", "parts"))
-        expect_unsettled([behind("src/parts/p.css")])
-      }
-    }
-  })
-}
-
-test "a pattern that matches no file gets a warning, and is watched all the same" {
-  with_project(
-    config_text([builder("a", [], `"sources": ["src", "lib/*.js"],`)]),
-    css_files,
-    () => {
-      watching = start_settled()
-      expect watching.stdout().lines().filter(line => line.contains("warning"))
-        == ["settle: warning: no file matches lib/*.js, for a"]
-      path = each("src/parts/p.css", "lib/m.js")
-      write(path)
-      expect_unsettled([behind(path)])
-    },
-  )
-}
-
-test "other files make nobody stale, and the watcher's own never do" {
-  with_project(
-    config_text([builder("a", [], `"sources": ["src/**/*.css", "!src/vendor", ".*"],`)]),
-    css_files,
-    () => {
-      _ = start_settled()
-      for path in ["src/notes.txt", "src/.hidden.css", "src/vendor/v.css", "a.css"] { write(path) }
-      on_disk(() => io.make_folders("src/empty.css"))
-      delete_watcher_files()
-      expect run_command("status").exit_code == 0
-    },
-  )
-}
-
-test "if changes were missed, just the builders that have sources are stale" {
-  builders = [builder("a", [], css), builder("b", [], `"sources": ["lib"],`), builder("c")]
-  with_project(config_text(builders), css_files, () => {
-    _ = start_settled()
-    Watch.emit(-1, :events_lost, false, 0, [])
-    missed = "its sources may have"
-    expect_unsettled([behind(missed, "a"), behind(missed, "b"), "c is current"])
-  })
-}
-
-test "a watcher that can't watch the sources says why and exits, later or at its start" {
-  with_project(config_text([builder("a", [], css)]), css_files, () => {
-    watching = start_settled()
-    scenarios.main_host().edit_disk(disk => disk.max_watches = 3)
-    write("src/x/n.css")
-    stderr = "settle: can't watch the sources in ./src/x: fs.inotify.max_user_watches is too low\n"
-    expect watching.wait_for_exit(1s) == 2 and watching.stderr() == stderr
-    expect run_command("watch") == CommandResult { exit_code: 2, stderr } and start_count("a") == 1
-  })
-}
-
-test "a builder that's behind a source is nudged once, after quiet" {
-  with_project(config_text([builder("a", [], css + nudged_by_touch)]), css_files, () => {
-    keeps_running("a", prints(0s, ["built"]) + build(3s))
-    exits("touch")
-    _ = start_settled()
-    scenarios.wait(each(0s, 250ms))
-    write("src/parts/p.css")
-    scenarios.wait(450ms)
-    expect start_count("touch") == 0
-    scenarios.wait(100ms)
-    expect start_count("touch") == 1
-    expect run_command("wait").exit_code == 0 and start_count("touch") == 1
-  })
-}
-
-test "a nudge that writes to a source isn't run again" {
-  with_project(config_text([builder("a", [], css + `"nudge": "echo",`)]), css_files, () => {
-    _ = start_settled()
-    exits("echo", after: 200ms)
-    write("src/parts/p.css")
-    scenarios.wait(600ms)
-    write("src/a.css")
-    expect_turned_away(behind())
-    expect start_count("echo") == 1
-  })
-}
-
-test "a builder that keeps writing its own source is in a loop, however slowly it notices" {
-  pause = each(50ms, 1s)
-  with_project(config_text([builder("a", [], css)]), css_files, () => {
-    rebuilds = repeated(14, build(pause))
-    keeps_running("a", build() + rebuilds)
-    _ = start_command("watch")
-    waiting = start_command("wait")
-    scenarios.wait(500ms)
-    for _ in 0..9 {
-      expect waiting.exit_code() is none
-      write("src/gen.css")
-      scenarios.wait(1s + pause)
-    }
-
-    expect waiting.exit_code() == 1
-    expect waiting.stderr().contains(
-      "a seems to be endlessly retriggering itself: a -> a, for 10 builds in a row, "
-        + "and the last source to change was src/gen.css\n"
-    )
   })
 }
 
@@ -530,109 +288,6 @@ test "a restarted builder's consumer is restarted in turn, and commands wait for
     expect start_count("reload") == 1 and waiting.wait_for_exit(200ms) == 0
     scenarios.wait(3s)
     expect start_count("b") == 2 and start_count("c") == 2 and start_count("reload") == 2
-  })
-}
-
-test "a builder whose every launch writes its own source is reported as a loop" {
-  with_project(lazy_b(restartable + `"sources": ["src"],`), css_files, () => {
-    _ = start_settled()
-    keeps_running("b", prints(0s, [each("building", "noise")]) + prints(300ms, ["built"]))
-    write("src/p.html")
-    waiting = start_command("wait")
-    for restarts in 1..=10 {
-      expect waiting.exit_code() is none
-      scenarios.wait(if restarts == 1 { 1200ms } else { 1300ms })
-      expect start_count("b") == 1 + restarts
-      write("src/gen.html")
-    }
-
-    expect waiting.exit_code() == 1
-    expect waiting.stderr().contains(
-      "b seems to be endlessly retriggering itself: b -> b, for 10 builds in a row, "
-        + "and the last source to change was src/gen.html\n"
-    )
-
-    // The next launch writes nothing, which ends the loop.
-    scenarios.wait(2s)
-    expect run_command("wait").exit_code == 0 and start_count("b") == 12
-  })
-}
-
-test "saves that each need a restart aren't a loop" {
-  with_project(
-    lazy_b(restartable + `"sources": ["src"],` + each("", nudged_by_touch)),
-    css_files,
-    () => {
-      exits("touch")
-      _ = start_settled()
-      for saves in 1..=12 {
-        write("src/p.html")
-        expect run_command("wait").exit_code == 0 and start_count("b") == 1 + saves
-      }
-    },
-  )
-}
-
-test "ten saves aren't a loop, though a consumer ignores its nudge after each" {
-  has_sources = each(true, false)
-  restarts = each(true, false)
-  builders = [
-    builder("a", [], if has_sources { `"sources": ["s"],` } else { "" }),
-    builder("b", ["a"], nudged_by_touch + if restarts { restartable } else { "" }),
-  ]
-  with_project(config_text(builders, short_times), () => {
-    rebuilds = repeated(9, build(900ms, 100ms))
-    succeeds_then("a", build(1950ms, 100ms) + rebuilds)
-    exits("touch")
-    _ = start_settled()
-    for _ in 0..10 {
-      scenarios.wait(1s)
-      write("s")
-    }
-
-    scenarios.wait(200ms)
-    result = run_command("wait --timeout 30s")
-    expect not result.stderr.contains("retriggering") and start_count("touch") == 10
-    if restarts {
-      expect result.exit_code == 0 and start_count("b") == 2
-    } else {
-      expect result.exit_code == 1 and result.stderr.ends_with("settling\n  {b_is_behind}\n")
-    }
-  })
-}
-
-// What follows each nudge of b: a build of a, with or without a change to its source before it.
-type Sequel = build | save_and_build
-
-// In tenths of a second. A nudge may outlast `quiet`, but has ended when the next is due.
-type NudgeLength = Int where 0 <= it <= 6
-type Lag = Int where 0 <= it <= 20
-
-test "a nudge is blamed for just what comes while it runs, or within quiet of its end" (
-  length: NudgeLength,
-  lag: Lag,
-  sequel: Sequel,
-) {
-  set_time_limit(120s)
-  builders = [builder("a", [], `"sources": ["s"],`), builder("b", ["a"], nudged_by_touch)]
-  with_project(config_text(builders), () => {
-    // a builds for 100 ms, and b is nudged 500 ms after that. The lag is from there to the sequel.
-    delay = 50ms + 100ms * lag
-    notice_time = if sequel == :save_and_build { 800ms } else { 0s }
-    rebuild = build(500ms + delay + notice_time, 100ms)
-    succeeds_then("a", build(1900ms, 100ms) + repeated(9, rebuild))
-    exits("touch", after: 100ms * length)
-    _ = start_settled()
-    scenarios.wait(1s)
-    waiting = start_command("wait")
-    for _ in 0..9 {
-      scenarios.wait(600ms + delay)
-      if sequel == :save_and_build { write("s") }
-      scenarios.wait(notice_time)
-    }
-
-    expect waiting.wait_for_exit(10s) == 1
-    expect waiting.stderr().contains("retriggering") == (delay < 100ms * length + 500ms)
   })
 }
 
