@@ -5,8 +5,7 @@ import server/scenarios { CommandResult, HostProcess, run_command, start_command
 import ./fixtures { PromptWatch, builder, config_text, nudged_by_touch, restartable, short_times }
 import ./model { History, Name, Step }
 import ./scenes/helpers {
-  b_is_behind, behind, build, css_files, exits, expect_turned_away, keeps_running, lazy_b, prints,
-  start_count, start_settled, succeeds_then, two_builders, write,
+  behind, css_files, exits, keeps_running, lazy_b, start_count, start_settled, succeeds_then, write,
 }
 
 with scenarios
@@ -38,109 +37,6 @@ test "a bad or missing config is refused" {
   })
 }
 
-test "a dead builder stays dead until it's restarted" {
-  with_project(config_text([builder("styles")]), () => {
-    Exec.register("sh", Script { steps: build() }, ["styles"])
-    _ = start_command("watch")
-    result = run_command("wait")
-    expect result.exit_code == 1 and result.stderr.contains("styles is dead: it exited with code 0")
-    keeps_running("styles", build())
-    expect run_command("restart styles") == CommandResult {}
-    expect run_command("wait").exit_code == 0 and start_count("styles") == 2
-    expect run_command("restart x")
-      == CommandResult { exit_code: 2, stderr: "settle: no builder is named x\n" }
-  })
-}
-
-test "what a builder says while it's being stopped doesn't count for its replacement" {
-  with_project(config_text([builder("styles")]), () => {
-    stubborn = Script { steps: build() + build(2s) + [:read_to_end], ignores_signals: true }
-    Exec.register("sh", stubborn, ["styles"])
-    _ = start_command("watch")
-    expect run_command("wait").exit_code == 0
-    keeps_running("styles", [])
-    expect run_command("restart styles").exit_code == 0
-    expect run_command("wait --timeout 10s").exit_code == 124 and start_count("styles") == 2
-  })
-}
-
-fn hangs(command: Str) {
-  Exec.register("sh", Script { steps: [:stdout("built\n"), :sleep(1h)], ignores_signals: true }, [
-    command,
-  ])
-}
-
-test "the watcher goes on answering while several hung builders are restarted" {
-  with_project(config_text(Name.all.map(each => builder(each.name))), () => {
-    for each in Name.all { hangs(each.name) }
-    _ = start_command("watch")
-    expect run_command("wait").exit_code == 0
-    restarts = Name.all.map(each => start_command("restart {each.name}"))
-    scenarios.wait(100ms)
-    expect run_command("status").exit_code == 1
-    expect restarts.all(restart => restart.wait_for_exit(10s) == 0)
-    expect run_command("wait").exit_code == 0
-  })
-}
-
-type Restarts = List<(Name, u8)> where it.size <= 6
-
-test "commands are answered on time, whichever builders are restarted and whenever" (
-  is_hung: [Bool; 3],
-  restarts: Restarts,
-) {
-  with_project(config_text(Name.all.map(each => builder(each.name))), () => {
-    for at, each in Name.all {
-      if is_hung[at] { hangs(each.name) } else { keeps_running(each.name, build()) }
-    }
-
-    _ = start_command("watch")
-    expect run_command("wait").exit_code == 0
-    for (name, pause) in restarts {
-      expect start_command("restart {name.name}").wait_for_exit(100ms) == 0
-      expect start_command("status").wait_for_exit(100ms) == 1
-      expect start_command("wait --timeout 100ms").wait_for_exit(200ms) == 124
-      scenarios.wait(20ms * Int(pause))
-    }
-
-    expect start_command("wait").wait_for_exit(4s) == 0
-    for each in Name.all {
-      expect (start_count(each.name) > 1) == restarts.any(((name, _)) => name == each)
-    }
-  })
-}
-
-test "a restart holds up a waiting command, and makes the builder's consumers stale" {
-  with_project(two_builders(), () => {
-    keeps_running("styles", build())
-    keeps_running("pages", build())
-    _ = start_command("watch")
-    scenarios.wait(5s)
-    waiting = start_command("wait")
-    scenarios.wait(400ms)
-    expect run_command("restart styles").exit_code == 0
-    expect waiting.wait_for_exit(10s) == 1 and waiting.stderr().contains("pages is behind")
-  })
-}
-
-test "builds that happen while the watcher is stopping a builder aren't taken to be in order" {
-  builders = [builder("styles"), builder("pages", ["styles"]), builder("icons")]
-  with_project(config_text(builders), () => {
-    Exec.register("sh", Script { steps: build() + [:read_to_end], ignores_signals: true }, [
-      "icons",
-    ])
-
-    // Styles builds from 5s to 6s and pages from 5.5s, while icons takes from 4s to 7s to stop.
-    keeps_running("styles", build() + build(4s))
-    keeps_running("pages", build() + build(3500ms))
-    _ = start_command("watch")
-    scenarios.wait(4s)
-    expect run_command("restart icons").exit_code == 0
-    result = run_command("wait")
-    expect result.exit_code == 1 and result.stderr.contains("settling\n  pages is behind")
-  })
-}
-
 test "a one_line that's neither true nor false starts no builder" {
   with_project(config_text([builder("a", [], `"one_line": "yes",`)]), () => {
     expect run_command("watch").exit_code == 2 and start_count("a") == 0
@@ -158,136 +54,6 @@ test "a restart_when_behind that's neither true nor false starts no builder" {
   builders = [builder("a"), builder("b", ["a"], `"restart_when_behind": "yes",`)]
   with_project(config_text(builders), () => {
     expect run_command("watch").exit_code == 2 and start_count("a") == 0 and start_count("b") == 0
-  })
-}
-
-const restarting_b = "settle: restarting b, which is behind\n"
-
-// Starts the watcher, lets the site settle, and returns as a finishes another build.
-fn start_and_build_a() -> HostProcess {
-  succeeds_then("a", build(1800ms, 100ms))
-  watching = start_settled()
-  expect start_count("reload") == 1
-  scenarios.wait(1s)
-  watching
-}
-
-fn expect_restart_of_b(watching: HostProcess, delay: Duration) {
-  scenarios.wait(delay - 50ms)
-  expect start_count("b") == 1 and not watching.stdout().contains("restarting")
-  scenarios.wait(100ms)
-  expect start_count("b") == 2 and watching.stdout().count(restarting_b) == 1
-}
-
-test "a builder that stays behind is restarted on time, whether or not commands are waiting" {
-  with_project(lazy_b(restartable), () => {
-    watching = start_and_build_a()
-    waiting = List.filled_by(each(0, 3), _ => start_command("wait"))
-    expect_restart_of_b(watching, 1s)
-    scenarios.wait(200ms)
-    expect waiting.all(command => command.exit_code() is none) and start_count("reload") == 1
-    scenarios.wait(200ms)
-    expect waiting.all(command => command.exit_code() == 0)
-    scenarios.wait(2s)
-    expect run_command("status").exit_code == 0
-    expect start_count("a") == 1 and start_count("b") == 2 and start_count("reload") == 2
-  })
-}
-
-test "without restart_when_behind, a builder that stays behind turns commands away" {
-  with_project(lazy_b(each("", `"restart_when_behind": false,`)), () => {
-    _ = start_and_build_a()
-    expect_turned_away(b_is_behind)
-    scenarios.wait(3s)
-    expect start_count("b") == 1
-  })
-}
-
-test "each change to a source puts off the restart, even if the last build failed" {
-  with_project(lazy_b(restartable + `"sources": ["src"],`), css_files, () => {
-    succeeds_then("b", each([], build(1s, 100ms, "error x")))
-    watching = start_settled()
-    succeeds_then("b", [])
-    for pause in [1300ms, 600ms, 600ms] {
-      scenarios.wait(pause)
-      write("src/p.html")
-    }
-
-    waiting = start_command("wait")
-    expect_restart_of_b(watching, 1s)
-    expect waiting.wait_for_exit(1s) == 0 and waiting.stderr().contains(behind("src/p.html", "b"))
-    scenarios.wait(3s)
-    expect start_count("b") == 2
-  })
-}
-
-test "a builder that catches up by itself isn't restarted" {
-  with_project(lazy_b(restartable), () => {
-    succeeds_then("b", build(2300ms, 100ms))
-    _ = start_and_build_a()
-    expect run_command("wait").exit_code == 0
-    scenarios.wait(3s)
-    expect start_count("b") == 1
-  })
-}
-
-test "a restart comes patience after the nudge, even if that hangs" {
-  with_project(lazy_b(restartable + `"nudge": "echo hi",`), () => {
-    exits("echo hi", after: each(0s, 1h))
-    watching = start_and_build_a()
-    waiting = start_command("wait")
-    expect_restart_of_b(watching, 1200ms)
-    expect waiting.wait_for_exit(1s) == 0 and start_count("echo hi") == 1
-  })
-}
-
-test "a builder that has failed, or is dead or building, isn't restarted" {
-  (steps, exit_code, reason): (List<ScriptStep>, Int, Str) = each(
-    (build(1s, 100ms, "error x") + [:read_to_end], 1, "b failed: error x"),
-    ([:sleep(1s)], 1, "b is dead: it exited with code 0"),
-    (prints(1s, ["building"]) + [:read_to_end], 124, "b is building"),
-  )
-  with_project(lazy_b(restartable), () => {
-    Exec.register("sh", Script { steps: prints(100ms, ["built"]) + steps }, ["b"])
-    _ = start_settled()
-    scenarios.wait(500ms)
-    result = run_command("wait --timeout 2s")
-    expect result.exit_code == exit_code and result.stderr.ends_with("  {reason}\n")
-    scenarios.wait(3s)
-    expect start_count("b") == 1
-  })
-}
-
-test "a restart that fails turns commands away, and isn't tried again" {
-  with_project(lazy_b(restartable), () => {
-    _ = start_and_build_a()
-    keeps_running("b", prints(100ms, ["error y"]))
-    expect_turned_away("b failed: error y")
-    scenarios.wait(3s)
-    expect start_count("b") == 2 and start_count("reload") == 1
-  })
-}
-
-test "a command's timeout runs out as usual, before a restart or during it" {
-  (timeout, reason): (Str, Str) = each(("500ms", b_is_behind), ("5s", "b is building"))
-  with_project(lazy_b(restartable), () => {
-    _ = start_and_build_a()
-    keeps_running("b", [])
-    result = run_command("wait --timeout {timeout}")
-    expect result.exit_code == 124 and result.stderr.ends_with("quiet\n  {reason}\n")
-  })
-}
-
-test "a restarted builder's consumer is restarted in turn, and commands wait for both" {
-  with_project(lazy_b(restartable, [builder("c", ["b"], restartable)]), () => {
-    watching = start_and_build_a()
-    waiting = start_command("wait")
-    expect_restart_of_b(watching, 1s)
-    expect waiting.wait_for_exit(1s) is none and start_count("c") == 1
-    expect waiting.wait_for_exit(300ms) is none and start_count("c") == 2
-    expect start_count("reload") == 1 and waiting.wait_for_exit(200ms) == 0
-    scenarios.wait(3s)
-    expect start_count("b") == 2 and start_count("c") == 2 and start_count("reload") == 2
   })
 }
 
