@@ -2,7 +2,6 @@
 """The watcher's files are deleted while it runs, as by `git clean -X`."""
 import glob
 import os
-import socket
 import time
 from harness import Project, expect_end, until
 
@@ -26,10 +25,7 @@ with Project({"styles": {}}) as project:
     until(lambda: project.open_files() <= at_first + 1)
 
     # Commands that were queued for a place at the old socket aren't dropped with it.
-    callers = [socket.socket(socket.AF_UNIX) for _ in range(530)]
-    for caller in callers:
-        caller.connect(os.path.relpath(project.path(".settle.socket")))
-        caller.settimeout(30)
+    callers = [project.connect() for _ in range(530)]
     clean(project)
     until(lambda: os.path.exists(project.path(".settle.socket")))
     time.sleep(1.2)
@@ -50,6 +46,4 @@ with Project({"styles": {}}) as project:
     assert sorted(os.listdir(project.folder)) == [".settle.socket", "log", "settle.json", "styles"]
 
     # Looking out for this takes next to no processor time.
-    before = project.cpu_seconds()
-    time.sleep(2)
-    assert project.cpu_seconds() - before < 0.05
+    project.expect_idle()

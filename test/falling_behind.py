@@ -1,5 +1,5 @@
 #!/usr/bin/env python3
-"""Real loops that timing can't tell from saves, so that it's a count that ends the wait."""
+"""Real builders that keep falling behind. A count ends the wait, unless timing shows the loop."""
 import time
 from harness import Project, expect_end
 
@@ -26,9 +26,13 @@ with Project({"b": late_writer, "c": consumer}, **TIMES) as first:
         for process in [first.start(*WAIT), second.start(*WAIT)]:
             expect_end(process, 1, "b keeps falling behind: it has been restarted 11 times")
 
-# A loop that timing does show is named before any count is reached.
-writer = {"run": "date > gen; sleep .1; echo built; cat", "sources": ["gen"],
-          "restart_when_behind": True}
-with Project({"b": writer}, **TIMES) as project:
-    project.expect(WAIT, 1, "settling\n  b seems to be endlessly retriggering itself: b -> b, "
-                   "for 10 builds in a row, and the last source to change was gen")
+# A loop that timing does show is named before any count is reached. Each launch writes a source,
+# either in the same instant as its success or a while before.
+for run, times in [
+    ("echo >> gen; echo built; cat", {"patience": "200ms"}),
+    ("date > gen; sleep .1; echo built; cat", TIMES),
+]:
+    writer = {"run": run, "sources": ["gen"], "restart_when_behind": True}
+    with Project({"b": writer}, **times) as project:
+        project.expect(WAIT, 1, "settling\n  b seems to be endlessly retriggering itself: b -> b, "
+                       "for 10 builds in a row, and the last source to change was gen")

@@ -1,6 +1,8 @@
 """Runs the built program with real builders, which print whatever a test tells them to."""
 import json
 import os
+import signal
+import socket
 import subprocess
 import tempfile
 import time
@@ -57,6 +59,28 @@ class Project:
     def cpu_seconds(self):
         with open(f"/proc/{self.watcher.pid}/stat") as stat:
             return sum(map(int, stat.read().split()[13:15])) / os.sysconf("SC_CLK_TCK")
+
+    def expect_idle(self):
+        """The watcher uses next to no processor time over the next two seconds."""
+        before = self.cpu_seconds()
+        time.sleep(2)
+        used = self.cpu_seconds() - before
+        assert used < 0.05, used
+
+    def suspend(self):
+        """Returns once the watcher has stopped."""
+        self.watcher.send_signal(signal.SIGSTOP)
+        os.waitpid(self.watcher.pid, os.WUNTRACED)
+
+    def resume(self):
+        self.watcher.send_signal(signal.SIGCONT)
+
+    def connect(self):
+        """Returns a raw connection to the watcher."""
+        caller = socket.socket(socket.AF_UNIX)
+        caller.connect(os.path.relpath(self.path(".settle.socket")))
+        caller.settimeout(30)  # Any earlier, and connecting to a full queue would fail at once.
+        return caller
 
     def say(self, name, *lines):
         os.write(self.pipes[name], "".join(line + "\n" for line in lines).encode())

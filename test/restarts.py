@@ -48,17 +48,12 @@ with site() as project:
 with site(nudge="true") as project:
     project.expect(["wait"], 0)
     build_a(project)
-    project.watcher.send_signal(signal.SIGSTOP)
+    project.suspend()
     time.sleep(1.5)
-    project.watcher.send_signal(signal.SIGCONT)
+    project.resume()
     project.expect(["wait"], 0)
     log = project.read("log")
     assert log.index("nudging b") < log.index("restarting b"), log
-
-# Each launch puts this builder behind again.
-writer = {"run": "echo >> gen; echo built; cat", "sources": ["gen"], "restart_when_behind": True}
-with Project({"a": writer}, patience="200ms") as project:
-    project.expect(["wait"], 1, "a seems to be endlessly retriggering itself")
 
 # Many builders are due at once.
 consumers = {f"b{n}": {"inputs": ["a"], "restart_when_behind": True} for n in range(100)}

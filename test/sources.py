@@ -1,10 +1,7 @@
 #!/usr/bin/env python3
 """Sources on a real disk, and Linux's own reports of their changes."""
 import os
-import signal
-import socket
 import subprocess
-import time
 from harness import Project, until
 
 CSS = ["src/**/*.css", "!src/vendor"]
@@ -32,21 +29,16 @@ def build(project):
     project.expect(["wait"], 0)
 
 
-def suspend(project):
-    project.watcher.send_signal(signal.SIGSTOP)
-    os.waitpid(project.watcher.pid, os.WUNTRACED)
-
-
 with site() as project:
     project.expect(["wait"], 0)
 
     # The watcher is suspended, so that a needless watch would overflow its queue.
-    suspend(project)
+    project.suspend()
     shell(project, """cat src/a.css; touch src/a.css; mkdir src/empty node_modules
         for file in src/notes.txt src/.hidden.css src/vendor/v.css a.css; do echo > $file; done
         seq -f node_modules/%g.css 30000 | xargs touch; seq -f src/vendor/%g.css 9000 | xargs touch
         rm .settle.*""")
-    project.watcher.send_signal(signal.SIGCONT)
+    project.resume()
     project.expect(["status"], 0)
     project.expect(["wait", "--timeout", "1ms", "--", "echo", "GO"], 0, "GO")
 
@@ -65,27 +57,25 @@ with site() as project:
 
     # A question that follows a save by microseconds, or is read along with it, still finds it.
     for attempt in range(40):
-        with socket.socket(socket.AF_UNIX) as caller:
-            caller.settimeout(30)
-            caller.connect(os.path.relpath(project.path(".settle.socket")))
+        with project.connect() as caller:
             project.expect(["status"], 0)
             if attempt % 10 == 0:
-                suspend(project)
+                project.suspend()
                 shell(project, "seq -f src/%g.txt 2000 | xargs touch")
             with open(project.path("src/a.css"), "ab", buffering=0) as source:
                 source.write(b"x")
                 caller.sendall(b'"status"\n')
-            project.watcher.send_signal(signal.SIGCONT)
+            project.resume()
             assert "src/a.css changed" in caller.makefile().readline()
         build(project)
 
     # The queue overflows, and a new folder is among what's lost.
-    suspend(project)
+    project.suspend()
     with open("/proc/sys/fs/inotify/max_queued_events") as setting:
         for event in range(int(setting.read()) + 1):
             os.utime(project.path(f"src/{event % 2 + 1}.txt"))
     shell(project, "mkdir src/late")
-    project.watcher.send_signal(signal.SIGCONT)
+    project.resume()
     expect_behind(project, "its sources may have")
     build(project)
     shell(project, "echo > src/late/l.css")
@@ -108,9 +98,7 @@ project = site()
 shell(project, "seq -f src/%g 20000 | xargs mkdir; seq -f src/%g/a.css 20000 | xargs touch")
 with project:
     project.expect(["wait"], 0)
-    before = project.cpu_seconds()
-    time.sleep(2)
-    assert project.cpu_seconds() - before < 0.05
+    project.expect_idle()
 
     # A file that never stops changing, in a watched folder, holds nobody up.
     with open(project.path("src/flood.log"), "w") as log:

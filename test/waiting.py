@@ -4,7 +4,6 @@ import contextlib
 import fcntl
 import os
 import signal
-import socket
 import time
 from harness import Project, expect_end, until
 
@@ -14,15 +13,12 @@ with Project({"styles": {}, "pages": {"inputs": ["styles"]}}, patience="1s") as 
 
     # Callers that talk nonsense, or never finish a request, don't hold up the others.
     for request in [b"\xff nonsense\n", b'"stat']:
-        with socket.socket(socket.AF_UNIX) as caller:
-            caller.connect(os.path.relpath(project.path(".settle.socket")))
+        with project.connect() as caller:
             caller.sendall(request)
             project.expect(["status"], 0, "pages is current")
 
     # A request that arrives in pieces is answered.
-    with socket.socket(socket.AF_UNIX) as caller:
-        caller.settimeout(30)
-        caller.connect(os.path.relpath(project.path(".settle.socket")))
+    with project.connect() as caller:
         caller.sendall(b'"stat')
         project.expect(["status"], 0)
         caller.sendall(b'us"\n')
@@ -40,12 +36,11 @@ with Project({"styles": {}, "pages": {"inputs": ["styles"]}}, patience="1s") as 
     assert project.read("ran") == "\n" * 30
 
     # A watcher that was suspended reads styles' pipe first, but mustn't trust that order.
-    project.watcher.send_signal(signal.SIGSTOP)
-    os.waitpid(project.watcher.pid, os.WUNTRACED)
+    project.suspend()
     project.say("pages", "building", "built")
     project.say("styles", "building", "built")
     project.expect(["wait", "--timeout", "100ms"], 2, "the watcher isn't answering")
-    project.watcher.send_signal(signal.SIGCONT)
+    project.resume()
     project.expect(["wait", "--", "touch", "released"], 1, "pages is behind")
     assert not os.path.exists(project.path("released"))
 
@@ -54,15 +49,14 @@ builders = {name: {"run": f"echo $$ > {name}; echo built; cat"} for name in ["st
 builders["pages"]["inputs"] = ["styles"]
 with Project(builders, patience="1s") as project:
     project.expect(["wait"], 0)
-    project.watcher.send_signal(signal.SIGSTOP)
-    os.waitpid(project.watcher.pid, os.WUNTRACED)
+    project.suspend()
     with open(f"/proc/{int(project.read('pages'))}/fd/1", "wb") as pipe:
         with contextlib.suppress(PermissionError):
             fcntl.fcntl(pipe, fcntl.F_SETPIPE_SZ, 1 << 20)
         pipe.write(b"building\nbuilt\n".rjust(fcntl.fcntl(pipe, fcntl.F_GETPIPE_SZ), b"\n"))
     with open(f"/proc/{int(project.read('styles'))}/fd/1", "wb") as pipe:
         pipe.write(b"building\nbuilt\n")
-    project.watcher.send_signal(signal.SIGCONT)
+    project.resume()
     project.expect(["wait"], 1, "settling\n  pages is behind")
 
 # A builder is dead even if something that it started still has its pipe open.
@@ -78,9 +72,8 @@ with Project({"styles": {"run": "echo built; exec sleep 60 > /dev/null 2>&1"}}) 
 # A suspended builder doesn't make the watcher spin.
 with Project({"styles": {"run": "echo built; kill -STOP $$"}}) as project:
     project.expect(["wait"], 0)
-    time.sleep(1)
-    cpu_seconds = project.cpu_seconds()
-    assert cpu_seconds < 0.3, cpu_seconds
+    project.expect_idle()
+    assert project.cpu_seconds() < 0.3, "it spun at first"
 
 # settle.json may be a link that leads out of its folder.
 project = Project({"styles": {}})
