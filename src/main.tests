@@ -2,7 +2,7 @@
 // refuses at the outset. The rest are in scenes/, by subject.
 import server/scenarios { CommandResult, run_command }
 import ./fixtures { PromptWatch, builder, config_text }
-import ./scenes/helpers { start_count, succeeds_then }
+import ./scenes/helpers { quick_site, start_count, start_settled, succeeds_then }
 
 with scenarios
 
@@ -50,5 +50,14 @@ test "a restart_when_behind that's neither true nor false starts no builder" {
   builders = [builder("a"), builder("b", ["a"], `"restart_when_behind": "yes",`)]
   with_project(config_text(builders), () => {
     expect run_command("watch").exit_code == 2 and start_count("a") == 0 and start_count("b") == 0
+  })
+}
+
+test "a timeout of 0s is refused, though the site has settled" {
+  with_project(quick_site([builder("a")]), () => {
+    _ = start_settled()
+    result = run_command("wait --timeout 0s -- echo GO")
+    expect result.exit_code == 2 and result.stderr.contains("has to be more than 0s")
+    expect result.stdout == "" and start_count("GO") == 0
   })
 }

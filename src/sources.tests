@@ -48,7 +48,7 @@ table Entry | text: Str {
 type Parts = List<Part> where 1 <= it.size <= 4
 type Entries = List<Entry> where 1 <= it.size <= 4
 
-// The ticket's rules, tried in every possible way.
+// README.md's rules for patterns, tried in every possible way.
 fn plainly_matches(parts: [Part], path: [Entry]) -> Bool {
   part = parts.first() else return path.is_empty()
   if part == :stars and plainly_matches(parts[1..], path) { return true }

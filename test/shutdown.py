@@ -42,6 +42,14 @@ for ending in [signal.SIGTERM, signal.SIGKILL]:
         assert project.watcher.wait(30) == -ending
         until(lambda: not survivors(project))
 
+# What a follow-up leaves running is killed when it ends, and what it prints is no message.
+with Project({"a": {}}, follow_ups={"reload": "sleep 60 & echo $! > pids; echo error"}) as project:
+    until(lambda: "exited" in project.read("log"))
+    log = project.read("log")
+    assert log.endswith("[reload] error\nsettle: the follow-up reload exited with code 0\n"), log
+    until(lambda: project.read("pids") and not survivors(project))
+    project.expect(["status"], 0)
+
 # A builder that's restarted can say its last words and clean up. One that won't go is killed, and
 # its replacement isn't launched until then.
 ALONE = "for pid in $(cat pids); do test -e /proc/$pid && echo error; done; echo $$ >> pids"

@@ -10,6 +10,8 @@ from harness import Project, expect_end, until
 with Project({"styles": {}, "pages": {"inputs": ["styles"]}}, patience="1s") as project:
     project.expect(["wait", "--", "sh", "-c", 'echo "[$1]"; exit 7', "-", "a  b"], 7, "[a  b]")
     project.expect(["wait", "--", "no-such-program"], 127, "can't run no-such-program")
+    project.expect(["wait", "--", "./settle.json"], 126,
+                   "settle: can't run ./settle.json: access is denied")
 
     # Callers that talk nonsense, or never finish a request, don't hold up the others.
     for request in [b"\xff nonsense\n", b'"stat']:

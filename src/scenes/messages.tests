@@ -4,7 +4,8 @@ import server/scenarios { run_command, start_command }
 import ../fixtures { Wording, builder, config_text }
 import ../main { with_project }
 import ./helpers {
-  css, expect_turned_away, keeps_running, prints, quick_site, start_count, start_settled,
+  expect_turned_away, expect_unsettled, keeps_running, prints, quick_site, start_count,
+  start_settled,
 }
 
 with scenarios
@@ -34,6 +35,18 @@ test "the explanation is the failed build's first error line, wherever the outpu
     keeps_running("styles", steps)
     _ = start_command("watch")
     expect run_command("wait").stderr.ends_with("  styles failed: error «½» in a.css\n")
+  })
+}
+
+test "an explanation has an error's first 300 bytes, and the watcher's output has them all" {
+  (size, ending) = each((294, ""), (295, "..."))
+  line = "  error {"x".repeat(size)}"
+  with_project(quick_site([builder("a")]), () => {
+    keeps_running("a", prints(0s, ["built"]) + prints(1100ms, ["building", line]))
+    watching = start_settled()
+    scenarios.wait(200ms)
+    expect_unsettled(["a failed: error {"x".repeat(294)}{ending}"])
+    expect watching.stdout().ends_with("[a] {line}\n")
   })
 }
 
@@ -111,5 +124,22 @@ test "a success that was on screen releases a command, whatever was drawn over b
   with_project(wildcard_success(one_line), () => {
     settle_and_print([redrawn(output)], "Compiled all in 9ms")
     expect run_command("wait --timeout 1s").exit_code == 0 and start_count("reload") == 2
+  })
+}
+
+test "a success may span a move to the right, but not a clearing or a move to the next line" {
+  (code, exit_code) = each(("[3J", 124), ("E", 124), ("[5a", 0))
+  with_project(quick_site([builder("a")]), () => {
+    settle_and_print(["building\nbu\u{1b}{code}ilt\n"])
+    expect run_command("wait --timeout 1s").exit_code == exit_code
+  })
+}
+
+test "any of a builder's messages may match, with ? for a character and a backslash to escape" {
+  (line, exit_code) = each(("ok *", 0), ("ok*", 124), ("ok x", 124))
+  a = builder("a", wording: Wording { success: ["built", `ok?\*`] })
+  with_project(quick_site([a]), () => {
+    settle_and_print(["building\n{line}\n"])
+    expect run_command("wait --timeout 1s").exit_code == exit_code
   })
 }

@@ -1,10 +1,11 @@
 // When a builder is nudged, and what its nudge is blamed for.
+import exec { Script }
 import server/scenarios { run_command, start_command }
 import ../fixtures { builder, config_text, nudged_by_touch, restartable, short_times }
 import ../main { with_project }
 import ./helpers {
-  b_is_behind, behind, build, css, css_files, exits, expect_turned_away, keeps_running, prints,
-  repeated, start_count, start_settled, succeeds_then, write,
+  b_is_behind, behind, build, css, css_files, exits, expect_turned_away, keeps_running, lazy_b,
+  prints, repeated, start_count, start_settled, succeeds_then, write,
 }
 
 with scenarios
@@ -39,6 +40,21 @@ test "a nudge that does nothing is tried once for each change, and freshens noth
     expect start_count("touch") == 1
     scenarios.wait(20s)
     expect start_count("touch") == 2
+  })
+}
+
+test "a nudge's output and its ending are printed, and one that fails isn't tried again" {
+  with_project(lazy_b(`"nudge": "echo hi; exit 3",`), () => {
+    Exec.register("sh", Script { steps: [:stdout("hi\n")], code: 3 }, ["echo hi; exit 3"])
+    succeeds_then("a", build(1s, 100ms))
+    watching = start_settled()
+    scenarios.wait(300ms)
+    expect_turned_away(b_is_behind)
+    expect watching.stdout().lines().filter(line => line.contains("nudg")) == [
+      "settle: nudging b, which is behind",
+      "[nudge b] hi",
+      "settle: the nudge for b exited with code 3",
+    ]
   })
 }
 

@@ -4,8 +4,8 @@ import server/scenarios { CommandResult, run_command, start_command }
 import ../fixtures { builder, config_text }
 import ../main { with_project }
 import ./helpers {
-  b_is_behind, behind, build, css, css_files, keeps_running, prints, repeated, start_count,
-  start_settled, two_builders, write,
+  b_is_behind, behind, build, css, css_files, expect_unsettled, keeps_running, prints, quick_site,
+  repeated, start_count, start_settled, succeeds_then, two_builders, write,
 }
 
 with scenarios
@@ -48,6 +48,21 @@ test "a waiting command is told which builder failed, and isn't run" {
       "  styles failed: error: no such color",
       "  pages is waiting for styles",
     ]
+  })
+}
+
+test "a builder with two inputs is said to be waiting for, or behind, just those that hold it up" {
+  with_project(quick_site([builder("a"), builder("b"), builder("c", ["a", "b"])]), () => {
+    succeeds_then("a", build(1s, 1s))
+    succeeds_then("b", build(1s, 2s))
+    _ = start_settled()
+    scenarios.wait(500ms)
+    expect_unsettled(["a is building", "b is building", "c is waiting for a and b"])
+    scenarios.wait(1s)
+    expect_unsettled(["a is current", "b is building", "c is waiting for b"])
+    scenarios.wait(1s)
+    c_is_behind = "c is behind: it hasn't begun a build since a and b finished"
+    expect_unsettled(["a is current", "b is current", c_is_behind])
   })
 }
 
