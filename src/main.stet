@@ -26,8 +26,8 @@ claim never uses site.Site.end_sweep except [watcher.Watcher.sweep]
 claim never uses processes.Processes.sweep except [watcher.Watcher.sweep]
 
 // A builder is only restarted at the user's request, or for being behind.
-claim never uses board.Board.reset except [site.Site.reset, site.Site.try_restart]
-claim never uses site.Site.reset except [watcher.Watcher.take_request]
+claim never uses board.Board.reset except [site.Site.restart_on_request, site.Site.try_restart]
+claim never uses site.Site.restart_on_request except [watcher.Watcher.take_request]
 claim never uses site.Site.try_restart except [watcher.Watcher.restart_builders]
 
 // A nudge is only counted where it's run.

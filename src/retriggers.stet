@@ -21,7 +21,8 @@ type Record {
   nudge_ended_at: MonotonicTime? = none,  // This is none while its nudge runs.
   is_restarting: Bool = false,  // It was stopped for being behind, and hasn't been launched since.
   started_at: MonotonicTime = MonotonicTime.distant_past(),
-  finished_at: MonotonicTime = MonotonicTime.distant_past(),  // A nudge counts, but not a repeat.
+  // When it last ended a build or was nudged. Either shows that a loop through it is still going.
+  active_at: MonotonicTime = MonotonicTime.distant_past(),
   heard_at: MonotonicTime = MonotonicTime.distant_past(),
   active_input: BuilderId? = none,  // The input that spoke last, if any has since its own start.
   // The builder that seems to have changed its sources, if any has since its own start.
@@ -94,13 +95,13 @@ pub fn Retriggers.note_source_change(edit self, id: BuilderId, path: Text?, now:
 }
 
 // A nudge may set off other builders, so it stands in for the build that it asks for.
-pub fn Retriggers.nudge(edit self, id: BuilderId, now: MonotonicTime) {
+pub fn Retriggers.begin_nudge(edit self, id: BuilderId, now: MonotonicTime) {
   // If it set itself off, its start will add to this chain, and the build mustn't count twice.
   cause = @cause_of_staleness(id)
   if cause is not none and cause != id { @link(id, cause, now) }
   @records[id].is_nudged = true
   @records[id].nudge_ended_at = none
-  @records[id].finished_at = now
+  @records[id].active_at = now
   @records[id].heard_at = now
 }
 
@@ -109,14 +110,15 @@ pub fn Retriggers.end_nudge(edit self, id: BuilderId, now: MonotonicTime) {
 }
 
 // Call this when the builder is to be restarted for being behind. It may write files as it stops.
-pub fn Retriggers.restart(edit self, id: BuilderId, now: MonotonicTime) {
+pub fn Retriggers.begin_automatic_restart(edit self, id: BuilderId, now: MonotonicTime) {
   @records[id].is_restarting = true
   @records[id].heard_at = now
 }
 
-// A launch that nobody asked for is a build like any other, even if it prints no start. It may put
-// its builder behind again, and such a loop would otherwise keep commands waiting forever.
-pub fn Retriggers.launch(edit self, id: BuilderId, now: MonotonicTime) {
+// Call this at each launch. One that ends an automatic restart is a build like any other, even if
+// it prints no start. It may put its builder behind again, and such a loop would otherwise keep
+// commands waiting forever. A first launch, or one that the user asked for, joins no chain.
+pub fn Retriggers.end_any_automatic_restart(edit self, id: BuilderId, now: MonotonicTime) {
   if not replace(edit @records[id].is_restarting, false) { return }
 
   // With no new cause, its last start may have come too soon to count. This takes that one's place.
@@ -151,7 +153,7 @@ fn Retriggers.link(edit self, id: BuilderId, cause: BuilderId?, now: MonotonicTi
 
 pub fn Retriggers.finish(edit self, id: BuilderId, now: MonotonicTime) {
   @records[id].is_building = false
-  @records[id].finished_at = now
+  @records[id].active_at = now
   @forget_possible_start(id)
   @note_speaker(id, now)
 }
@@ -211,7 +213,7 @@ fn Retriggers.may_be_cause(self, id: BuilderId, now: MonotonicTime) -> Bool {
 // Returns a loop that's still going. Each builder sets off the next, and the last the first.
 pub fn Retriggers.find_loop(self, now: MonotonicTime) -> List<BuilderId>? {
   for id, record in @records {
-    is_active = record.is_building or now - record.finished_at < @quiet
+    is_active = record.is_building or now - record.active_at < @quiet
     if is_active and record.chain.count(each => each == id) >= loop_builds {
       causes = record.chain[..record.chain.size - 1]
       previous = causes.find_last_where(each => each == id) else panic("it was just counted")

@@ -7,7 +7,7 @@ fn loop_after(story: Str) -> Text {
     now += if letter == '.' { 1s } else { 10ms }
     if "ABC".find(letter) is some(id) { retriggers.start(id, now) }
     if "abc".find(letter) is some(id) { retriggers.finish(id, now) }
-    if letter == '+' { retriggers.nudge(1, now) }
+    if letter == '+' { retriggers.begin_nudge(1, now) }
     if letter == '-' { retriggers.end_nudge(1, now) }
   }
 

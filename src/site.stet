@@ -88,7 +88,7 @@ pub fn Site.launch(edit self, id: BuilderId, now: MonotonicTime) {
 
   @board.launch(id)
   @note_change(id, "", now)
-  @retriggers.launch(id, now)
+  @retriggers.end_any_automatic_restart(id, now)
 }
 
 pub fn Site.hear(edit self, id: BuilderId, message: Message, line: Str, now: MonotonicTime) {
@@ -158,8 +158,8 @@ pub fn Site.mark_dead(edit self, id: BuilderId, reason: Str, now: MonotonicTime)
   @retriggers.finish(id, now)
 }
 
-// Records a restart that the user asked for.
-pub fn Site.reset(edit self, id: BuilderId, now: MonotonicTime) {
+// Records a `settle restart`. The watcher then stops the builder, and launches it again.
+pub fn Site.restart_on_request(edit self, id: BuilderId, now: MonotonicTime) {
   claim @board == after_reset(old @board, id) and not @board.is_consistent()
   claim @has_noted(old self, id, "", now)
 
@@ -229,7 +229,7 @@ pub fn Site.try_nudge(edit self, id: BuilderId, standing: Standing, now: Monoton
     @activities[id].nudged_at = now
     @activities[id].is_owed_nudge = false
     @tallies[id].nudges += 1
-    @retriggers.nudge(id, now)
+    @retriggers.begin_nudge(id, now)
   }
 
   is_due
@@ -297,7 +297,7 @@ pub fn Site.try_restart(edit self, now: MonotonicTime) -> BuilderId? {
   @board.reset(id)
   @note_change(id, "", now)
   @tallies[id].restarts += 1
-  @retriggers.restart(id, now)
+  @retriggers.begin_automatic_restart(id, now)
   id
 }
 

@@ -250,7 +250,7 @@ test "what came before a rest or a restart never makes a few builds look like a 
       while site.verdict(asked_at, at(elapsed)) == :pending { elapsed += 100ms }
     } else {
       id = if interlude == :restart_pages { pages } else { styles }
-      site.reset(id, at(elapsed))
+      site.restart_on_request(id, at(elapsed))
       site.launch(id, at(elapsed))
     }
 

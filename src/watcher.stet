@@ -273,7 +273,9 @@ fn Watcher.take_request(edit self, caller: CallerId, request: Request, now: Mono
   }
 
   // Only the builder that the user named is restarted.
-  claim before Site.reset(state, id, _) { request is :restart(name) and state.name(id) == name }
+  claim before Site.restart_on_request(state, id, _) {
+    request is :restart(name) and state.name(id) == name
+  }
 
   match request {
     :status => {
@@ -291,7 +293,7 @@ fn Watcher.take_request(edit self, caller: CallerId, request: Request, now: Mono
       id = @site.config.builders.find_where(builder => builder.name == name)
         else return @callers.reply(caller, Reply { outcome: :no_such_builder })
 
-      @site.reset(id, now)
+      @site.restart_on_request(id, now)
       @say("restarting {name}")
       @callers.reply(caller, Reply { outcome: :restarting })
     }
