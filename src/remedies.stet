@@ -7,14 +7,39 @@ pub const remedy_limit = 11
 
 pub type Remedy = nudged | restarted
 
-// How often a builder has had each, since the watcher started.
-pub data Tally { nudges: Int = 0, restarts: Int = 0 }
+// One builder's nudges and automatic restarts. The counts are since the watcher started.
+pub data Remedies {
+  nudges: Int = 0,
+  restarts: Int = 0,
+  nudged_at: MonotonicTime = MonotonicTime.distant_past(),
+  // When a change to its sources last earned it a nudge. Any change to an input earns one.
+  source_nudge_earned_at: MonotonicTime? = none,
+}
+
+// A change during a nudge may be that nudge's doing, so it earns none. Nor does it bring back one
+// that the builder earned earlier and then caught up without.
+fn Remedies.note_source_change(
+  edit self,
+  is_during_nudge: Bool,
+  had_missed_source: Bool,
+  now: MonotonicTime,
+) {
+  if not is_during_nudge {
+    @source_nudge_earned_at = now
+  } else if not had_missed_source {
+    @source_nudge_earned_at = none
+  }
+}
+
+fn Remedies.lacks_nudge(self, earned_at: MonotonicTime?) -> Bool {
+  earned_at is some(at) and @nudged_at <= at
+}
 
 // When the builder last had a reason or a chance to catch up.
 fn Site.behind_since(self, id: BuilderId) -> MonotonicTime {
   activity = @activities[id]
   had_reason_at = max(activity.source_changed_at, @inputs_changed_at(id))
-  max(max(activity.changed_at, activity.nudged_at), had_reason_at)
+  max(max(activity.changed_at, @remedies[id].nudged_at), had_reason_at)
 }
 
 fn Site.inputs_changed_at(self, id: BuilderId) -> MonotonicTime {
@@ -31,19 +56,16 @@ pub fn Site.try_nudge(edit self, id: BuilderId, standing: Standing, now: Monoton
     activity.changed_at == old @activities[other].changed_at
   }
 
-  claim every other, tally in @tallies {
-    before = old @tallies[other]
-    tally.nudges == before.nudges + (if result and other == id { 1 } else { 0 })
-      and tally.restarts == before.restarts
+  claim every other, remedies in @remedies {
+    before = old @remedies[other]
+    remedies.nudges == before.nudges + (if result and other == id { 1 } else { 0 })
+      and remedies.restarts == before.restarts
   }
 
-  is_due = standing == :behind
-    and (@owes_nudge_for_input(id) or @owes_nudge_for_source(id))
-    and now - @behind_since(id) >= @config.quiet
+  is_due = standing == :behind and @owes_nudge(id) and now - @behind_since(id) >= @config.quiet
   if is_due {
-    @activities[id].nudged_at = now
-    @activities[id].is_owed_nudge = false
-    @tallies[id].nudges += 1
+    @remedies[id].nudged_at = now
+    @remedies[id].nudges += 1
     @retriggers.begin_nudge(id, now)
   }
 
@@ -56,13 +78,12 @@ pub fn Site.end_nudge(edit self, id: BuilderId, now: MonotonicTime) {
   @retriggers.end_nudge(id, now)
 }
 
-fn Site.owes_nudge_for_input(self, id: BuilderId) -> Bool {
-  @board.has_missed_input(@board.builders[id])
-    and @activities[id].nudged_at <= @inputs_changed_at(id)
-}
-
-fn Site.owes_nudge_for_source(self, id: BuilderId) -> Bool {
-  @board.builders[id].has_missed_source() and @activities[id].is_owed_nudge
+// Whether the builder has missed a change that earned it a nudge, and hasn't been nudged since.
+fn Site.owes_nudge(self, id: BuilderId) -> Bool {
+  builder = @board.builders[id]
+  remedies = @remedies[id]
+  (@board.has_missed_input(builder) and remedies.lacks_nudge(@inputs_changed_at(id)))
+    or (builder.has_missed_source() and remedies.lacks_nudge(remedies.source_nudge_earned_at))
 }
 
 // Whether the builder has `restart_when_behind`, and has been behind for `patience`.
@@ -70,7 +91,7 @@ pub spec fn Site.is_due_for_restart(self, id: BuilderId, now: MonotonicTime) -> 
   @config.builders[id].restart_when_behind
     and @board.standings()[id] == :behind
     and now - @activities[id].changed_at >= @config.patience
-    and now - @activities[id].nudged_at >= @config.patience
+    and now - @remedies[id].nudged_at >= @config.patience
     and now - @activities[id].source_changed_at >= @config.patience
     and every input in @config.builders[id].inputs {
       now - @activities[input].changed_at >= @config.patience
@@ -102,16 +123,16 @@ pub fn Site.try_restart(edit self, now: MonotonicTime) -> BuilderId? {
       or before.inputs.any(input => old @board.builders[input].finished_by > before.began_after)
   }
 
-  claim every id, tally in @tallies {
-    before = old @tallies[id]
-    tally.restarts == before.restarts + (if result == id { 1 } else { 0 })
-      and tally.nudges == before.nudges
+  claim every id, remedies in @remedies {
+    before = old @remedies[id]
+    remedies.restarts == before.restarts + (if result == id { 1 } else { 0 })
+      and remedies == Remedies { ..before, restarts: remedies.restarts }
   }
 
   id = try @awaiting_restart().first_where(each => now - @behind_since(each) >= @config.patience)
   @board.reset(id)
   @note_change(id, "", now)
-  @tallies[id].restarts += 1
+  @remedies[id].restarts += 1
   @retriggers.begin_automatic_restart(id, now)
   id
 }
@@ -134,24 +155,24 @@ fn Site.awaiting_restart(self) -> List<BuilderId> {
   ids
 }
 
-// Whether a builder has been nudged 11 times, or restarted 11 times, since the tallies were
+// Whether a builder has been nudged 11 times, or restarted 11 times, since the counts were
 // `earlier`.
-pub spec fn Site.keeps_falling_behind(self, earlier: [Tally]) -> Bool {
+pub spec fn Site.keeps_falling_behind(self, earlier: [Remedies]) -> Bool {
   not every id, before in earlier {
-    if id < @tallies.size {
-      @tallies[id].nudges - before.nudges < 11 and @tallies[id].restarts - before.restarts < 11
+    if id < @remedies.size {
+      @remedies[id].nudges - before.nudges < 11 and @remedies[id].restarts - before.restarts < 11
     }
   }
 }
 
-// Returns the remedies that have reached their limit since the tallies were `earlier`.
-pub fn Site.spent_remedies(self, earlier: [Tally]) -> List<(BuilderId, Remedy)> {
+// Returns the remedies that have reached their limit since the counts were `earlier`.
+pub fn Site.spent_remedies(self, earlier: [Remedies]) -> List<(BuilderId, Remedy)> {
   claim result.is_empty() == not @keeps_falling_behind(earlier)
 
   var spent = List<(BuilderId, Remedy)>()
   for id, before in earlier {
-    if @tallies[id].nudges - before.nudges >= remedy_limit { spent.push((id, :nudged)) }
-    if @tallies[id].restarts - before.restarts >= remedy_limit { spent.push((id, :restarted)) }
+    if @remedies[id].nudges - before.nudges >= remedy_limit { spent.push((id, :nudged)) }
+    if @remedies[id].restarts - before.restarts >= remedy_limit { spent.push((id, :restarted)) }
   }
 
   spent

@@ -11,14 +11,15 @@ data Start { at: MonotonicTime, cause: BuilderId? }
 
 data SourceChange { builder: BuilderId, path: Text, at: MonotonicTime }
 
+type Nudge = running | ended(at: MonotonicTime)
+
 type Record {
   // The builds that led to this builder's latest, oldest first and ending with that one.
   chain: List<BuilderId> = [],
   joined_at: Map<BuilderId, MonotonicTime> = Map(),  // When the chain first came to each builder.
   is_building: Bool = false,
   possible_start: Start? = none,  // This is only linked into a chain if it turns out to be a start.
-  is_nudged: Bool = false,  // It was nudged, and hasn't started since.
-  nudge_ended_at: MonotonicTime? = none,  // This is none while its nudge runs.
+  unanswered_nudge: Nudge? = none,  // It hasn't started since, so this may be the cause of a build.
   is_restarting: Bool = false,  // It was stopped for being behind, and hasn't been launched since.
   started_at: MonotonicTime = MonotonicTime.distant_past(),
   // When it last ended a build or was nudged. Either shows that a loop through it is still going.
@@ -65,13 +66,13 @@ pub fn Retriggers.start(edit self, id: BuilderId, now: MonotonicTime) {
 
 // A builder may take any time to answer its own nudge.
 fn Retriggers.start_at(self, id: BuilderId, now: MonotonicTime) -> Start {
-  nudged: BuilderId? = if @records[id].is_nudged { id } else { none }
+  nudged: BuilderId? = if @records[id].unanswered_nudge is not none { id } else { none }
   Start { at: now, cause: @likely_cause(id, now) else nudged }
 }
 
 fn Retriggers.begin_build(edit self, id: BuilderId, at: MonotonicTime) {
   @records[id].is_building = true
-  @records[id].is_nudged = false
+  @records[id].unanswered_nudge = none
   @records[id].started_at = at
   if @records[id].active_input is some(input) and @records[input].heard_at <= at {
     @records[id].active_input = none
@@ -99,14 +100,13 @@ pub fn Retriggers.begin_nudge(edit self, id: BuilderId, now: MonotonicTime) {
   // If it set itself off, its start will add to this chain, and the build mustn't count twice.
   cause = @cause_of_staleness(id)
   if cause is not none and cause != id { @link(id, cause, now) }
-  @records[id].is_nudged = true
-  @records[id].nudge_ended_at = none
+  @records[id].unanswered_nudge = :running
   @records[id].active_at = now
   @records[id].heard_at = now
 }
 
 pub fn Retriggers.end_nudge(edit self, id: BuilderId, now: MonotonicTime) {
-  @records[id].nudge_ended_at = now
+  if edit @records[id].unanswered_nudge is some(nudge) { nudge = :ended(now) }
 }
 
 // Call this when the builder is to be restarted for being behind. It may write files as it stops.
@@ -170,7 +170,7 @@ pub fn Retriggers.break_chains(edit self) {
     record.chain.clear()
     record.joined_at.clear()
     record.source_writer = none
-    record.is_nudged = false
+    record.unanswered_nudge = none
     record.is_restarting = false
   }
 }
@@ -202,8 +202,13 @@ fn Retriggers.likely_cause(self, id: BuilderId, now: MonotonicTime) -> BuilderId
 // A nudge may run for longer than `quiet`, and a builder take longer than that to stop.
 fn Retriggers.may_be_cause(self, id: BuilderId, now: MonotonicTime) -> Bool {
   record = @records[id]
-  is_nudge_over = record.nudge_ended_at is some(ended_at) and now - ended_at >= @quiet
-  (record.is_nudged and not is_nudge_over)
+  has_recent_nudge = match record.unanswered_nudge {
+    some(:running) => true
+    some(:ended(at)) => now - at < @quiet
+    none => false
+  }
+
+  has_recent_nudge
     or record.is_restarting
     or record.is_building
     or record.possible_start is not none

@@ -11,17 +11,15 @@ pub data Activity {
   detail: Text = "",              // The line that last changed the builder's phase, or how it died.
   has_whole_error: Bool = false,  // Until then, an error's `detail` may be just a part of its line.
   has_repeated: Bool = false,     // That change was a second success, with no start before it.
-  nudged_at: MonotonicTime = MonotonicTime.distant_past(),
   source_changed_at: MonotonicTime = MonotonicTime.distant_past(),
   changed_source: Text? = none,  // Its path, or none if changes may have been missed.
-  is_owed_nudge: Bool = false,   // A change to its sources has earned one, which it hasn't had.
 }
 
 pub type Site {
   pub readonly config: Config,
   pub readonly board: Board,
   pub readonly activities: List<Activity>,
-  pub readonly tallies: List<Tally>,
+  pub readonly remedies: List<Remedies>,
   pub readonly retriggers: Retriggers,
 }
   // The board has every builder that the config declares, with the same inputs.
@@ -30,9 +28,12 @@ pub type Site {
     and every id, builder in @board.builders { builder.inputs == @config.builders[id].inputs }
   claim every method { identical(@config, old @config) }
 
-  // Nothing else counts, not even `settle restart`, and nothing takes a count back.
-  claim @tallies.size == @config.builders.size
-  claim every method except [try_nudge, try_restart] { @tallies == old @tallies }
+  // Only `try_nudge` and `try_restart` count, so `settle restart` doesn't, and nothing takes a
+  // count back. Each of these three methods claims what it changes.
+  claim @remedies.size == @config.builders.size
+  claim every method except [try_nudge, try_restart, note_source_change] {
+    @remedies == old @remedies
+  }
 
 pub fn Site.new(take setup: Config, now: MonotonicTime) -> Site {
   claim identical(result.config, setup)
@@ -43,7 +44,7 @@ pub fn Site.new(take setup: Config, now: MonotonicTime) -> Site {
     board: Board(inputs),
     retriggers: Retriggers(inputs, setup.quiet),
     activities: List.filled(setup.builders.size, Activity { changed_at: now }),
-    tallies: List.filled(setup.builders.size, Tally {}),
+    remedies: List.filled(setup.builders.size, Remedies {}),
     config: setup,
   }
 }
@@ -176,18 +177,25 @@ pub fn Site.note_source_change(
       and (other == id or activity == old @activities[other])
   }
 
+  // It may earn this builder a nudge, but changes no count.
+  claim every other, remedies in @remedies {
+    before = old @remedies[other]
+    remedies == Remedies { ..before, source_nudge_earned_at: remedies.source_nudge_earned_at }
+      and (other == id or remedies == before)
+  }
+
   // A nudge that writes to a source can't earn another.
-  claim if is_during_nudge and not old @activities[id].is_owed_nudge {
-    not @activities[id].is_owed_nudge
+  claim if is_during_nudge and @remedies[id].source_nudge_earned_at is not none {
+    @remedies[id] == old @remedies[id]
   }
 
   // It's the rest that breaks the chains. After this change, no start would find the site at rest.
   if @is_at_rest(now) { @retriggers.break_chains() }
   @retriggers.note_source_change(id, path, now)
 
-  is_owed_nudge = not is_during_nudge or @owes_nudge_for_source(id)
+  had_missed_source = @board.builders[id].has_missed_source()
+  @remedies[id].note_source_change(is_during_nudge, had_missed_source, now)
   @board.note_source_change(id)
-  @activities[id].is_owed_nudge = is_owed_nudge
   @activities[id].changed_source = path
   @activities[id].source_changed_at = now
 }

@@ -35,8 +35,8 @@ pub fn Site.verdict(self, asked_at: MonotonicTime, now: MonotonicTime) -> Verdic
   }
 
   // Nor for one that's behind and won't be restarted, once nothing has happened for `patience`.
-  spec is_out_of_patience = every activity in @activities {
-    now - max(activity.changed_at, activity.nudged_at) >= @config.patience
+  spec is_out_of_patience = every id, activity in @activities {
+    now - max(activity.changed_at, @remedies[id].nudged_at) >= @config.patience
       and now - activity.source_changed_at >= @config.patience
   }
 
@@ -57,7 +57,7 @@ pub fn Site.verdict(self, asked_at: MonotonicTime, now: MonotonicTime) -> Verdic
     not every id, standing in @board.standings() {
       waited = now - @activities[id].changed_at
       has_time_left = waited < @config.patience
-        or now - @activities[id].nudged_at < @config.patience
+        or now - @remedies[id].nudged_at < @config.patience
         or now - @activities[id].source_changed_at < @config.patience
         or @config.builders[id].inputs.any(
           input => now - @activities[input].changed_at < @config.patience

@@ -9,7 +9,7 @@ import ./follow_up { FollowUp }
 import ./processes { Event, Job, Processes }
 import ./protocol { Outcome, Reply, Request }
 import ./report { Topic }
-import ./site { Site, Tally }
+import ./site { Remedies, Site }
 import ./source_watch { SourceWatch }
 import ./sources { Sources }
 
@@ -23,7 +23,7 @@ data Waiter {
   caller: CallerId,
   asked_at: MonotonicTime,
   timeout: Duration,
-  tallies: List<Tally>,      // The site's, when it asked.
+  remedies: List<Remedies>,  // The site's, when it asked.
   told: Set<Topic> = Set(),  // What the notices that it has had were about.
 }
 
@@ -218,7 +218,7 @@ fn Watcher.handle(edit self, job: Job, event: Event, now: MonotonicTime) {
       @site.board == site.after_death(old @site.board, id)
     (:nudge(_), :ended(_)) => @site.board == old @site.board
       and @site.activities == old @site.activities
-      and @site.tallies == old @site.tallies
+      and @site.remedies == old @site.remedies
       and identical(@site.config, old @site.config)
     (:nudge(_) | :follow_up(_), _) => identical(@site, old @site)
   }
@@ -269,7 +269,7 @@ fn Watcher.take_request(edit self, caller: CallerId, request: Request, now: Mono
     @waiters.last() is some(added)
       and added.caller == caller
       and added.asked_at == now
-      and added.tallies == @site.tallies
+      and added.remedies == @site.remedies
   }
 
   // Only the builder that the user named is restarted.
@@ -284,7 +284,7 @@ fn Watcher.take_request(edit self, caller: CallerId, request: Request, now: Mono
     }
     :wait(timeout_ms) => {
       timeout = timeout_ms.map(ms => Duration.from_ms(ms)) else forever
-      var waiter = Waiter { caller, asked_at: now, timeout, tallies: @site.tallies }
+      var waiter = Waiter { caller, asked_at: now, timeout, remedies: @site.remedies }
       lines = waiter.make_notice(@site, now)
       @waiters.push(waiter)
       if not lines.is_empty() { @callers.reply(caller, Reply { outcome: :waiting, lines }) }
@@ -317,7 +317,7 @@ fn Watcher.answer_waiters(edit self, now: MonotonicTime) {
   }
 
   // However a builder keeps falling behind, nobody waits through it for good.
-  claim every waiter in @waiters { not @site.keeps_falling_behind(waiter.tallies) }
+  claim every waiter in @waiters { not @site.keeps_falling_behind(waiter.remedies) }
 
   for waiter in replace(edit @waiters, []) {
     match waiter.answer(@site, now) {
@@ -330,7 +330,7 @@ fn Watcher.answer_waiters(edit self, now: MonotonicTime) {
 // Returns none if the command has to go on waiting.
 fn Waiter.answer(self, state: Site, now: MonotonicTime) -> Reply? {
   spec verdict = state.verdict(@asked_at, now)
-  spec is_endless = state.keeps_falling_behind(@tallies)
+  spec is_endless = state.keeps_falling_behind(@remedies)
   claim (result?.outcome == :settled) == (verdict == :settled)
   claim (result?.outcome == :unsettled)
     == (verdict == :stuck or (verdict == :pending and is_endless))
@@ -339,7 +339,7 @@ fn Waiter.answer(self, state: Site, now: MonotonicTime) -> Reply? {
   outcome: Outcome = match state.verdict(@asked_at, now) {
     :settled => :settled
     :stuck => return @refusal(state, now)
-    :pending if not state.spent_remedies(@tallies).is_empty() => return @refusal(state, now)
+    :pending if not state.spent_remedies(@remedies).is_empty() => return @refusal(state, now)
     :pending if now - @asked_at >= @timeout => :timed_out
     :pending => return none
   }
@@ -348,7 +348,7 @@ fn Waiter.answer(self, state: Site, now: MonotonicTime) -> Reply? {
 }
 
 fn Waiter.refusal(self, state: Site, now: MonotonicTime) -> Reply {
-  Reply { outcome: :unsettled, lines: report.problems(state, @tallies, now) }
+  Reply { outcome: :unsettled, lines: report.problems(state, @remedies, now) }
 }
 
 // Returns the lines of a notice of waiting, and remembers that the command has had them.
