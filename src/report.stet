@@ -25,48 +25,24 @@ pub fn problems(state: Site, earlier: [Remedies], now: MonotonicTime) -> List<Te
   spent + lines(state, now, (_, standing) => standing != :current)
 }
 
-// Something that a command is told of once, even if it's already waiting.
-pub type Topic = repeater(line: Text) | changed_source(BuilderId)
-
-// Returns the topics that the obstacles cover.
-pub fn topics(state: Site, now: MonotonicTime) -> List<Topic> {
-  standings = state.board.standings()
-  var found = List<Topic>()
-  for id, standing in standings {
-    if standing == :behind and not state.board.has_missed_input(state.board.builders[id]) {
-      found.push(:changed_source(id))
-    } else if state.is_repeating(id, now) {
-      found.push(:repeater("{state.name(id)} {describe(state, id, standings, now)}"))
-    }
-  }
-
-  found
-}
-
 fn lines(
   state: Site,
   now: MonotonicTime,
   is_wanted: fn(BuilderId, Standing) -> Bool,
 ) -> List<Text> {
-  var found = builder_lines(state, now, is_wanted)
-  if state.retriggers.find_loop(now) is some(ids) { found.insert(0, describe_loop(state, ids)) }
-  found
-}
-
-fn builder_lines(
-  state: Site,
-  now: MonotonicTime,
-  is_wanted: fn(BuilderId, Standing) -> Bool,
-) -> List<Text> {
-  standings = state.board.standings()
   var found = List<Text>()
+  if state.retriggers.find_loop(now) is some(ids) { found.push(describe_loop(state, ids)) }
+
+  standings = state.board.standings()
   for id, standing in standings {
-    if is_wanted(id, standing) {
-      found.push("{state.name(id)} {describe(state, id, standings, now)}")
-    }
+    if is_wanted(id, standing) { found.push(builder_line(state, id, standings, now)) }
   }
 
   found
+}
+
+pub fn builder_line(state: Site, id: BuilderId, standings: [Standing], now: MonotonicTime) -> Text {
+  "{state.name(id)} {describe(state, id, standings, now)}"
 }
 
 fn describe(state: Site, id: BuilderId, standings: [Standing], now: MonotonicTime) -> Text {

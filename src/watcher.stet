@@ -8,24 +8,17 @@ import ./config { Config }
 import ./follow_up { FollowUp }
 import ./processes { Event, Job, Processes }
 import ./protocol { Outcome, Reply, Request }
-import ./report { Topic }
-import ./site { Remedies, Site }
+import ./report
+import ./site { Site }
 import ./source_watch { SourceWatch }
 import ./sources { Sources }
+import ./waiters { Waiter }
 
 // How often to look again while some period of time is running out.
 const tick = 20ms
 
 // How often to see whether the socket has been deleted. Commands keep trying for longer than this.
 const socket_check_interval = 500ms
-
-data Waiter {
-  caller: CallerId,
-  asked_at: MonotonicTime,
-  timeout: Duration,
-  remedies: List<Remedies>,  // The site's, when it asked.
-  told: Set<Topic> = Set(),  // What the notices that it has had were about.
-}
 
 type Watcher {
   site: Site,
@@ -284,7 +277,7 @@ fn Watcher.take_request(edit self, caller: CallerId, request: Request, now: Mono
     }
     :wait(timeout_ms) => {
       timeout = timeout_ms.map(ms => Duration.from_ms(ms)) else forever
-      var waiter = Waiter { caller, asked_at: now, timeout, remedies: @site.remedies }
+      var waiter = Waiter(caller, timeout, @site, now)
       lines = waiter.make_notice(@site, now)
       @waiters.push(waiter)
       if not lines.is_empty() { @callers.reply(caller, Reply { outcome: :waiting, lines }) }
@@ -327,50 +320,14 @@ fn Watcher.answer_waiters(edit self, now: MonotonicTime) {
   }
 }
 
-// Returns none if the command has to go on waiting.
-fn Waiter.answer(self, state: Site, now: MonotonicTime) -> Reply? {
-  spec verdict = state.verdict(@asked_at, now)
-  spec is_endless = state.keeps_falling_behind(@remedies)
-  claim (result?.outcome == :settled) == (verdict == :settled)
-  claim (result?.outcome == :unsettled)
-    == (verdict == :stuck or (verdict == :pending and is_endless))
-  claim (result is none) == (verdict == :pending and not is_endless and now - @asked_at < @timeout)
-
-  outcome: Outcome = match state.verdict(@asked_at, now) {
-    :settled => :settled
-    :stuck => return @refusal(state, now)
-    :pending if not state.spent_remedies(@remedies).is_empty() => return @refusal(state, now)
-    :pending if now - @asked_at >= @timeout => :timed_out
-    :pending => return none
-  }
-
-  Reply { outcome, lines: report.obstacles(state, now) }
-}
-
-fn Waiter.refusal(self, state: Site, now: MonotonicTime) -> Reply {
-  Reply { outcome: :unsettled, lines: report.problems(state, @remedies, now) }
-}
-
-// Returns the lines of a notice of waiting, and remembers that the command has had them.
-fn Waiter.make_notice(edit self, state: Site, now: MonotonicTime) -> List<Text> {
-  lines = report.obstacles(state, now)
-  @told.extend(report.topics(state, now))
-
-  // If one of these builders goes on to repeat its success, the same line is no news.
-  @told.extend(lines.map(line => Topic.repeater(line)))
-  lines
-}
-
-// A command that asked before a source changed, or a builder began to repeat its success, doesn't
-// know why it's waiting.
 fn Watcher.send_new_notices(edit self, now: MonotonicTime) {
   claim before Callers.reply(_, _, sent) { sent.outcome == :waiting }
 
   if @waiters.is_empty() { return }
 
-  topics = report.topics(@site, now)
+  news = waiters.news(@site, now)
   for edit waiter in @waiters {
-    if topics.all(topic => waiter.told.has(topic)) { continue }
+    if waiter.has_heard(news) { continue }
     lines = waiter.make_notice(@site, now)
     @callers.reply(waiter.caller, Reply { outcome: :waiting, lines })
   }
