@@ -1,4 +1,12 @@
 // Turns a child's output into lines, and finds the declared messages in them.
+//
+// A start or an error may be anywhere in a line, however the cursor has moved. For a success, moves
+// cut the line into stretches, and each stretch into frames.
+// - A stretch ends at a return to the first column or a clearing of the screen. A success only
+//   counts within one, since the text on either side may never have been on screen together.
+// - A frame ends there too, and at any other redraw, such as a backspace. Frames only help to
+//   decide where the line ends: at a redraw, if the last frame or a finished stretch has a success.
+//   Searching the whole stretch at each redraw would take quadratic time.
 import glob
 import ./board { Message }
 import ./screen { Screen }
@@ -30,12 +38,14 @@ pub type Reader { patterns: Patterns, screen: Screen, unfinished: Line = Line {}
 type Line {
   visible: List<u8> = [],
   searched_bytes: Size = 0,
-  overdrawn_bytes: Size = 0,    // How much of it there was when the cursor last went back.
-  stretch_begins_at: Size = 0,  // How much of it there was at the screen's last fresh start.
-  has_success: Bool = false,    // An earlier stretch had one.
+  stretch_begins_at: Size = 0,
+  frame_begins_at: Size = 0,
+  has_success: Bool = false,  // A finished stretch had one.
   has_start: Bool = false,
   has_error: Bool = false,
 }
+
+type Span = stretch | frame
 
 pub fn Reader.new(take patterns: Patterns) -> Reader { Reader { patterns, screen: Screen() } }
 
@@ -45,10 +55,7 @@ pub fn Reader.read(edit self, chunk: [u8]) -> List<Item> {
     match @screen.read(byte) {
       :text => @unfinished.visible.push(byte)
       :line_end => items.append(@end_line())
-      :move(move) => {
-        if move.is_fresh_start { @unfinished.end_stretch(@patterns) }
-        if move.is_redraw { items.append(@redraw()) }
-      }
+      :move(move) => if @unfinished.follow(move, @patterns) { items.append(@end_line()) }
       :other => {}
     }
   }
@@ -57,25 +64,28 @@ pub fn Reader.read(edit self, chunk: [u8]) -> List<Item> {
   items
 }
 
-// A success has to lie within one stretch, since the text on either side of a fresh start may never
-// have been on screen together.
-fn Line.end_stretch(edit self, patterns: Patterns) {
-  stretch = @visible[@stretch_begins_at..].utf8_lossy()
-  if has_match(patterns.success, stretch) { @has_success = true }
-  @stretch_begins_at = @visible.size
-  @overdrawn_bytes = @visible.size
+// Returns whether the move ends the line. A success ends its line if it's drawn over, or it would
+// outrank the start that replaces it. Any other line goes on, so that a spinner counts as one
+// start.
+fn Line.follow(edit self, move: screen.Move, patterns: Patterns) -> Bool {
+  if not move.is_return_or_clear and not move.is_redraw { return false }
+
+  has_success = @cut(if move.is_return_or_clear { :stretch } else { :frame }, patterns)
+  has_success and move.is_redraw
 }
 
-// A success ends its line if it's drawn over, or it would outrank the start that replaces it. Any
-// other line goes on, so that the frames of a spinner count as one start.
-fn Reader.redraw(edit self) -> List<Item> {
-  edit line = @unfinished
-  if line.has_success { return @end_line() }
-  if line.overdrawn_bytes == line.visible.size { return [] }
+// Ends the stretch or the frame here. Returns whether it, or an earlier stretch, has a success.
+fn Line.cut(edit self, span: Span, patterns: Patterns) -> Bool {
+  from = if span == :stretch { @stretch_begins_at } else { @frame_begins_at }
+  has_success = @has_success
+    or (from < @visible.size and has_match(patterns.success, @visible[from..].utf8_lossy()))
+  @frame_begins_at = @visible.size
+  if span == :stretch {
+    @stretch_begins_at = @visible.size
+    @has_success = has_success
+  }
 
-  frame = line.visible[line.overdrawn_bytes..].utf8_lossy()
-  line.overdrawn_bytes = line.visible.size
-  if has_match(@patterns.success, frame) { @end_line() } else { [] }
+  has_success
 }
 
 fn Reader.search_unfinished(edit self) -> List<Item> {
@@ -114,7 +124,7 @@ fn Line.search(edit self, text: Str, patterns: Patterns) -> List<Item> {
 // A success only counts here, since its line may go on to say "with errors".
 pub fn Reader.end_line(edit self) -> List<Item> {
   var ended = replace(edit @unfinished, Line {})
-  ended.end_stretch(@patterns)
+  _ = ended.cut(:stretch, @patterns)
   line = ended.visible.utf8_lossy()
   if line.is_blank() { return [] }
 

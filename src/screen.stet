@@ -21,8 +21,8 @@ pub type Effect =
   | other  // Such as a color, a window title or a part of a code.
 
 pub data Move {
-  is_redraw: Bool,       // What's printed next may replace what's there.
-  is_fresh_start: Bool,  // It returned to the first column, or cleared the whole screen.
+  is_redraw: Bool,           // What's printed next may replace what's there.
+  is_return_or_clear: Bool,  // It returned to the first column, or cleared the whole screen.
 }
 
 pub fn Screen.new() -> Screen { Screen {} }
@@ -66,19 +66,18 @@ table next_state(state: State, byte: u8) -> State {
 }
 
 // The codes that move the cursor or erase the screen.
-table Code      | may_redraw: Bool {
-  up            | true
-  left          | true
-  right         | false
-  next_line     | false
-  previous_line | true
-  to_column     | true
-  to_position   | true
-  save          | false
-  restore       | true
-  erase         | true
-  reset         | true
-}
+type Code =
+  | up
+  | left
+  | right
+  | next_line
+  | previous_line
+  | to_column
+  | to_position
+  | save
+  | restore
+  | erase
+  | reset
 
 table code_ending_in(state: State, byte: u8) -> Code? {
   :plain               | screen.backspace => :left
@@ -100,21 +99,21 @@ table code_ending_in(state: State, byte: u8) -> Code? {
 }
 
 fn Screen.run(edit self, code: Code) -> Move {
-  // With a mark such as `?` among its numbers, it's some other code that ends the same way.
-  if not @parameters.all(byte => byte is '0'..='9' | ';') {
-    return Move { is_redraw: code.may_redraw, is_fresh_start: false }
-  }
-
+  // With a mark such as `?` among its numbers, it's some other code that ends the same way. That's
+  // taken to leave the cursor where it is, and to redraw if any code with its ending can.
+  has_mark = not @parameters.all(byte => byte is '0'..='9' | ';')
   from = @column
-  @move_cursor(code)
+  if not has_mark { @move_cursor(code) }
+
   is_redraw = match code {
-    :to_column => @column < from
-    :erase => @number(0) != 0  // A 0 only erases what's after the cursor.
-    else => code.may_redraw
+    :up | :left | :previous_line | :to_position | :restore | :reset => true
+    :right | :next_line | :save => false
+    :to_column => has_mark or @column < from
+    :erase => has_mark or @number(0) != 0  // A 0 only erases what's after the cursor.
   }
 
   is_clearing = code == :erase and (@number(0) is 2 | 3)
-  Move { is_redraw, is_fresh_start: @column == 1 or is_clearing }
+  Move { is_redraw, is_return_or_clear: not has_mark and (@column == 1 or is_clearing) }
 }
 
 // In a move, a 0 means the same as a 1.
