@@ -26,12 +26,14 @@ fn has_match(patterns: [Text], line: Str) -> Bool {
   patterns.any(pattern => glob.find_wildcard(pattern, line) is not none)
 }
 
-pub type Item =
-  | line(Text)
+pub type Finding =
   | message(Message, line: Text)
   | possible_start  // The line has a start. The next message says what the line counts as.
   | start_in_doubt  // The latest start is in a success's line, which may end an earlier build.
   | whole_error(line: Text)  // An error's line has ended. Its message may have had only a part.
+
+// The lines that some output has ended, and what was found in it.
+pub data Reading { lines: List<Text> = [], findings: List<Finding> = [] }
 
 pub type Reader { patterns: Patterns, screen: Screen, unfinished: Line = Line {} }
 
@@ -49,19 +51,26 @@ type Span = stretch | frame
 
 pub fn Reader.new(take patterns: Patterns) -> Reader { Reader { patterns, screen: Screen() } }
 
-pub fn Reader.read(edit self, chunk: [u8]) -> List<Item> {
-  var items = List<Item>()
+pub fn Reader.read(edit self, chunk: [u8]) -> Reading {
+  var reading = Reading {}
   for byte in chunk {
     match @screen.read(byte) {
       :text => @unfinished.visible.push(byte)
-      :line_end => items.append(@end_line())
-      :move(move) => if @unfinished.follow(move, @patterns) { items.append(@end_line()) }
+      :line_end => @end_line(edit reading)
+      :move(move) => if @unfinished.follow(move, @patterns) { @end_line(edit reading) }
       :other => {}
     }
   }
 
-  items.append(@search_unfinished())
-  items
+  reading.findings.append(@search_unfinished())
+  reading
+}
+
+// Call this at the end of the output, which ends its last line.
+pub fn Reader.finish(edit self) -> Reading {
+  var reading = Reading {}
+  @end_line(edit reading)
+  reading
 }
 
 // Returns whether the move ends the line. A success ends its line if it's drawn over, or it would
@@ -88,7 +97,7 @@ fn Line.cut(edit self, span: Span, patterns: Patterns) -> Bool {
   has_success
 }
 
-fn Reader.search_unfinished(edit self) -> List<Item> {
+fn Reader.search_unfinished(edit self) -> List<Finding> {
   edit line = @unfinished
   if line.searched_bytes == line.visible.size { return [] }
 
@@ -105,7 +114,7 @@ fn whole_chars(bytes: [u8]) -> [u8] {
 
 // Reports a start or an error that's new in this part of the line. "Building..." may not get its
 // newline until the build ends, so they can't wait for that.
-fn Line.search(edit self, text: Str, patterns: Patterns) -> List<Item> {
+fn Line.search(edit self, text: Str, patterns: Patterns) -> List<Finding> {
   is_new_start = not @has_start and has_match(patterns.start, text)
   is_new_error = not @has_error and has_match(patterns.error, text)
   if is_new_start { @has_start = true }
@@ -114,7 +123,7 @@ fn Line.search(edit self, text: Str, patterns: Patterns) -> List<Item> {
   if is_new_start and patterns.one_line {
     // An error belongs to its line's build, even if it comes before the start.
     messages: List<Message> = if @has_error { [:start, :error] } else { [:start] }
-    return messages.map(message => Item.message(message, @visible.utf8_lossy()))
+    return messages.map(message => Finding.message(message, @visible.utf8_lossy()))
   }
 
   if is_new_error { return [:message(:error, @visible.utf8_lossy())] }
@@ -122,22 +131,22 @@ fn Line.search(edit self, text: Str, patterns: Patterns) -> List<Item> {
 }
 
 // A success only counts here, since its line may go on to say "with errors".
-pub fn Reader.end_line(edit self) -> List<Item> {
+fn Reader.end_line(edit self, edit reading: Reading) {
   var ended = replace(edit @unfinished, Line {})
   _ = ended.cut(:stretch, @patterns)
   line = ended.visible.utf8_lossy()
-  if line.is_blank() { return [] }
+  if line.is_blank() { return }
 
-  var items = ended.search(line, @patterns)
+  edit findings = reading.findings
+  findings.append(ended.search(line, @patterns))
   if ended.has_error {
-    items.push(:whole_error(line))
+    findings.push(:whole_error(line))
   } else if ended.has_success {
-    if ended.has_start and @patterns.one_line { items.push(:start_in_doubt) }
-    items.push(:message(:success, line))
+    if ended.has_start and @patterns.one_line { findings.push(:start_in_doubt) }
+    findings.push(:message(:success, line))
   } else if ended.has_start and not @patterns.one_line {
-    items.push(:message(:start, line))
+    findings.push(:message(:start, line))
   }
 
-  items.insert(0, :line(line))
-  items
+  reading.lines.push(line)
 }

@@ -1,18 +1,29 @@
-fn read_all(chunks: [[u8]], one_line: Bool = false) -> List<Item> {
-  var reader = Reader(Patterns {
+fn read_chunks(patterns: Patterns, chunks: [[u8]]) -> Reading {
+  var reader = Reader(patterns), whole = Reading {}
+  for chunk in chunks {
+    reading = reader.read(chunk)
+    whole.lines.extend(reading.lines)
+    whole.findings.extend(reading.findings)
+  }
+
+  whole
+}
+
+fn read_all(chunks: [[u8]], one_line: Bool = false) -> Reading {
+  patterns = Patterns {
     start: ["Building"],
     success: ["done in *ms"],
     error: ["ERROR", "with errors"],
     one_line,
-  })
+  }
 
-  var items = List<Item>()
-  for chunk in chunks { items.append(reader.read(chunk)) }
-  items
+  read_chunks(patterns, chunks)
 }
 
-fn messages_in(items: [Item]) -> List<Message> {
-  items.filter_map(item => if item is :message(message, _) { message } else { none })
+const just_possible_start = Reading { findings: [:possible_start] }
+
+fn messages_in(reading: Reading) -> List<Message> {
+  reading.findings.filter_map(found => if found is :message(message, _) { message } else { none })
 }
 
 fn messages(chunks: [Str], one_line: Bool = false) -> List<Message> {
@@ -38,8 +49,8 @@ test "an error, or a start with one_line, counts before its line ends, and only 
 }
 
 test "without one_line, a start is only possible until its line ends" {
-  expect read_all(["Building", each("", ".", " done in 3ms")]) == [:possible_start]
-  expect read_all([each("Building done in 3ms", "done in 3ms Building")]) == [:possible_start]
+  expect read_all(["Building", each("", ".", " done in 3ms")]) == just_possible_start
+  expect read_all([each("Building done in 3ms", "done in 3ms Building")]) == just_possible_start
   expect messages(["Building...", " done in 3ms\n"]) == [:success]
 }
 
@@ -57,8 +68,8 @@ test "a message is found at the end of a very long line" {
 
 test "a start or an error is heard before a very long line ends" {
   filler = each("x", "\u{8}", "\u{1b}[K").repeat(each(4090, 4096, 70_000))
-  expect read_all(["Building" + filler]) == [:possible_start]
-  expect read_all([filler, "Buil", "ding"]) == [:possible_start]
+  expect read_all(["Building" + filler]) == just_possible_start
+  expect read_all([filler, "Buil", "ding"]) == just_possible_start
   expect messages(["Building" + filler], one_line: true) == [:start]
   expect messages([filler, "Buil", "ding"], one_line: true) == [:start]
   expect messages(["ERROR" + filler]) == [:error]
@@ -68,8 +79,8 @@ test "a start or an error is heard before a very long line ends" {
 
 test "a start that spans 4 KB is heard before its line ends, though it comes in pieces" {
   var reader = Reader(Patterns { start: ["Building*files"] })
-  expect reader.read("noise " + "Building".pad_end(4096 - "files".size)) == []
-  expect reader.read("files") == [:possible_start]
+  expect reader.read("noise " + "Building".pad_end(4096 - "files".size)) == Reading {}
+  expect reader.read("files") == just_possible_start
 }
 
 test "a message outranks one that's much later in its line" {
@@ -81,12 +92,12 @@ test "a message outranks one that's much later in its line" {
 test "escape sequences neither hide a message nor pass for one" {
   expect messages(["done \u{1b}[1;32min\u{1b}(B\u{1b}[m 3ms\n"]) == [:success]
   expect messages(["\u{1b}]0;Building\u{7}\n"]) == []
-  expect read_all(["\u{1b}c\u{1b}[2Ja\u{1b}]8;;file:///b\u{1b}\\b\u{8}\n"]) == [:line("ab")]
+  expect read_all(["\u{1b}c\u{1b}[2Ja\u{1b}]8;;file:///b\u{1b}\\b\u{8}\n"])
+    == Reading { lines: ["ab"] }
 }
 
 test "any bytes give the same lines, wherever they're split" (before: List<u8>, after: List<u8>) {
-  expect read_all([before, after, "\n"]).filter(item => item is :line(_))
-    == read_all([before + after, "\n"]).filter(item => item is :line(_))
+  expect read_all([before, after, "\n"]).lines == read_all([before + after, "\n"]).lines
 }
 
 // Output is made of these, since random bytes hardly ever spell a message. A piece's message is
@@ -181,10 +192,9 @@ test "output that's split many times gives the model's messages" (
 test "whatever the pattern, a split makes no message of a line that has none" {
   pattern = each("?", "*", "a??", "\u{fffd}")
   line = each(" ", "\u{2003}", "a…", "…".repeat(1400)) + "\n"
-  var whole = Reader(Patterns { start: [pattern] }), split = Reader(Patterns { start: [pattern] })
-  var items = List<Item>()
-  for byte in line.bytes { items.append(split.read([byte])) }
-  expect messages_in(items) == messages_in(whole.read(line))
+  patterns = Patterns { start: [pattern] }
+  split = read_chunks(patterns, cut_at(line, List.filled_by(line.size, at => at)))
+  expect messages_in(split) == messages_in(read_chunks(patterns, [line]))
 }
 
 // Ways to draw over a line without a carriage return.
@@ -331,17 +341,15 @@ fn Drawing.new(preamble: Preamble) -> Drawing {
 }
 
 fn Drawing.messages(self, success: Str, places: [u16], one_line: Bool = false) -> List<Message> {
-  var reader = Reader(Patterns {
+  patterns = Patterns {
     start: ["building"],
     success: [success],
     error: ["built*with errors"],
     one_line,
-  })
+  }
 
   chunks = cut_at(@output, places.map(place => Int(place) % (@output.size + 1)))
-  var items = List<Item>()
-  for chunk in chunks { items.append(reader.read(chunk)) }
-  messages_in(items)
+  messages_in(read_chunks(patterns, chunks))
 }
 
 type FewMoves = List<Move> where it.size <= 3

@@ -99,7 +99,7 @@ fn expect_accepted_if_heard(text: Str, kind: Message) {
   }
 
   var reader = chatter.Reader(patterns)
-  is_heard = reader.read("{text}\n").any(item => item is :message(_, _))
+  is_heard = reader.read("{text}\n").findings.any(finding => finding is :message(_, _))
   list = "\"{kind.name}\": ["
   source = config_text([builder("a")]).replace(list, "{list}{json.quote(pattern)}, ")
   expect (problem(source) == "no problem") == is_heard

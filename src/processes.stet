@@ -16,13 +16,7 @@ const max_pipe_bytes = 1 << 20
 
 pub type Job = builder(BuilderId) | nudge(BuilderId) | follow_up(index: Size)
 
-pub type Event =
-  | said(Message, line: Text)
-  | possible_start
-  | start_in_doubt
-  | whole_error(line: Text)
-  | closed_output
-  | ended(Ending)
+pub type Event = said(chatter.Finding) | closed_output | ended(Ending)
 
 pub type Ending = exited(Int) | killed(Int) | not_started(reason: Text)
 
@@ -121,12 +115,12 @@ pub fn Processes.sweep(edit self) -> Sweep {
     // This is asked first, so that the read gets the child's last words.
     ending = process.reap()
     was_open = process.output is not none
-    items = process.reader.read(process.drain())
-    found.add(process, items)
+    reading = process.reader.read(process.drain())
+    found.add(process, reading)
     if ending is not none { process.close_output() }
     if was_open and process.output is none {
-      last_items = process.reader.end_line()
-      found.add(process, last_items)
+      last_words = process.reader.finish()
+      found.add(process, last_words)
       found.report(process, :closed_output)
     }
 
@@ -171,16 +165,9 @@ fn Process.reap(self) -> Ending? {
   }
 }
 
-fn Sweep.add(edit self, process: Process, items: [chatter.Item]) {
-  for item in items {
-    match item {
-      :line(line) => @transcript.add("[{process.label}] {line}\n")
-      :message(message, line) => @report(process, :said(message, line))
-      :possible_start => @report(process, :possible_start)
-      :start_in_doubt => @report(process, :start_in_doubt)
-      :whole_error(line) => @report(process, :whole_error(line))
-    }
-  }
+fn Sweep.add(edit self, process: Process, reading: chatter.Reading) {
+  for line in reading.lines { @transcript.add("[{process.label}] {line}\n") }
+  for finding in reading.findings { @report(process, :said(finding)) }
 }
 
 // What a process does after it was asked to stop mustn't count for its replacement.

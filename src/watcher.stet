@@ -202,11 +202,12 @@ fn Watcher.sweep_sources(edit self, is_during_nudge: Bool) -> Bool {
 
 fn Watcher.handle(edit self, job: Job, event: Event, now: MonotonicTime) {
   claim match (job, event) {
-    (:builder(id), :said(message, _)) =>
+    (:builder(id), :said(:message(message, _))) =>
       @site.board == site.after_message(old @site.board, id, message)
-    (:builder(id), :possible_start) => @site.board == site.after_possible_start(old @site.board, id)
-    (:builder(id), :start_in_doubt) => @site.board == site.after_doubt(old @site.board, id)
-    (:builder(_), :whole_error(_)) => @site.board == old @site.board
+    (:builder(id), :said(:possible_start)) =>
+      @site.board == site.after_possible_start(old @site.board, id)
+    (:builder(id), :said(:start_in_doubt)) => @site.board == site.after_doubt(old @site.board, id)
+    (:builder(_), :said(:whole_error(_))) => @site.board == old @site.board
     (:builder(id), :closed_output | :ended(_)) =>
       @site.board == site.after_death(old @site.board, id)
     (:nudge(_), :ended(_)) => @site.board == old @site.board
@@ -217,10 +218,10 @@ fn Watcher.handle(edit self, job: Job, event: Event, now: MonotonicTime) {
   }
 
   match (job, event) {
-    (:builder(id), :said(message, line)) => @site.hear(id, message, line, now)
-    (:builder(id), :possible_start) => @site.hear_possible_start(id, now)
-    (:builder(id), :start_in_doubt) => @site.doubt_start(id)
-    (:builder(id), :whole_error(line)) => @site.complete_error(id, line)
+    (:builder(id), :said(:message(message, line))) => @site.hear(id, message, line, now)
+    (:builder(id), :said(:possible_start)) => @site.hear_possible_start(id, now)
+    (:builder(id), :said(:start_in_doubt)) => @site.doubt_start(id)
+    (:builder(id), :said(:whole_error(line))) => @site.complete_error(id, line)
     // Even if it's still running, its next build would go unheard.
     (:builder(id), :closed_output) => @site.mark_dead(id, "closed its output", now)
     (:builder(id), :ended(ending)) => {
@@ -235,10 +236,7 @@ fn Watcher.handle(edit self, job: Job, event: Event, now: MonotonicTime) {
       @site.end_nudge(id, now)
       @say("the nudge for {@site.name(id)} {ending.describe()}")
     }
-    (
-      :nudge(_) | :follow_up(_),
-      :said(_, _) | :possible_start | :start_in_doubt | :whole_error(_) | :closed_output,
-    ) => {}
+    (:nudge(_) | :follow_up(_), :said(_) | :closed_output) => {}
   }
 }
 
