@@ -1,21 +1,34 @@
 # Has Everything Finished Rebuilding
 
-`settle` runs your style, script and template builders, reads their chatter, and holds commands
-back until the whole site has settled into one consistent, successful build. If it isn't settling,
-it says which builder is behind, broken or endlessly retriggering another, or keeps repeating its
-success. It runs on Linux.
+If you keep style, script and template builders running, your tests can start while one of them is
+still catching up. `settle` is a Linux program that prevents that. It runs the builders, reads what
+they print, and holds your command back until the whole site has settled into one consistent,
+successful build. If the site isn't settling, it says which builder is behind, broken or endlessly
+retriggering another.
 
 ## Try it
-Build it with `stet build -o tmp/settle`, and then:
+The demo has two toy builders. One copies source.txt to styles.txt, and the other copies that to
+site.txt. Run this from the top of the repository:
 
+    stet build -o tmp/settle
     export PATH="$PWD/tmp:$PATH"
     cd demo
-    settle watch &
-    echo red > source.txt; settle wait -- cat site.txt     # prints red, once both have rebuilt
-    echo oops > source.txt; settle wait -- cat site.txt    # styles failed: Error: source.txt says oops
+    settle watch > log.txt &
+    settle wait
+    echo red > source.txt; settle wait -- cat site.txt
+    echo oops > source.txt; settle wait -- cat site.txt
     kill $!
 
-The first time, it warns that the demo's sources don't exist yet.
+Each `wait` says what it's waiting for. The first returns once the site has been built, and the
+second prints `red` once both builders have rebuilt. The third doesn't run `cat`. It exits with 1,
+and says:
+
+    settle: the site isn't settling
+      styles failed: Error: source.txt says oops
+      pages is waiting for styles
+
+The builders' own output is in log.txt. The first time, that also warns that the demo's sources
+don't exist yet.
 
 ## Commands
 Run them in the folder that has settle.json, and add `.settle.*` to its .gitignore. It's safe to
@@ -34,8 +47,29 @@ released COMMAND has its own exit code, or 126 or 127 if it can't be run. `watch
 can't watch the sources.
 
 ## settle.json
-[demo/settle.json](demo/settle.json) is a whole example. Its commands are run by `sh` with your
-rights, so trust it as you would a Makefile.
+This is a shorter version of [the demo's](demo/settle.json). It says how to run each builder, what
+each prints when a build starts, succeeds or fails, and that pages consumes the output of styles.
+
+```json
+{
+  "builders": {
+    "styles": {
+      "run": "./toy-builder source.txt styles.txt",
+      "start": ["Compiling"], "success": ["Wrote *.txt"], "error": ["Error:"],
+      "sources": ["source.txt"],
+      "nudge": "touch source.txt"
+    },
+    "pages": {
+      "run": "./toy-builder styles.txt site.txt",
+      "start": ["Compiling"], "success": ["Wrote *.txt"], "error": ["Error:"],
+      "inputs": ["styles"],
+      "nudge": "touch styles.txt"
+    }
+  }
+}
+```
+
+Its commands are run by `sh` with your rights, so trust it as you would a Makefile.
 
 | Setting | Meaning |
 |-|-|
@@ -138,77 +172,44 @@ A watcher belongs to one folder, and serves 512 commands at once.
   and that restart is still carried out later.
 
 ## What's proved
-The proofs are about the watcher's record of what it has heard. They start once a message has been
-found in a builder's output, or a change in its sources, and stop where a reply is handed to the
-socket or a command is started. The watcher finds those in sweeps, each of which reads every
-builder's output and the changes to sources. `quiet` and `patience` are measured by the times in the
-record. That those are the true times, and so that `patience` really starts over after a nudge or a
-change, is only tested.
-- `wait` runs its command only after the answer "settled". It gets that answer exactly when:
-  - every builder's latest build succeeded, and began after its inputs finished and its sources last
-    changed,
-  - no start is waiting for its line to end, and
-  - `quiet` has passed since the builders' last message. Unless every builder has sources, it has to
-    have passed since `wait` asked, too.
-- Recording a change to a source never leaves the site settled, and the change is never forgotten.
-  Finding the changes, and whose they are, is only tested.
-- Recording a start, an error, a death, a restart, or the success of a builder that another consumes
-  never leaves the site settled. A success doesn't clear an error or freshen a stale build, and no
-  message revives a dead builder. Running a nudge or a follow-up doesn't itself change which builds
-  are current, though what it writes may.
-- Recording a message, a launch, a death or a restart changes just that builder, and begins a new
-  quiet period. A message is only ignored if its builder is dead or not yet launched, or has failed
-  and not started again.
-- Without `one_line`, a start on an unfinished line is recorded as a possible one. That holds commands
-  back, but clears no error, freshens no build and makes no new state. If it turns out to be a start,
-  it keeps the date when it was heard. Deciding what the line turns out to be is only tested.
-- A start that's read in the same sweep as an input's success or a change to a source, or in the
-  next sweep, doesn't count as having come after it.
-- A follow-up is never due twice for one settled state. It's due exactly when the site is settled,
-  it isn't running, and a builder has started a build or been launched since it last began. So a
-  repeated success doesn't make it due again.
-- The record calls a builder behind, failed or dead only if it is.
-- Once a command has waited for `quiet`, it's turned away if a builder:
-  - is dead,
-  - has been failed for `quiet`, on current inputs and sources, or
-  - is behind and doesn't have `restart_when_behind`, and nothing has happened for `patience`.
-- Before its timeout, a command is only turned away if a builder is dead, one has been failed for
-  `quiet`, one without that setting has been behind for `patience`, one's count of nudges or of
-  restarts has risen by 11, or a loop was found. Finding loops is only tested. It goes by timing, so
-  it can mistake your saves for a loop, or miss a real one. If that needs no nudges or restarts, it
-  leaves a command waiting.
-- Each decision to nudge a builder, or to restart it for being behind, adds one to its count of
-  those, and nothing else changes a count. A command is given the counts when it asks. Whenever the
-  watcher answers, it leaves no command waiting for which one of them has risen by 11. That a
-  command keeps its counts meanwhile, and is told which one it was, is only tested.
-- The watcher only decides to restart a builder if `settle restart` names it, or it's overdue. A
-  builder is overdue if it has `restart_when_behind` and is behind, and `patience` has passed since
-  its last message, its last nudge and the last change to its inputs or sources. Whenever the watcher
-  looks and a builder is overdue, it decides to restart one. That it looks in time, and tries the
-  nudge first, is only tested.
-- After the watcher has been held up by printing or by stopping a builder, or has waited for
-  requests, it sweeps again before it answers anyone, runs a follow-up or decides on a restart.
-- A watcher only starts once it has locked the folder itself, and making its socket again changes
-  neither its record nor its list of waiting commands. Apart from listening on a socket and running
-  your commands, all that it does to change files is to lock the folder and `.settle.lock`. The
-  program connects to nothing but `.settle.socket`.
+The proofs are about the watcher's record of what it has heard. They start once a message or a
+changed source has been found, and stop where a reply is handed to the socket or a command is
+started. They measure `quiet` and `patience` by the times in that record.
+- **Your command is released only when the site has settled.** That answer is given exactly when
+  every builder's latest build succeeded, and began after its inputs finished and its sources last
+  changed, no start is waiting for its line to end, and `quiet` has passed since the last message.
+  Unless every builder has sources, `quiet` has to have passed since you asked, too.
+- **Only a new build clears an error or catches a builder up.** A success alone doesn't, and no
+  message revives a dead builder. A start that's read too close to an input's success or a source's
+  change to tell their order doesn't count as later.
+- **A follow-up is never due twice for one settled state.** It's due exactly when the site has
+  settled, it isn't running, and a build has begun since it last did.
+- **Your command isn't left waiting on a broken site.** Once it has waited for `quiet`, it's turned
+  away if a builder is dead, or has been failed for `quiet` on current inputs and sources. So it is
+  if one without `restart_when_behind` is behind, and nothing has happened for `patience`. Nor is it
+  left waiting once a builder's count of nudges, or of automatic restarts, has risen by 11.
+- **It isn't turned away without a reason.** Before its timeout, that takes a dead builder, one
+  that's been failed for `quiet`, one without that setting that's been behind for `patience`, such a
+  count, or a loop that was found.
+- **A builder is only restarted for a reason.** Either you asked, or it has `restart_when_behind`
+  and has been behind for `patience`.
+- **A watcher only starts once it has locked its folder.** Apart from running your commands, the
+  program changes no files but its lock and its socket, and connects to nothing but that socket.
 
 ## What's only tested
-- **What feeds the record:** reading the config, finding messages however the output is split or
-  drawn over, that a sweep empties every pipe, and that events and requests are passed on in order,
-  with their times. Also matching source patterns, and that a sweep finds every earlier change to a
-  source, and none to another file.
-- **What acts on it:** the socket, that it comes back and the lock holds when `.settle.*` is deleted,
-  that the watcher wakes up in time to answer, and that the follow-up which is started is the one
-  that was due.
-- **The rest:** the wording of explanations, naming a changed source or a builder that repeats its
-  success, finding loops, when nudges run, stopping and launching builders, and that no process
-  outlives the watcher.
+- Whatever feeds the record is only tested. That's reading the config, finding messages however the
+  output is split or drawn over, finding changed sources and whose they are, and passing all of it
+  on in order, with its true time. So is that `patience` starts over after a nudge or a change.
+- So is whatever acts on the record: that the watcher wakes in time to answer or to restart a
+  builder, that a command keeps its own counts, that the follow-up which starts is the one that was
+  due, and that the socket and the lock work, even after `.settle.*` is deleted.
+- So are finding loops, the wording of explanations and notices, when nudges run, stopping and
+  launching builders, and that no process outlives the watcher.
 
-The tests in src/ use simulated time and builders, and compare the whole program with a plain model
-on generated stories. Loops are tried on generated builders that set each other off. Patterns, moves
-of the cursor, counts of nudges and restarts, and the changes found on a simulated disk are compared
-with plain models too. The scripts in test/ use real processes and files.
+The tests in src/scenes/ run the whole program with simulated time and builders, and compare it with
+a plain model on generated stories. Loops are tried on generated builders that set each other off.
+Patterns, moves of the cursor, counts of nudges and restarts, and the changes found on a simulated
+disk are compared with plain models too. The scripts in test/ use real processes and files.
 
 That builders come after their inputs, and that indexes and counts are in range, is checked at run
 time. A failed check would stop the watcher, and release nobody.
