@@ -7,10 +7,12 @@ pub const remedy_limit = 11
 
 pub type Remedy = nudged | restarted
 
-// One builder's nudges and automatic restarts. The counts are since the watcher started.
+// How often a builder has had each, since the watcher started.
+pub data Counts { nudges: Int = 0, restarts: Int = 0 }
+
+// One builder's nudges and automatic restarts.
 pub data Remedies {
-  nudges: Int = 0,
-  restarts: Int = 0,
+  counts: Counts = Counts {},
   nudged_at: MonotonicTime = MonotonicTime.distant_past(),
   // When a change to its sources last earned it a nudge. Any change to an input earns one.
   source_nudge_earned_at: MonotonicTime? = none,
@@ -57,15 +59,15 @@ pub fn Site.try_nudge(edit self, id: BuilderId, standing: Standing, now: Monoton
   }
 
   claim every other, remedies in @remedies {
-    before = old @remedies[other]
-    remedies.nudges == before.nudges + (if result and other == id { 1 } else { 0 })
-      and remedies.restarts == before.restarts
+    before = old @remedies[other].counts
+    remedies.counts.nudges == before.nudges + (if result and other == id { 1 } else { 0 })
+      and remedies.counts.restarts == before.restarts
   }
 
   is_due = standing == :behind and @owes_nudge(id) and now - @behind_since(id) >= @config.quiet
   if is_due {
     @remedies[id].nudged_at = now
-    @remedies[id].nudges += 1
+    @remedies[id].counts.nudges += 1
     @retriggers.begin_nudge(id, now)
   }
 
@@ -125,14 +127,15 @@ pub fn Site.try_restart(edit self, now: MonotonicTime) -> BuilderId? {
 
   claim every id, remedies in @remedies {
     before = old @remedies[id]
-    remedies.restarts == before.restarts + (if result == id { 1 } else { 0 })
-      and remedies == Remedies { ..before, restarts: remedies.restarts }
+    remedies.counts.restarts == before.counts.restarts + (if result == id { 1 } else { 0 })
+      and remedies.counts.nudges == before.counts.nudges
+      and remedies == Remedies { ..before, counts: remedies.counts }
   }
 
   id = try @awaiting_restart().first_where(each => now - @behind_since(each) >= @config.patience)
   @board.reset(id)
   @note_change(id, "", now)
-  @remedies[id].restarts += 1
+  @remedies[id].counts.restarts += 1
   @retriggers.begin_automatic_restart(id, now)
   id
 }
@@ -155,24 +158,33 @@ fn Site.awaiting_restart(self) -> List<BuilderId> {
   ids
 }
 
+pub fn Site.remedy_counts(self) -> List<Counts> {
+  claim result.size == @remedies.size
+  claim every id, counts in result { counts == @remedies[id].counts }
+
+  @remedies.map(remedies => remedies.counts)
+}
+
 // Whether a builder has been nudged 11 times, or restarted 11 times, since the counts were
 // `earlier`.
-pub spec fn Site.keeps_falling_behind(self, earlier: [Remedies]) -> Bool {
+pub spec fn Site.keeps_falling_behind(self, earlier: [Counts]) -> Bool {
   not every id, before in earlier {
     if id < @remedies.size {
-      @remedies[id].nudges - before.nudges < 11 and @remedies[id].restarts - before.restarts < 11
+      @remedies[id].counts.nudges - before.nudges < 11
+        and @remedies[id].counts.restarts - before.restarts < 11
     }
   }
 }
 
 // Returns the remedies that have reached their limit since the counts were `earlier`.
-pub fn Site.spent_remedies(self, earlier: [Remedies]) -> List<(BuilderId, Remedy)> {
+pub fn Site.spent_remedies(self, earlier: [Counts]) -> List<(BuilderId, Remedy)> {
   claim result.is_empty() == not @keeps_falling_behind(earlier)
 
   var spent = List<(BuilderId, Remedy)>()
   for id, before in earlier {
-    if @remedies[id].nudges - before.nudges >= remedy_limit { spent.push((id, :nudged)) }
-    if @remedies[id].restarts - before.restarts >= remedy_limit { spent.push((id, :restarted)) }
+    counts = @remedies[id].counts
+    if counts.nudges - before.nudges >= remedy_limit { spent.push((id, :nudged)) }
+    if counts.restarts - before.restarts >= remedy_limit { spent.push((id, :restarted)) }
   }
 
   spent

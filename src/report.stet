@@ -2,7 +2,7 @@
 import printf
 import ./board { BuilderId, Standing }
 import ./retriggers
-import ./site { Remedies, Site }
+import ./site { Counts, Site }
 
 // An error may quote a whole minified file. The watcher's own output has all of it.
 const max_detail_bytes = 300
@@ -16,8 +16,8 @@ pub fn obstacles(state: Site, now: MonotonicTime) -> List<Text> {
 }
 
 // Returns the reasons for turning a command away, which a repeated success never is. `earlier` has
-// the remedies from when it began waiting.
-pub fn problems(state: Site, earlier: [Remedies], now: MonotonicTime) -> List<Text> {
+// the counts from when it began waiting.
+pub fn problems(state: Site, earlier: [Counts], now: MonotonicTime) -> List<Text> {
   spent = state.spent_remedies(earlier).map(((id, remedy)) => {
     "{state.name(id)} keeps falling behind: it has been {remedy.name} {site.remedy_limit} times"
   })

@@ -3,25 +3,25 @@ import ./board { BuilderId }
 import ./callers { CallerId }
 import ./protocol { Outcome, Reply }
 import ./report
-import ./site { Remedies, Site }
+import ./site { Counts, Site }
 
 pub type Waiter {
   pub readonly caller: CallerId,
   pub readonly asked_at: MonotonicTime,
   pub readonly timeout: Duration,
-  pub readonly remedies: List<Remedies>,  // The site's, when it asked.
-  told_lines: Set<Text> = Set(),          // Every line of the notices that it has had.
+  pub readonly counts: List<Counts>,  // The site's, when it asked.
+  told_lines: Set<Text> = Set(),      // Every line of the notices that it has had.
   told_behind_source: Set<BuilderId> = Set(),
 }
 
 pub fn Waiter.new(caller: CallerId, timeout: Duration, state: Site, now: MonotonicTime) -> Waiter {
-  Waiter { caller, asked_at: now, timeout, remedies: state.remedies }
+  Waiter { caller, asked_at: now, timeout, counts: state.remedy_counts() }
 }
 
 // Returns none if the command has to go on waiting.
 pub fn Waiter.answer(self, state: Site, now: MonotonicTime) -> Reply? {
   spec verdict = state.verdict(@asked_at, now)
-  spec is_endless = state.keeps_falling_behind(@remedies)
+  spec is_endless = state.keeps_falling_behind(@counts)
   claim (result?.outcome == :settled) == (verdict == :settled)
   claim (result?.outcome == :unsettled)
     == (verdict == :stuck or (verdict == :pending and is_endless))
@@ -30,13 +30,13 @@ pub fn Waiter.answer(self, state: Site, now: MonotonicTime) -> Reply? {
   outcome: Outcome = match state.verdict(@asked_at, now) {
     :settled => :settled
     :stuck => :unsettled
-    :pending if not state.spent_remedies(@remedies).is_empty() => :unsettled
+    :pending if not state.spent_remedies(@counts).is_empty() => :unsettled
     :pending if now - @asked_at >= @timeout => :timed_out
     :pending => return none
   }
 
   lines = if outcome == :unsettled {
-    report.problems(state, @remedies, now)
+    report.problems(state, @counts, now)
   } else {
     report.obstacles(state, now)
   }

@@ -260,7 +260,7 @@ fn Watcher.take_request(edit self, caller: CallerId, request: Request, now: Mono
     @waiters.last() is some(added)
       and added.caller == caller
       and added.asked_at == now
-      and added.remedies == @site.remedies
+      and added.counts == @site.remedy_counts()
   }
 
   // Only the builder that the user named is restarted.
@@ -308,7 +308,7 @@ fn Watcher.answer_waiters(edit self, now: MonotonicTime) {
   }
 
   // However a builder keeps falling behind, nobody waits through it for good.
-  claim every waiter in @waiters { not @site.keeps_falling_behind(waiter.remedies) }
+  claim every waiter in @waiters { not @site.keeps_falling_behind(waiter.counts) }
 
   for waiter in replace(edit @waiters, []) {
     match waiter.answer(@site, now) {
