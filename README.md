@@ -179,11 +179,11 @@ started. They measure `quiet` and `patience` by the times in that record.
   every builder's latest build succeeded, and began after its inputs finished and its sources last
   changed, no start is waiting for its line to end, and `quiet` has passed since the last message.
   Unless every builder has sources, `quiet` has to have passed since you asked, too.
-- **Only a new build clears an error or catches a builder up.** A success alone doesn't, and no
-  message revives a dead builder. A start that's read too close to an input's success or a source's
-  change to tell their order doesn't count as later.
+- **A success alone never clears an error or catches a stale builder up.** No message revives a dead
+  builder. A start doesn't count as later than an input's success or a source's change if the
+  watcher reads it in the same pass, or in the next.
 - **A follow-up is never due twice for one settled state.** It's due exactly when the site has
-  settled, it isn't running, and a build has begun since it last did.
+  settled, it isn't running, and a builder has started a build or been launched since it last began.
 - **Your command isn't left waiting on a broken site.** Once it has waited for `quiet`, it's turned
   away if a builder is dead, or has been failed for `quiet` on current inputs and sources. So it is
   if one without `restart_when_behind` is behind, and nothing has happened for `patience`. Nor is it

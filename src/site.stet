@@ -29,7 +29,7 @@ pub type Site {
   claim every method { identical(@config, old @config) }
 
   // Only `try_nudge` and `try_restart` count, so `settle restart` doesn't, and nothing takes a
-  // count back. Each of these three methods claims what it changes.
+  // count back. The methods that are left out here have claims of their own.
   claim @remedies.size == @config.builders.size
   claim every method except [try_nudge, try_restart, note_source_change] {
     @remedies == old @remedies
